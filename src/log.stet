@@ -1,0 +1,168 @@
+// The log that all the page files share. A record's position is its offset in bytes from the very
+// first record. The log is stored in segments, each in a file that's named for its first position.
+import io
+import ./frames
+
+pub type Position = Size
+
+// The log has no whole record at a position where it must have one.
+pub data Damaged { position: Position }
+
+Damaged is Shown {
+  fn text(self) -> LogLine { "the log is damaged or missing at position {@position}" }
+}
+
+const max_buffer_size = 1 << 20
+
+// The part of the log that's in files. Records never change once they're synced, so a copy of this
+// can read them while another run adds more.
+pub type Segments { folder: Path, database: u64, pub readonly starts: List<Position> }
+
+pub fn Segments.find(folder: Path, database: u64) -> Segments {
+  starts = io.list_names(folder).filter_map(start_in_name).sorted()
+  Segments { folder, database, starts }
+}
+
+fn start_in_name(name: Str) -> Position? {
+  Position.of(try (try name.strip_suffix(".log")).parse_digits(10))
+}
+
+fn Segments.path(self, start: Position) -> Path { "{@folder}/{start.zero_pad(18)}.log" }
+
+// A record from another place or another database doesn't read back.
+fn Segments.salt(self, position: Position) -> u64 { @database ^ u64(position) }
+
+pub fn Segments.start(self) -> Position { @starts.first() else 0 }
+
+// Returns where the segment that should hold this position starts.
+pub fn Segments.start_around(self, position: Position) -> Position {
+  count = @starts.partition_point(start => start <= position)
+  if count == 0 { fail Damaged { position } }
+  @starts[count - 1]
+}
+
+// Passes on each record from `from` through `last`, until `visit` returns false.
+pub fn Segments.read<E>(
+  self,
+  from: Position,
+  last: Position,
+  visit: fn(Position, [u8]) -> Bool fails E,
+) {
+  var position = from
+  while position <= last {
+    start = @start_around(position)
+    contents = io.read(@path(start))
+    if position >= start + contents.size { fail Damaged { position } }
+
+    while position <= last and position < start + contents.size {
+      frame = frames.read(contents[position - start..], @salt(position))
+        else fail Damaged { position }
+      if not visit(position, frame.body) { return }
+      position += frame.size
+    }
+  }
+}
+
+fn Segments.record_at(self, position: Position) -> List<u8> {
+  start = @start_around(position)
+  file = io.open(@path(start))
+  head = file.read_exact(position - start, frames.head_size) else fail Damaged { position }
+  size = frames.size_of(head, @salt(position)) else fail Damaged { position }
+  contents = file.read_exact(position - start, size) else fail Damaged { position }
+  frame = frames.read(contents, @salt(position)) else fail Damaged { position }
+  copy frame.body
+}
+
+// Returns where the whole records in the last segment end, at or after `from`. A power cut can
+// only tear what wasn't synced. So if a later record is flagged as the first after a sync, the bad
+// one was once on the disk, and stopping there would drop transactions that had committed.
+fn Segments.end_of_whole(self, start: Position, contents: [u8], from: Position) -> Position {
+  var end = from
+  while frames.read(contents[end - start..], @salt(end)) is some(frame) { end += frame.size }
+
+  for later in end..start + contents.size {
+    if frames.read(contents[later - start..], @salt(later)) is some(frame) and frame.flag {
+      fail Damaged { position: end }
+    }
+  }
+
+  end
+}
+
+// Only one Writer may be open on a folder. After an io.Error it must be dropped.
+pub type Writer {
+  pub readonly segments: Segments,
+  pub readonly end: Position,
+  pub readonly synced_end: Position,
+  segment_size: Size,
+  buffer: List<u8> = [],  // the records just before `end` that aren't written yet
+  file: io.File? = none,  // the last segment, once it has been written to
+}
+
+// Opens the log, which is known to have been synced up to `known_end`, and cuts off a torn end.
+pub fn open(folder: Path, database: u64, known_end: Position, segment_size: Size) -> Writer {
+  segments = Segments.find(folder, database)
+  start = segments.starts.last() else {
+    if known_end > 0 { fail Damaged { position: 0 } }
+    return Writer { segments, end: 0, synced_end: 0, segment_size }
+  }
+
+  path = segments.path(start)
+  var end: Position = start + io.open(path).size()
+  if end < known_end { fail Damaged { position: end } }
+  if end > known_end {
+    contents = io.read(path)
+    end = segments.end_of_whole(start, contents, max(start, known_end))
+
+    // If the last run's sync failed, its bytes read back but no later sync would save them. Only
+    // a new file is sure to be on the disk.
+    io.save(path, contents[..end - start])
+  }
+
+  Writer { segments, end, synced_end: end, segment_size }
+}
+
+// Adds a record and returns its position. It isn't durable until the next sync.
+pub fn Writer.add(edit self, record: [u8]) -> Position {
+  if @segments.starts.last() is not some(start) or @end - start >= @segment_size {
+    @start_segment()
+  }
+
+  position = @end
+  frames.add(edit @buffer, record, @segments.salt(position), flag: @synced_end == position)
+  @end += frames.head_size + record.size
+  if @buffer.size >= max_buffer_size { @write_buffer() }
+  position
+}
+
+// Makes the next record the first of its segment.
+pub fn Writer.start_segment(edit self) {
+  if @segments.starts.last() == @end { return }
+  @sync()
+  @file = io.open_to_write(@segments.path(@end))
+  @segments.starts.push(@end)
+}
+
+fn Writer.write_buffer(edit self) {
+  start = @segments.starts.last() else panic("a segment is started before a record is added")
+  if @file is none { @file = io.open_to_write(@segments.path(start)) }
+  file = @file else panic("the segment was just opened")
+  file.write_at(@end - @buffer.size - start, @buffer)
+  @buffer.clear()
+}
+
+pub fn Writer.sync(edit self) {
+  if @synced_end == @end { return }
+  @write_buffer()
+  file = @file else panic("writing opens the segment")
+  file.sync()
+  @synced_end = @end
+}
+
+pub fn Writer.record_at(self, position: Position) -> List<u8> {
+  buffer_start = @end - @buffer.size
+  if position < buffer_start { return @segments.record_at(position) }
+  frame = frames.read(@buffer[position - buffer_start..], @segments.salt(position))
+    else panic("only the position of a record is asked for")
+  copy frame.body
+}

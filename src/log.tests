@@ -1,0 +1,74 @@
+import io
+import system { FakeDisk }
+
+with Fs, Disk, FileInfo, FileControl = FakeDisk.new()
+
+const first_segment = "log/000000000000000000.log"
+
+fn reopen(known_end: Position = 0, segment_size: Size = 1000) -> Writer {
+  io.make_folders("log")
+  open("log", 7, known_end, segment_size)
+}
+
+fn records_in(writer: Writer) -> List<Text> {
+  var records = List<Text>()
+  if writer.end > 0 {
+    writer.segments.read(0, writer.end - 1, (_, record) => {
+      records.push(record.utf8_lossy())
+      true
+    })
+  }
+
+  records
+}
+
+fn add_and_sync(edit writer: Writer, records: [Str]) {
+  for record in records { _ = writer.add(record) }
+  writer.sync()
+}
+
+test "records read back in order and by position" (records: List<Text>, segment_size: u8) {
+  var writer = reopen(segment_size: segment_size)
+  positions = records.map(record => writer.add(record))
+  for at, position in positions { expect writer.record_at(position) == records[at].bytes }
+  writer.sync()
+  expect records_in(reopen()) == records
+}
+
+test "a power cut keeps what was synced, and no part of a record" {
+  var writer = reopen(segment_size: 30)
+  add_and_sync(edit writer, ["a"])
+  Disk.power_loss_after = each(0..12)
+  is_synced = {
+    add_and_sync(edit writer, ["b", "c", "d"])
+    true
+  } catch _ {
+    false
+  }
+
+  Disk.restart(each(0..10))
+
+  var reopened = reopen()
+  kept = records_in(reopened)
+  expect kept.size >= if is_synced { 4 } else { 1 }
+  expect "abcd".starts_with(kept.join("")) and kept.all(record => record.size == 1)
+  add_and_sync(edit reopened, ["e"])
+  expect records_in(reopen()) == kept + ["e"]
+}
+
+test "damage to a synced record isn't taken for a torn end" {
+  var writer = reopen()
+  add_and_sync(edit writer, ["a"])
+  add_and_sync(edit writer, ["b"])
+  at = each(0..18)
+  Fs.files[first_segment][at] ^= 1
+  expect reopen() fails Damaged { position: 0 }
+}
+
+test "a log that has lost its end or a segment is refused" {
+  var writer = reopen(segment_size: 1)
+  add_and_sync(edit writer, ["a", "b", "c"])
+  expect reopen(known_end: 55) fails Damaged { position: 54 }
+  io.remove("log/000000000000000018.log")
+  expect records_in(reopen(known_end: 54)) fails Damaged { position: 18 }
+}
