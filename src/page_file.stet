@@ -1,0 +1,129 @@
+// A page file holds some of a table's rows, as of one Version. Changes wait in memory until a flush
+// writes a new tree beside the old one, and then points the header at it. So whenever the power
+// fails, the file is whole at some version, and the log can bring it forward from there.
+//
+// The header is stored twice, in pages 0 and 1, which are written and synced in that order. The
+// first that's whole counts. If the two are the same, that version is known to be on the disk.
+import bytes { Bytes }
+import io
+import ./frames
+import ./log { Position }
+import ./pages { Damaged, Draft, Link, Space, page_size }
+import ./tree
+import ./version { Version }
+
+// Which file of which database this is.
+pub data Identity { database: u64, name: Text }
+
+// The file is shorter than its header says, as while it's being copied.
+pub data Incomplete {}
+
+data Header { identity: Identity, version: Version, root: Link?, space: Space }
+Header is Bytes { is_saved = true }
+
+pub type PageFile {
+  path: Path,
+  header: Header,
+  pub readonly version: Version,  // this counts the edits, and the header's doesn't
+  edits: Map<Text, Text?> = Map(),
+  cache: tree.Cache = tree.Cache(),
+}
+
+fn Header.page(self) -> List<u8> {
+  var page = frames.wrap(bytes.encode(self))
+  if page.size > page_size { panic("a header is small, since its name is") }
+  page.grow_to(page_size, 0)
+  page
+}
+
+fn header_in(file: io.File, page: Int) -> Header? {
+  contents = file.read_exact(page * page_size, page_size) else fail Incomplete {}
+  bytes.try_decode<Header>((try frames.read(contents)).body)
+}
+
+fn write_header(file: io.File, page: Int, header: Header) {
+  file.write_at(page * page_size, header.page())
+  file.sync()
+}
+
+// Replaces any file at this path with one that has no rows.
+pub fn create(path: Path, identity: Identity) -> PageFile {
+  header = Header { identity, version: Version.empty(), root: none, space: Space {} }
+  io.save(path, header.page() + header.page())
+  PageFile { path, header, version: header.version }
+}
+
+// This reads only the header, and writes nothing.
+pub fn open(path: Path) -> PageFile {
+  file = io.open(path)
+  header = header_in(file, 0) else header_in(file, 1) else fail Damaged {}
+  if file.size() < header.space.page_count * page_size { fail Incomplete {} }
+  PageFile { path, header, version: header.version }
+}
+
+pub fn PageFile.identity(self) -> read Identity { @header.identity }
+
+pub fn PageFile.has_edits(self) -> Bool { not @edits.is_empty() }
+
+pub fn PageFile.get(edit self, key: Str) -> Text? {
+  if @edits.get(key) is some(value) { return copy value }
+  tree.find(@path, @header.root, key, edit @cache)
+}
+
+// Makes the change that's at this position in the log.
+pub fn PageFile.apply(edit self, position: Position, key: Str, value: Str?) {
+  @version = @version.after(position, key, value)
+  @edits[key] = value
+}
+
+pub fn PageFile.cursor(self) -> tree.Cursor {
+  require not @has_edits()
+
+  tree.Cursor(@path, @header.root)
+}
+
+// Finishes a header that an earlier run left half written. Until then, a power cut could bring back
+// the version before, so that version's pages mustn't be used again.
+pub fn PageFile.settle(self) {
+  file = io.open_to_write(@path, create: false)
+  (first, second) = (header_in(file, 0), header_in(file, 1))
+  if (first else second) != @header { fail Damaged {} }
+  if first == second { return }
+
+  // If the second is torn, then the first was synced, and writing it again could tear them both.
+  if second is not none { write_header(file, 0, @header) }
+  write_header(file, 1, @header)
+}
+
+// Saves the edits. The log has to have them on the disk first, so that they can be undone.
+pub fn PageFile.flush(edit self) {
+  if not @has_edits() { return }
+  @settle()
+
+  var edits = @edits.map((key, value) => tree.Edit { key, value })
+  edits.sort_with((a, b) => a.key < b.key)
+  var draft = Draft(io.open_to_write(@path, create: false), @header.space)
+  root = tree.merge(edit draft, @header.root, edits)
+  header = Header { identity: @header.identity, version: @version, root, space: draft.finish() }
+  write_header(draft.file, 0, header)
+  write_header(draft.file, 1, header)
+
+  (@header, @edits, @cache) = (header, Map(), tree.Cache())
+}
+
+// Copies the file to a path that's free, and checks every page that's in use in the copy.
+pub fn PageFile.copy_to(self, path: Path) -> PageFile {
+  require not @has_edits()
+
+  file = io.create_new(path, replacing: none)
+  file.add(@header.page() + @header.page())
+  rest = (@header.space.page_count - 2) * page_size
+  io.open(@path).read_with(at: 2 * page_size, max_bytes: rest, piece => file.add(piece))
+  file.sync()
+
+  copied = open(path)
+  if @header.space.free_list is some(link) { _ = pages.read(io.open(path), link) }
+  var rows = copied.cursor()
+  while rows.next_row() is not none {}
+  copied
+}
