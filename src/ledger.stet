@@ -1,0 +1,117 @@
+// The log's records, and what they add up to: which tables exist, the version that each page file
+// should be at, and the unfinished changes in each. None of this needs a page file to be present,
+// which is how the work for a missing one is remembered.
+import bytes { Bytes }
+import crc
+import ./log { Position }
+import ./version { Version }
+
+// A table's name is part of its files' names, so it has to suit any file system.
+pub type TableName = Text
+  where is_table_name(it), "must be 1 to 64 lower-case letters, digits and underscores"
+
+fn is_table_name(text: Str) -> Bool {
+  1 <= text.size <= 64 and text.bytes.all(byte => byte is 'a'..='z' | '0'..='9' | '_')
+}
+
+pub type FileCount = Int where 1 <= it <= 1000
+
+// Page files are numbered across all tables, in the order that they were created.
+pub type FileNumber = Size
+
+// The name is the user's, for reports. Only the number is unique.
+pub data Transaction { number: Size, name: Text }
+
+// An undo is logged like any other change, so it's redone after a crash, but it's never undone.
+pub type Purpose = work(before: Text?) | undo
+
+// `previous` chains a transaction's changes to one file: it's what to undo after this one.
+// `digest` is that of the file's version after the change.
+pub data Change {
+  file: FileNumber,
+  key: Text,
+  value: Text?,
+  digest: u64,
+  transaction: Transaction,
+  purpose: Purpose,
+  previous: Position?,
+}
+
+pub type Record =
+  | created(name: TableName, file_count: FileCount)
+  | changed(Change)
+  | committed(transaction: Size)
+
+pub Record is Bytes { is_saved = true }
+
+// The changes of one transaction to one file that are neither committed nor undone.
+pub data Unfinished { name: Text, count: Int, first: Position, latest: Position }
+
+// `unfinished` is by the number of the transaction.
+pub data FileHistory {
+  name: Text,
+  latest: Version = Version.empty(),
+  unfinished: Map<Size, Unfinished> = Map(),
+}
+
+pub data Table { first_file: FileNumber, file_count: FileCount }
+
+pub fn Table.end_file(self) -> FileNumber { @first_file + @file_count }
+
+// Saved files depend on this choice, so it can never change.
+pub fn Table.file_for(self, key: Str) -> FileNumber {
+  claim @first_file <= result < @first_file + @file_count
+
+  @first_file + Int(crc.crc32(0, key)) % @file_count
+}
+
+pub fn file_name(table_name: Str, index: Int) -> Text { "{table_name}.{index}" }
+
+pub type Ledger {
+  pub readonly database: u64,  // chosen at random, to tell this database's files from another's
+  pub readonly tables: Map<Text, Table> = Map(),
+  pub readonly files: List<FileHistory> = [],
+  pub readonly next_transaction: Size = 1,
+}
+
+pub Ledger is Bytes { is_saved = true }
+
+pub fn Ledger.new(database: u64) -> Ledger { Ledger { database } }
+
+fn FileHistory.add(edit self, position: Position, change: Change) {
+  @latest = Version { position, digest: change.digest }
+  number = change.transaction.number
+  edit unfinished = @unfinished.get_or_insert(number, Unfinished {
+    name: change.transaction.name,
+    count: 0,
+    first: position,
+    latest: position,
+  })
+
+  match (change.purpose, change.previous) {
+    (:work(_), _) => (unfinished.count, unfinished.latest) = (unfinished.count + 1, position)
+    (:undo, some(next)) => (unfinished.count, unfinished.latest) = (unfinished.count - 1, next)
+    (:undo, none) => _ = @unfinished.swap_remove(number)
+  }
+}
+
+// Takes in the record that's at this position. A running database and recovery both come through
+// here, so they can't disagree about what the log means.
+pub fn Ledger.apply(edit self, position: Position, record: Record) {
+  match record {
+    :created(name, file_count) => {
+      @tables[name] = Table { first_file: @files.size, file_count }
+      for index in 0..file_count { @files.push(FileHistory { name: file_name(name, index) }) }
+    }
+    :changed(change) => {
+      @files[change.file].add(position, change)
+      @next_transaction = max(@next_transaction, change.transaction.number + 1)
+    }
+    :committed(number) => for edit file in @files { _ = file.unfinished.swap_remove(number) }
+  }
+}
+
+// Decodes the record that's at this position in the log.
+pub fn decode(position: Position, encoded: [u8]) -> Record {
+  bytes.try_decode<Record>(encoded) else fail log.Damaged { position }
+}
