@@ -46,7 +46,7 @@ pub fn Segments.read<E>(
   self,
   from: Position,
   last: Position,
-  visit: fn(Position, [u8]) -> Bool fails E,
+  visit: fn(Position, [u8]) -> Bool fails E | Damaged,
 ) {
   var position = from
   while position <= last {
