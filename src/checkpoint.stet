@@ -1,0 +1,24 @@
+// A checkpoint saves the ledger, so that opening the database only has to read the log after it.
+import bytes { Bytes }
+import io
+import ./frames
+import ./ledger { Ledger }
+import ./log { Position }
+
+// `known` is what the log before `position` adds up to. All of that log is on the disk.
+pub data Checkpoint { position: Position, known: Ledger }
+Checkpoint is Bytes { is_saved = true }
+
+pub data Damaged {}
+
+Damaged is Shown {
+  fn text(self) -> LogLine { "the log's checkpoint is damaged" }
+}
+
+pub fn save(path: Path, saved: Checkpoint) { io.save(path, frames.wrap(bytes.encode(saved))) }
+
+pub fn load(path: Path) -> Checkpoint {
+  contents = io.read(path)
+  frame = frames.read(contents) else fail Damaged {}
+  bytes.try_decode<Checkpoint>(frame.body) else fail Damaged {}
+}

@@ -1,0 +1,203 @@
+// An open database. Opening one recovers as much as the page files that are present allow:
+//
+// 1. Read the log after the checkpoint, to learn what every file should hold.
+// 2. Redo the changes that each present file lacks.
+// 3. Undo the unfinished changes in those files. The ledger remembers the rest for a later run.
+//
+// After any failure but a Refusal, drop the database without closing it, as a crash would.
+part transactions
+
+import bytes
+import io
+import system
+import ./availability { Slot }
+import ./checkpoint { Checkpoint }
+import ./ledger { Change, FileCount, FileNumber, Ledger, Purpose, Record, Table, TableName }
+import ./ledger { Transaction }
+import ./log { Position }
+import ./page_file { Identity, PageFile }
+import ./redo
+import ./refusal { Refusal }
+import ./version { Version }
+import ./pages
+
+// Both are in bytes of log. `flush_size` bounds the memory for edits, and the work after a crash.
+pub data Tuning { segment_size: Size = 4 << 20, flush_size: Size = 32 << 20 }
+
+pub type Database {
+  pub readonly folder: Path,
+  pub readonly known: Ledger,
+  pub readonly slots: List<Slot> = [],  // one for each of the ledger's files
+  pub readonly writer: log.Writer,
+  tuning: Tuning,
+  checkpointed: Position,
+  running: Set<Size> = Set(),
+  next_transaction: Size,
+  lock: io.Lock,
+}
+
+fn log_folder(folder: Path) -> Path { "{folder}/log" }
+fn checkpoint_path(folder: Path) -> Path { "{folder}/log/checkpoint" }
+fn pages_folder(folder: Path) -> Path { "{folder}/pages" }
+pub fn file_path(folder: Path, name: Str) -> Path { "{folder}/pages/{name}" }
+
+pub fn create(folder: Path) {
+  io.make_folders(log_folder(folder))
+  io.make_folders(pages_folder(folder))
+  _lock = io.lock("{folder}/")
+
+  database = Random.bytes(8).le64(0) else panic("eight bytes were asked for")
+  if io.exists(checkpoint_path(folder))
+      or not log.Segments.find(log_folder(folder), database).starts.is_empty()
+      or not io.list_names(pages_folder(folder)).is_empty() {
+    fail Refusal.folder_in_use
+  }
+
+  checkpoint.save(checkpoint_path(folder), Checkpoint { position: 0, known: Ledger(database) })
+}
+
+// Waits until no other run has the database open.
+pub fn open(folder: Path, tuning: Tuning = Tuning {}) -> Database {
+  if not io.exists(checkpoint_path(folder)) { fail Refusal.no_database }
+  lock = io.lock("{folder}/")
+  saved = checkpoint.load(checkpoint_path(folder))
+  writer = log.open(log_folder(folder), saved.known.database, saved.position, tuning.segment_size)
+
+  var known = copy saved.known
+  if writer.end > saved.position {
+    writer.segments.read(saved.position, writer.end - 1, (position, encoded) => {
+      known.apply(position, ledger.decode(position, encoded))
+      true
+    })
+  }
+
+  next_transaction = known.next_transaction
+  var db = Database {
+    folder,
+    known,
+    writer,
+    tuning,
+    checkpointed: saved.position,
+    next_transaction,
+    lock,
+  }
+
+  db.find_and_redo_files(saved)
+  for file in 0..db.slots.size {
+    for number in db.known.files[file].unfinished.keys() { db.undo(file, number) }
+  }
+
+  db
+}
+
+pub fn Database.identity(self, name: Str) -> Identity {
+  Identity { database: @known.database, name }
+}
+
+// Files that go on from the same place share a pass over the log. After a crash, that's all of
+// them.
+fn Database.find_and_redo_files(edit self, saved: Checkpoint) {
+  var by_start = Map<Position, Map<FileNumber, Slot>>()
+  for file, history in @known.files {
+    slot = Slot.find(file_path(@folder, history.name), @identity(history.name))
+    at_checkpoint = saved.known.files.get(file)?.latest else Version.empty()
+    start = if slot is :present(found) and found.version.position < at_checkpoint.position {
+      redo.start_for(@writer.segments, found.version)
+    } else {
+      saved.position
+    }
+
+    by_start.get_or_insert(start, Map()).put(file, slot)
+  }
+
+  @slots = List.filled_by(@known.files.size, _ => Slot.away(:missing))
+  for start, edit group in by_start {
+    redo.catch_up(edit group, @known, @writer.segments, start, @tuning.flush_size)
+    for file, edit slot in group { swap(edit @slots[file], edit slot) }
+  }
+}
+
+fn Database.record(edit self, record: Record) {
+  position = @writer.add(bytes.encode(record))
+  @known.apply(position, record)
+}
+
+// Does some work on a page file. If that fails, its table is blocked and the others go on.
+fn Database.attempt<T: Owned>(
+  edit self,
+  file: FileNumber,
+  work: fn(edit PageFile) -> T fails page_file.Incomplete | pages.Damaged | io.Error,
+) -> T? {
+  if @slots[file] is :away(_) { return none }
+  result = @slots[file].attempt(work)
+  if @slots[file] is :away(trouble) {
+    Log.line(system.unquoted_line("{@known.files[file].name} {trouble.explain()}"))
+  }
+
+  result
+}
+
+fn Database.has_edits(self, file: FileNumber) -> Bool {
+  @slots[file] is :present(found) and found.has_edits()
+}
+
+// Saves every edit to the page files, even of transactions that are still running.
+pub fn Database.save_checkpoint(edit self) {
+  @writer.sync()
+  for file in 0..@slots.size { _ = @attempt(file, (edit found) => found.flush()) }
+  checkpoint.save(checkpoint_path(@folder), Checkpoint { position: @writer.end, known: @known })
+  @checkpointed = @writer.end
+}
+
+// Leaves nothing for the next run to redo.
+pub fn Database.close(take self) {
+  if @writer.end > @checkpointed
+      or @slots.any(slot => slot is :present(file) and file.has_edits()) {
+    @save_checkpoint()
+  }
+}
+
+pub fn Database.create_table(edit self, name: TableName, file_count: FileCount) {
+  if @known.tables.has(name) { fail Refusal.table_exists(name) }
+
+  // An empty file may be left from an earlier try. Any other is from a log that went further.
+  names = List.filled_by(file_count, index => ledger.file_name(name, index))
+  for each in names {
+    match Slot.find(file_path(@folder, each), @identity(each)) {
+      :away(:missing) => {}
+      :present(file) if file.version == Version.empty() => {}
+      else => fail Refusal.in_the_way(each)
+    }
+  }
+
+  io.make_folders(pages_folder(@folder))
+  for each in names {
+    @slots.push(:present(page_file.create(file_path(@folder, each), @identity(each))))
+  }
+
+  @record(:created(name, file_count))
+  @writer.sync()
+}
+
+fn Database.blocked(self, name: Str) -> Refusal {
+  wanted = @known.tables[name]
+  var reasons = List<Text>()
+  for file in wanted.first_file..wanted.end_file() {
+    if @slots[file] is :away(trouble) {
+      reasons.push("{@known.files[file].name} {trouble.explain()}")
+    }
+  }
+
+  :blocked(name, reasons)
+}
+
+pub fn Database.is_open(self, wanted: Table) -> Bool {
+  availability.is_open(wanted, @known, @slots, @running)
+}
+
+// Every read and write of rows starts here.
+fn Database.open_table(self, name: Str) -> Table {
+  wanted = @known.tables.get(name) else fail Refusal.no_such_table(name)
+  if not @is_open(wanted) { fail @blocked(name) }
+  wanted
+}

@@ -1,0 +1,79 @@
+import io
+import system { FakeDisk }
+
+with Fs, Disk, FileInfo, FileControl = FakeDisk.new()
+
+// With a flush_size of 1, every change reaches its page file before it's committed.
+fn with_tables(flush_size: Size = 1000) -> Database {
+  create("db")
+  var db = open("db", Tuning { flush_size })
+  db.create_table("stock", 1)
+  db.create_table("archive", 1)
+  db.set_both("committed", commits: true)
+  db
+}
+
+fn Database.set_both(edit self, value: Str, commits: Bool) {
+  transaction = @begin("order")
+  for name in ["stock", "archive", "stock"] { @set(transaction, name, "gauze", value) }
+  if commits { @commit(transaction) }
+}
+
+fn Database.gauze(edit self, name: Str) -> Text? {
+  transaction = @begin("look")
+  value = @get(transaction, name, "gauze")
+  @commit(transaction)
+  value
+}
+
+fn crash(take db: Database) -> Database {
+  _ = take db
+  Disk.restart(each(0..3))
+  open("db")
+}
+
+test "a crash keeps what was committed, and undoes the rest" {
+  var db = with_tables(flush_size: each(1, 1000))
+  db.set_both("unfinished", commits: false)
+  db = crash(db)
+  expect db.gauze("stock") == "committed" and db.gauze("archive") == "committed"
+}
+
+test "a rollback puts back changed, deleted and new rows" {
+  var db = with_tables(flush_size: each(1, 1000))
+  transaction = db.begin("order")
+  db.set(transaction, "stock", "gauze", "changed")
+  db.set(transaction, "archive", "gauze", none)
+  db.set(transaction, "stock", "tape", "new")
+  expect db.get(transaction, "archive", "gauze") is none
+  db.roll_back(transaction)
+
+  expect db.gauze("stock") == "committed" and db.gauze("archive") == "committed"
+  look = db.begin("look")
+  expect db.get(look, "stock", "tape") is none
+}
+
+test "a missing file's undo waits for it, and leaves later work alone" {
+  var db = with_tables(flush_size: 1)
+  db.set_both("unfinished", commits: false)
+  io.rename("db/pages/archive.0", "elsewhere")
+  db = crash(db)
+  expect db.gauze("stock") == "committed"
+  expect db.gauze("archive") fails Refusal.blocked("archive", ["archive.0 is missing"])
+
+  transaction = db.begin("order")
+  db.set(transaction, "stock", "gauze", "later")
+  db.commit(transaction)
+  db.close()
+
+  io.rename("elsewhere", "db/pages/archive.0")
+  db = open("db")
+  expect db.gauze("stock") == "later" and db.gauze("archive") == "committed"
+}
+
+test "a table isn't created over a file with rows" {
+  var db = with_tables(flush_size: 1)
+  io.copy_file("db/pages/stock.0", "db/pages/ward.1")
+  expect db.create_table("ward", 2) fails Refusal.in_the_way("ward.1")
+  expect db.create_table("stock", 1) fails Refusal.table_exists("stock")
+}

@@ -1,0 +1,20 @@
+// The ways that the database turns down a request. It's still sound after any of them.
+
+pub type Refusal =
+  | no_database
+  | folder_in_use
+  | no_such_table(name: Text)
+  | table_exists(name: Text)
+  | in_the_way(file: Text)
+  | blocked(name: Text, reasons: List<Text>)
+
+pub fn Refusal.message(self) -> Text {
+  match self {
+    :no_database => "there's no database in that folder: it has no log/checkpoint"
+    :folder_in_use => "that folder already has a database, or files of one"
+    :no_such_table(name) => "there's no table {name}"
+    :table_exists(name) => "table {name} already exists"
+    :in_the_way(file) => "{file} may hold rows that exist nowhere else, so move it away first"
+    :blocked(name, reasons) => "table {name} is blocked: {reasons.join("; ")}"
+  }
+}

@@ -1,0 +1,91 @@
+// Reading and changing rows, and ending a transaction.
+part of database
+
+pub fn Database.begin(edit self, name: Str) -> Transaction {
+  number = @next_transaction
+  @next_transaction += 1
+  @running.add(number)
+  Transaction { number, name }
+}
+
+fn Database.read_row(edit self, name: Str, file: FileNumber, key: Str) -> Text? {
+  @attempt(file, (edit found) => found.get(key)) else fail @blocked(name)
+}
+
+pub fn Database.get(edit self, transaction: Transaction, name: Str, key: Str) -> Text? {
+  require @running.has(transaction.number)
+
+  @read_row(name, @open_table(name).file_for(key), key)
+}
+
+// A value of none deletes the row.
+pub fn Database.set(edit self, transaction: Transaction, name: Str, key: Str, value: Text?) {
+  require @running.has(transaction.number)
+
+  file = @open_table(name).file_for(key)
+  before = @read_row(name, file, key)
+  previous = @known.files[file].unfinished.get(transaction.number)?.latest
+  @change_row(file, key, value, transaction, :work(before), previous)
+}
+
+fn Database.change_row(
+  edit self,
+  file: FileNumber,
+  key: Str,
+  value: Text?,
+  transaction: Transaction,
+  purpose: Purpose,
+  previous: Position?,
+) {
+  edit slot = @slots[file]
+  if edit slot is :present(found) {
+    found.apply(@writer.end, key, value)
+    digest = found.version.digest
+    @record(:changed(Change { file, key, value, digest, transaction, purpose, previous }))
+  } else {
+    panic("only a file that's present is changed")
+  }
+
+  if @writer.end - @checkpointed >= @tuning.flush_size { @save_checkpoint() }
+}
+
+// The transaction is on the disk when this returns. That only takes the log, so it works even if a
+// file has failed since it was changed.
+pub fn Database.commit(edit self, transaction: Transaction) {
+  require @running.has(transaction.number)
+
+  if @known.files.any(file => file.unfinished.has(transaction.number)) {
+    @record(:committed(transaction.number))
+  }
+
+  @writer.sync()
+  @finish(transaction)
+}
+
+// Undoes the transaction in the files that are present. In the others, it's remembered.
+pub fn Database.roll_back(edit self, transaction: Transaction) {
+  require @running.has(transaction.number)
+
+  @finish(transaction)
+  for file in 0..@slots.size { @undo(file, transaction.number) }
+}
+
+fn Database.finish(edit self, transaction: Transaction) {
+  _ = @running.swap_remove(transaction.number)
+}
+
+// Undoes a transaction's changes to one file, latest first, for as long as the file is present.
+// Each step is logged, so a run that's killed here leaves the next only the steps that remain.
+fn Database.undo(edit self, file: FileNumber, number: Size) {
+  while @slots[file] is :present(_) {
+    position = @known.files[file].unfinished.get(number)?.latest else return
+    record = ledger.decode(position, @writer.record_at(position)) catch log.Damaged(_) {
+      @slots[file] = :away(:log_damaged(position))
+      return
+    }
+
+    :changed(change) = record else panic("a chain has only changes")
+    :work(before) = change.purpose else panic("an undo is never in a chain")
+    @change_row(file, change.key, before, change.transaction, :undo, change.previous)
+  }
+}
