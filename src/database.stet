@@ -14,10 +14,12 @@ import ./availability { Slot }
 import ./checkpoint { Checkpoint }
 import ./ledger { Change, FileCount, FileNumber, Ledger, Purpose, Record, Table, TableName }
 import ./ledger { Transaction }
+import ./locks { Locks }
 import ./log { Position }
 import ./page_file { Identity, PageFile }
 import ./redo
 import ./refusal { Refusal }
+import ./tree { Row }
 import ./version { Version }
 import ./pages
 
@@ -32,8 +34,9 @@ pub type Database {
   tuning: Tuning,
   checkpointed: Position,
   running: Set<Size> = Set(),
+  locks: Locks = Locks(),
   next_transaction: Size,
-  lock: io.Lock,
+  folder_lock: io.Lock,
 }
 
 fn log_folder(folder: Path) -> Path { "{folder}/log" }
@@ -59,7 +62,7 @@ pub fn create(folder: Path) {
 // Waits until no other run has the database open.
 pub fn open(folder: Path, tuning: Tuning = Tuning {}) -> Database {
   if not io.exists(checkpoint_path(folder)) { fail Refusal.no_database }
-  lock = io.lock("{folder}/")
+  folder_lock = io.lock("{folder}/")
   saved = checkpoint.load(checkpoint_path(folder))
   writer = log.open(log_folder(folder), saved.known.database, saved.position, tuning.segment_size)
 
@@ -79,7 +82,7 @@ pub fn open(folder: Path, tuning: Tuning = Tuning {}) -> Database {
     tuning,
     checkpointed: saved.position,
     next_transaction,
-    lock,
+    folder_lock,
   }
 
   db.find_and_redo_files(saved)

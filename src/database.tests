@@ -77,3 +77,26 @@ test "a table isn't created over a file with rows" {
   expect db.create_table("ward", 2) fails Refusal.in_the_way("ward.1")
   expect db.create_table("stock", 1) fails Refusal.table_exists("stock")
 }
+
+test "a scan merges a table's files in order, with the transaction's own changes" {
+  var db = with_tables()
+  db.create_table("ward", 3)
+  transaction = db.begin("order")
+  keys = List.filled_by(500, number => "key {number}")
+  for key in keys { db.set(transaction, "ward", key, "value of {key}") }
+
+  var rows = List<Row>()
+  db.scan(transaction, "ward", row => rows.push(row))
+  expect rows == keys.sorted().map(key => Row { key, value: "value of {key}" })
+}
+
+test "nobody sees or overwrites a change until it's committed" {
+  var db = with_tables()
+  (ann, bo) = (db.begin("ann"), db.begin("bo"))
+  db.set(ann, "stock", "gauze", "ann's")
+  expect db.get(bo, "stock", "gauze") fails Refusal.locked("ann")
+  expect db.set(bo, "stock", "gauze", none) fails Refusal.locked("ann")
+  expect db.scan(bo, "stock", _ => {}) fails Refusal.locked("ann")
+  db.commit(ann)
+  expect db.get(bo, "stock", "gauze") == "ann's"
+}

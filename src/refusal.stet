@@ -7,6 +7,7 @@ pub type Refusal =
   | table_exists(name: Text)
   | in_the_way(file: Text)
   | blocked(name: Text, reasons: List<Text>)
+  | locked(holder: Text)
 
 pub fn Refusal.message(self) -> Text {
   match self {
@@ -16,5 +17,6 @@ pub fn Refusal.message(self) -> Text {
     :table_exists(name) => "table {name} already exists"
     :in_the_way(file) => "{file} may hold rows that exist nowhere else, so move it away first"
     :blocked(name, reasons) => "table {name} is blocked: {reasons.join("; ")}"
+    :locked(holder) => "that's locked by transaction {holder}"
   }
 }

@@ -15,7 +15,51 @@ fn Database.read_row(edit self, name: Str, file: FileNumber, key: Str) -> Text? 
 pub fn Database.get(edit self, transaction: Transaction, name: Str, key: Str) -> Text? {
   require @running.has(transaction.number)
 
-  @read_row(name, @open_table(name).file_for(key), key)
+  file = @open_table(name).file_for(key)
+  @locks.acquire(transaction, :read_row(name, key))
+  @read_row(name, file, key)
+}
+
+// Passes on a table's rows in order of their keys, by merging those of its files.
+pub fn Database.scan<E>(
+  edit self,
+  transaction: Transaction,
+  name: Str,
+  visit: fn(Row) fails E | Refusal | io.Error,
+) {
+  require @running.has(transaction.number)
+
+  wanted = @open_table(name)
+  @locks.acquire(transaction, :scan(name))
+  files = List.filled_by(wanted.file_count, index => wanted.first_file + index)
+  if files.any(file => @has_edits(file)) { @save_checkpoint() }
+
+  var heads = Heap<Head>()
+  for file in files {
+    cursor = @attempt(file, (edit found) => found.cursor()) else fail @blocked(name)
+    @push_next(edit heads, name, file, cursor)
+  }
+
+  while heads.pop(comes_before) is some(head) {
+    visit(head.row)
+    @push_next(edit heads, name, head.file, take head.cursor)
+  }
+}
+
+// A file's next row in a scan.
+data Head { row: Row, file: FileNumber, cursor: tree.Cursor }
+
+fn comes_before(a: Head, b: Head) -> Bool { a.row.key < b.row.key }
+
+fn Database.push_next(
+  edit self,
+  edit heads: Heap<Head>,
+  name: Str,
+  file: FileNumber,
+  take cursor: tree.Cursor,
+) {
+  next = @attempt(file, (edit _) => cursor.next_row()) else fail @blocked(name)
+  if next is some(row) { heads.push(Head { row, file, cursor }, comes_before) }
 }
 
 // A value of none deletes the row.
@@ -23,6 +67,7 @@ pub fn Database.set(edit self, transaction: Transaction, name: Str, key: Str, va
   require @running.has(transaction.number)
 
   file = @open_table(name).file_for(key)
+  @locks.acquire(transaction, :write_row(name, key))
   before = @read_row(name, file, key)
   previous = @known.files[file].unfinished.get(transaction.number)?.latest
   @change_row(file, key, value, transaction, :work(before), previous)
@@ -72,6 +117,7 @@ pub fn Database.roll_back(edit self, transaction: Transaction) {
 
 fn Database.finish(edit self, transaction: Transaction) {
   _ = @running.swap_remove(transaction.number)
+  @locks.release(transaction)
 }
 
 // Undoes a transaction's changes to one file, latest first, for as long as the file is present.
