@@ -160,6 +160,9 @@ pub fn Database.close(take self) {
   }
 }
 
+// Stops as a crash would just after the log was synced, for a recovery drill.
+pub fn Database.halt(take self) { @writer.sync() }
+
 pub fn Database.create_table(edit self, name: TableName, file_count: FileCount) {
   if @known.tables.has(name) { fail Refusal.table_exists(name) }
 

@@ -8,6 +8,11 @@ pub type Refusal =
   | in_the_way(file: Text)
   | blocked(name: Text, reasons: List<Text>)
   | locked(holder: Text)
+  | not_utf8
+  | not_understood
+  | not_begun(transaction: Text)
+  | already_begun(transaction: Text)
+  | not_ended(transaction: Text)
 
 pub fn Refusal.message(self) -> Text {
   match self {
@@ -18,5 +23,10 @@ pub fn Refusal.message(self) -> Text {
     :in_the_way(file) => "{file} may hold rows that exist nowhere else, so move it away first"
     :blocked(name, reasons) => "table {name} is blocked: {reasons.join("; ")}"
     :locked(holder) => "that's locked by transaction {holder}"
+    :not_utf8 => "that isn't UTF-8"
+    :not_understood => "that isn't a statement"
+    :not_begun(transaction) => "transaction {transaction} isn't running"
+    :already_begun(transaction) => "transaction {transaction} is already running"
+    :not_ended(transaction) => "the script didn't end transaction {transaction}"
   }
 }

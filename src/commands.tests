@@ -1,0 +1,40 @@
+// Helpers for the tests that run the real main on a simulated machine.
+import server/scenarios { CommandResult, run_command }
+
+// Runs a command that has to succeed, and returns what it prints.
+pub fn ok(arguments: Str, input: Str = "") -> Text {
+  outcome = run_command(arguments, input: input)
+  expect (outcome.exit_code, outcome.stderr) == (0, "")
+  outcome.stdout
+}
+
+pub fn refused(message: Str, exit_code: Int = 1, stdout: Str = "") -> CommandResult {
+  CommandResult { exit_code, stdout, stderr: "reopen: {message}\n" }
+}
+
+// Makes the database "db". In archive, the key "2019" goes in file 0 and "2020" in file 1.
+pub fn create_tables() {
+  _ = ok("init db")
+  _ = ok("create db supplies")
+  _ = ok("create db archive --files 2")
+  _ = ok(
+    "run db",
+    """
+      begin load
+      load: put supplies gauze 40
+      load: put archive 2019 old scans
+      load: put archive 2020 new scans
+      commit load
+      """,
+  )
+}
+
+pub const transfer = """
+  begin transfer
+  transfer: put supplies gauze 0
+  transfer: delete archive 2019
+  transfer: put archive 2020 overwritten
+
+  """
+
+pub const reads: List<Text> = ["scan db supplies", "scan db archive"]

@@ -1,0 +1,107 @@
+// Runs a script against a database. The first line that's refused ends it, since the lines after
+// might otherwise commit a transaction with a part left out.
+import io
+import ./database { Database }
+import ./ledger { Transaction }
+import ./refusal { Refusal }
+import ./statement { Action, Statement }
+import ./tree { Row }
+
+pub data RefusedLine { number: Int, refusal: Refusal }
+
+type Session { db: Database, transactions: Map<Text, Transaction> = Map() }
+
+pub fn print_row(row: Row) { Console.print("{row.key} = {row.value}") }
+
+fn Session.perform(edit self, transaction: Transaction, action: Action) {
+  match action {
+    :set(name, key, value) => @db.set(transaction, name, key, value)
+    :get(name, key) => if @db.get(transaction, name, key) is some(value) {
+      print_row(Row { key, value })
+    } else {
+      Console.print("{key} not found")
+    }
+    :scan(name) => {
+      var count = 0
+      @db.scan(transaction, name, row => {
+        print_row(row)
+        count += 1
+      })
+
+      Console.print(count.with_noun("row", "rows"))
+    }
+  }
+}
+
+fn Session.perform_alone(edit self, action: Action) {
+  transaction = @db.begin("unnamed")
+  @perform(transaction, action) catch Refusal(refusal) {
+    @db.roll_back(transaction)
+    fail refusal
+  }
+
+  @db.commit(transaction)
+  if action is :set(_, _, _) { Console.print("committed") }
+}
+
+fn Session.end(edit self, name: Str) -> Transaction {
+  @transactions.swap_remove(name) else fail Refusal.not_begun(name)
+}
+
+fn Session.roll_back(edit self, name: Str) {
+  transaction = @end(name)
+  @db.roll_back(transaction)
+  Console.print("rolled back {name}")
+}
+
+// Returns false if the script is to halt.
+fn Session.run_line(edit self, line: [u8]) -> Bool {
+  text = line.utf8() else fail Refusal.not_utf8
+  match statement.parse(text) else fail Refusal.not_understood {
+    :nothing => {}
+    :begin(name) => {
+      if @transactions.has(name) { fail Refusal.already_begun(name) }
+      @transactions[name] = @db.begin(name)
+    }
+    :commit(name) => {
+      transaction = @end(name)
+      @db.commit(transaction)
+      Console.print("committed {name}")
+    }
+    :roll_back(name) => @roll_back(name)
+    :checkpoint => @db.save_checkpoint()
+    :halt => return false
+    :act(none, action) => @perform_alone(action)
+    :act(some(name), action) => {
+      transaction = @transactions.get(name) else fail Refusal.not_begun(name)
+      @perform(transaction, action)
+    }
+  }
+
+  true
+}
+
+fn Session.close(take self) {
+  for name in @transactions.keys().sorted() { @roll_back(name) }
+  (take @db).close()
+}
+
+pub fn run(folder: Path, take input: io.Reader) {
+  var session = Session { db: database.open(folder) }, number = 0
+  while input.read_line() is some(line) {
+    number += 1
+    goes_on = session.run_line(line) catch Refusal(refusal) {
+      session.close()
+      fail RefusedLine { number, refusal }
+    }
+
+    if not goes_on {
+      (take session.db).halt()
+      return
+    }
+  }
+
+  left_open = session.transactions.keys().min()
+  session.close()
+  if left_open is some(name) { fail Refusal.not_ended(name) }
+}
