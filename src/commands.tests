@@ -1,5 +1,5 @@
 // Helpers for the tests that run the real main on a simulated machine.
-import server/scenarios { CommandResult, run_command }
+import server/scenarios { CommandResult, read_file_bytes, remove_file, run_command, write_file }
 
 // Runs a command that has to succeed, and returns what it prints.
 pub fn ok(arguments: Str, input: Str = "") -> Text {
@@ -38,3 +38,18 @@ pub const transfer = """
   """
 
 pub const reads: List<Text> = ["scan db supplies", "scan db archive"]
+
+// Removes a file, and returns what it held.
+pub fn take_file(path: Str) -> List<u8> {
+  contents = read_file_bytes(path) else panic("there's no {path}")
+  remove_file(path)
+  contents
+}
+
+// Flips a bit where the file has this text.
+pub fn damage(path: Str, text: Str) {
+  var contents = take_file(path)
+  at = contents.find_bytes(text) else panic("{path} doesn't have {text}")
+  contents[at] ^= 1
+  write_file(path, contents)
+}

@@ -44,6 +44,9 @@ fn checkpoint_path(folder: Path) -> Path { "{folder}/log/checkpoint" }
 fn pages_folder(folder: Path) -> Path { "{folder}/pages" }
 pub fn file_path(folder: Path, name: Str) -> Path { "{folder}/pages/{name}" }
 
+// A file in which a bad page was found is kept under this name, so that later runs know it too.
+pub fn damaged_path(folder: Path, name: Str) -> Path { "{folder}/pages/{name}.damaged" }
+
 pub fn create(folder: Path) {
   io.make_folders(log_folder(folder))
   io.make_folders(pages_folder(folder))
@@ -97,12 +100,19 @@ pub fn Database.identity(self, name: Str) -> Identity {
   Identity { database: @known.database, name }
 }
 
+fn Database.find_file(self, name: Str) -> Slot {
+  slot = Slot.find(file_path(@folder, name), @identity(name))
+  if slot is :away(:missing) and io.exists(damaged_path(@folder, name)) { return :away(:damaged) }
+
+  slot
+}
+
 // Files that go on from the same place share a pass over the log. After a crash, that's all of
 // them.
 fn Database.find_and_redo_files(edit self, saved: Checkpoint) {
   var by_start = Map<Position, Map<FileNumber, Slot>>()
   for file, history in @known.files {
-    slot = Slot.find(file_path(@folder, history.name), @identity(history.name))
+    slot = @find_file(history.name)
     at_checkpoint = saved.known.files.get(file)?.latest else Version.empty()
     start = if slot is :present(found) and found.version.position < at_checkpoint.position {
       redo.start_for(@writer.segments, found.version)
@@ -134,7 +144,11 @@ fn Database.attempt<T: Owned>(
   if @slots[file] is :away(_) { return none }
   result = @slots[file].attempt(work)
   if @slots[file] is :away(trouble) {
-    Log.line(system.unquoted_line("{@known.files[file].name} {trouble.explain()}"))
+    name = @known.files[file].name
+    io.print_error("{name} {trouble.explain()}")
+    if trouble is :damaged {
+      io.rename(file_path(@folder, name), damaged_path(@folder, name))
+    }
   }
 
   result

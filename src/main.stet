@@ -7,6 +7,7 @@ import ./database
 import ./ledger { FileCount, TableName }
 import ./log
 import ./refusal { Refusal }
+import ./report
 import ./session
 
 // A database that opens with only some of its files, and lets the others catch up later.
@@ -15,6 +16,7 @@ type Command =
   | create(db: cli.File, name: TableName, Layout)  // add a table
   | run(db: cli.File, script: cli.File?)           // run a script, or standard input
   | scan(db: cli.File, name: Text)                 // print a table's rows
+  | status(db: cli.File)                           // say which tables are blocked, and why
 
 Command is cli.Cli
 
@@ -43,6 +45,7 @@ fn perform(command: Command) {
       transaction = db.begin("scan")
       db.scan(transaction, name, session.print_row)
     })
+    :status(folder) => with_database(folder.path(), (edit db) => report.print_status(db))
   }
 }
 
@@ -50,13 +53,13 @@ const refused_code: u8 = 1
 const storage_failed_code: u8 = 3
 const blocked_code: u8 = 4  // The same request may work once more files are back.
 
-fn report(code: u8, message: Str) -> u8 {
+fn complain(code: u8, message: Str) -> u8 {
   io.report(code, "reopen: {system.unquoted_line(message)}")
 }
 
 fn report_refusal(refusal: Refusal, place: Str) -> u8 {
   code = if refusal is :blocked(_, _) { blocked_code } else { refused_code }
-  report(code, "{place}{refusal.message()}")
+  complain(code, "{place}{refusal.message()}")
 }
 
 fn main() -> u8 {
@@ -65,9 +68,9 @@ fn main() -> u8 {
     return match e {
       Refusal(refusal) => report_refusal(refusal, "")
       session.RefusedLine(line) => report_refusal(line.refusal, "line {line.number}: ")
-      io.Error(error) => report(storage_failed_code, error.unquoted())
-      log.Damaged(damage) => report(storage_failed_code, "{damage}")
-      checkpoint.Damaged(damage) => report(storage_failed_code, "{damage}")
+      io.Error(error) => complain(storage_failed_code, error.unquoted())
+      log.Damaged(damage) => complain(storage_failed_code, "{damage}")
+      checkpoint.Damaged(damage) => complain(storage_failed_code, "{damage}")
     }
   }
 
