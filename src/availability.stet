@@ -28,6 +28,9 @@ pub fn Trouble.explain(self) -> Text {
   }
 }
 
+// Any other file may hold rows that the log doesn't, so it's left for a person to move.
+pub fn Trouble.may_replace(self) -> Bool { self is :missing | :incomplete | :damaged }
+
 // The place of one page file in an open database.
 pub type Slot = present(PageFile) | away(Trouble)
 

@@ -41,16 +41,20 @@ pub type Record =
   | created(name: TableName, file_count: FileCount)
   | changed(Change)
   | committed(transaction: Size)
+  | backed_up(file: FileNumber)
 
 pub Record is Bytes { is_saved = true }
 
 // The changes of one transaction to one file that are neither committed nor undone.
 pub data Unfinished { name: Text, count: Int, first: Position, latest: Position }
 
-// `unfinished` is by the number of the transaction.
+// `unfinished` is by the number of the transaction. A file that has never been backed up counts as
+// having an empty backup, since the log alone can rebuild it.
 pub data FileHistory {
   name: Text,
   latest: Version = Version.empty(),
+  backed_up: Version = Version.empty(),
+  first_since_backup: Position? = none,
   unfinished: Map<Size, Unfinished> = Map(),
 }
 
@@ -80,6 +84,8 @@ pub fn Ledger.new(database: u64) -> Ledger { Ledger { database } }
 
 fn FileHistory.add(edit self, position: Position, change: Change) {
   @latest = Version { position, digest: change.digest }
+  if @first_since_backup is none { @first_since_backup = position }
+
   number = change.transaction.number
   edit unfinished = @unfinished.get_or_insert(number, Unfinished {
     name: change.transaction.name,
@@ -108,6 +114,10 @@ pub fn Ledger.apply(edit self, position: Position, record: Record) {
       @next_transaction = max(@next_transaction, change.transaction.number + 1)
     }
     :committed(number) => for edit file in @files { _ = file.unfinished.swap_remove(number) }
+    :backed_up(file) => {
+      edit history = @files[file]
+      (history.backed_up, history.first_since_backup) = (history.latest, none)
+    }
   }
 }
 

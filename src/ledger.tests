@@ -40,5 +40,13 @@ test "undoing one file's changes leaves the others remembered" {
   expect ledger.files.map(file => file.latest.position) == [70, 0, 40]
 }
 
+test "a backup of one file moves only that file's starting point" {
+  var ledger = busy_ledger()
+  ledger.apply(60, :backed_up(0))
+  expect ledger.files.map(file => file.first_since_backup) == [none, none, 30]
+  ledger.apply(70, change(0, 3, :work("1"), none))
+  expect ledger.files[0].first_since_backup == 70 and ledger.files[0].backed_up.position == 50
+}
+
 expect ["stock", "ward_7"].all(is_table_name)
 expect not ["", "Stock", "a.0", "../a", "a b"].any(is_table_name)

@@ -17,6 +17,7 @@ type Command =
   | run(db: cli.File, script: cli.File?)           // run a script, or standard input
   | scan(db: cli.File, name: Text)                 // print a table's rows
   | status(db: cli.File)                           // say which tables are blocked, and why
+  | backup(db: cli.File, to: cli.File)             // copy the page files to the folder TO
 
 Command is cli.Cli
 
@@ -46,6 +47,9 @@ fn perform(command: Command) {
       db.scan(transaction, name, session.print_row)
     })
     :status(folder) => with_database(folder.path(), (edit db) => report.print_status(db))
+    :backup(folder, to) => with_database(folder.path(), (edit db) => {
+      db.back_up(to.path(), name => Console.print("backed up {name}"))
+    })
   }
 }
 
@@ -58,7 +62,7 @@ fn complain(code: u8, message: Str) -> u8 {
 }
 
 fn report_refusal(refusal: Refusal, place: Str) -> u8 {
-  code = if refusal is :blocked(_, _) { blocked_code } else { refused_code }
+  code = if refusal is :blocked(_, _) | :left_out(_) { blocked_code } else { refused_code }
   complain(code, "{place}{refusal.message()}")
 }
 

@@ -111,7 +111,7 @@ pub fn PageFile.flush(edit self) {
   (@header, @edits, @cache) = (header, Map(), tree.Cache())
 }
 
-// Copies the file to a path that's free, and checks every page that's in use in the copy.
+// Copies the file to a path that's free, and checks the copy.
 pub fn PageFile.copy_to(self, path: Path) -> PageFile {
   require not @has_edits()
 
@@ -121,9 +121,14 @@ pub fn PageFile.copy_to(self, path: Path) -> PageFile {
   io.open(@path).read_with(at: 2 * page_size, max_bytes: rest, piece => file.add(piece))
   file.sync()
 
-  copied = open(path)
-  if @header.space.free_list is some(link) { _ = pages.read(io.open(path), link) }
-  var rows = copied.cursor()
-  while rows.next_row() is not none {}
+  copied = open(path) catch Incomplete(_) { fail Damaged {} }
+  copied.check()
   copied
+}
+
+// Reads every page that's in use, and fails if one is damaged.
+pub fn PageFile.check(self) {
+  if @header.space.free_list is some(link) { _ = pages.read(io.open(@path), link) }
+  var rows = tree.Cursor(@path, @header.root)
+  while rows.next_row() is not none {}
 }

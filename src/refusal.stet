@@ -8,6 +8,8 @@ pub type Refusal =
   | in_the_way(file: Text)
   | blocked(name: Text, reasons: List<Text>)
   | locked(holder: Text)
+  | backup_inside
+  | left_out(files: List<Text>)
   | not_utf8
   | not_understood
   | not_begun(transaction: Text)
@@ -23,6 +25,8 @@ pub fn Refusal.message(self) -> Text {
     :in_the_way(file) => "{file} may hold rows that exist nowhere else, so move it away first"
     :blocked(name, reasons) => "table {name} is blocked: {reasons.join("; ")}"
     :locked(holder) => "that's locked by transaction {holder}"
+    :backup_inside => "a backup can't go in the database's folder"
+    :left_out(files) => "the backup lacks {files.join(", ")}"
     :not_utf8 => "that isn't UTF-8"
     :not_understood => "that isn't a statement"
     :not_begun(transaction) => "transaction {transaction} isn't running"

@@ -1,0 +1,50 @@
+// Backing up. A backup is a folder of page files, each whole at some version of its own.
+part of database
+
+// Copies every file that's present, and passes on its name once the copy is checked and durable.
+pub fn Database.back_up<E>(edit self, to: Path, done: fn(Str) fails E | Refusal | io.Error) {
+  if io.is_within(to, @folder) { fail Refusal.backup_inside }
+  io.make_folders(to)
+  @save_checkpoint()
+
+  var left_out = List<Text>()
+  for file in 0..@slots.size {
+    name = copy @known.files[file].name
+    if @back_up_file(file, name, to) { done(name) } else { left_out.push(name) }
+  }
+
+  // A backup that broke off may well be thrown away, so none of it counts until now.
+  for file in 0..@slots.size {
+    if @slots[file] is :present(_) { @record(:backed_up(file)) }
+  }
+
+  // The log before this point can then be discarded to the byte.
+  @writer.start_segment()
+  if not left_out.is_empty() { fail Refusal.left_out(left_out) }
+}
+
+// Returns false if the file is away.
+fn Database.back_up_file(edit self, file: FileNumber, name: Str, to: Path) -> Bool {
+  // Once the log before this version is gone, the file itself mustn't fall back to an earlier one.
+  _ = @attempt(file, (edit found) => found.settle())
+  :present(source) = @slots[file] else return false
+
+  may_replace = match Slot.find("{to}/{name}", @identity(name)) {
+    :present(earlier) =>
+      earlier.version == source.version or earlier.version.position < source.version.position
+    :away(trouble) => trouble.may_replace()
+  }
+
+  if not may_replace { fail Refusal.in_the_way("the backup's {name}") }
+
+  draft: Path = "{to}/{name}.partial"
+  io.remove(draft)
+  _ = source.copy_to(draft) catch pages.Damaged(_) {
+    io.remove(draft)
+    if @attempt(file, (edit found) => found.check()) is none { return false }
+    fail io.error(draft, :changed)
+  }
+
+  io.rename(draft, "{to}/{name}")
+  true
+}
