@@ -27,7 +27,7 @@ import ./pages
 pub data Tuning { segment_size: Size = 4 << 20, flush_size: Size = 32 << 20 }
 
 pub type Database {
-  pub readonly folder: Path,
+  folder: Path,
   pub readonly known: Ledger,
   pub readonly slots: List<Slot> = [],  // one for each of the ledger's files
   pub readonly writer: log.Writer,
@@ -42,10 +42,10 @@ pub type Database {
 fn log_folder(folder: Path) -> Path { "{folder}/log" }
 fn checkpoint_path(folder: Path) -> Path { "{folder}/log/checkpoint" }
 fn pages_folder(folder: Path) -> Path { "{folder}/pages" }
-pub fn file_path(folder: Path, name: Str) -> Path { "{folder}/pages/{name}" }
+fn file_path(folder: Path, name: Str) -> Path { "{folder}/pages/{name}" }
 
 // A file in which a bad page was found is kept under this name, so that later runs know it too.
-pub fn damaged_path(folder: Path, name: Str) -> Path { "{folder}/pages/{name}.damaged" }
+fn damaged_path(folder: Path, name: Str) -> Path { "{folder}/pages/{name}.damaged" }
 
 pub fn create(folder: Path) {
   io.make_folders(log_folder(folder))
@@ -88,12 +88,25 @@ pub fn open(folder: Path, tuning: Tuning = Tuning {}) -> Database {
     folder_lock,
   }
 
-  db.find_and_redo_files(saved)
-  for file in 0..db.slots.size {
-    for number in db.known.files[file].unfinished.keys() { db.undo(file, number) }
+  db.slots = List.filled_by(db.known.files.size, _ => Slot.away(:missing))
+  db.recover(List.filled_by(db.slots.size, file => file), saved)
+  db
+}
+
+// Closes the database even if the request is refused, to keep the work of recovery.
+pub fn with_open<T: Owned, E>(
+  folder: Path,
+  tuning: Tuning,
+  work: fn(edit Database) -> T fails E | Refusal | io.Error,
+) -> T {
+  var db = open(folder, tuning)
+  result = work(edit db) catch Refusal(refusal) {
+    db.close()
+    fail refusal
   }
 
-  db
+  db.close()
+  result
 }
 
 pub fn Database.identity(self, name: Str) -> Identity {
@@ -107,15 +120,16 @@ fn Database.find_file(self, name: Str) -> Slot {
   slot
 }
 
-// Files that go on from the same place share a pass over the log. After a crash, that's all of
-// them.
-fn Database.find_and_redo_files(edit self, saved: Checkpoint) {
+// Looks for these files, redoes what they lack, and undoes what's unfinished in them. Those that
+// go on from the same place share a pass over the log. After a crash, that's all of them.
+fn Database.recover(edit self, files: [FileNumber], saved: Checkpoint) {
   var by_start = Map<Position, Map<FileNumber, Slot>>()
-  for file, history in @known.files {
+  for file in files {
+    history = @known.files[file]
     slot = @find_file(history.name)
     at_checkpoint = saved.known.files.get(file)?.latest else Version.empty()
     start = if slot is :present(found) and found.version.position < at_checkpoint.position {
-      redo.start_for(@writer.segments, found.version)
+      redo.start_for(@writer.segments, history, found.version)
     } else {
       saved.position
     }
@@ -123,11 +137,27 @@ fn Database.find_and_redo_files(edit self, saved: Checkpoint) {
     by_start.get_or_insert(start, Map()).put(file, slot)
   }
 
-  @slots = List.filled_by(@known.files.size, _ => Slot.away(:missing))
   for start, edit group in by_start {
     redo.catch_up(edit group, @known, @writer.segments, start, @tuning.flush_size)
     for file, edit slot in group { swap(edit @slots[file], edit slot) }
   }
+
+  for file in files {
+    for number in @known.files[file].unfinished.keys() { @undo(file, number) }
+  }
+}
+
+// Moves a copy into the place of a file that's away, and recovers it.
+pub fn Database.put_in_place(edit self, file: FileNumber, from: Path) {
+  require @running.is_empty()
+
+  name = copy @known.files[file].name
+  io.make_folders(pages_folder(@folder))
+  io.rename(from, file_path(@folder, name))
+  io.remove(damaged_path(@folder, name))
+
+  @save_checkpoint()
+  @recover([file], Checkpoint { position: @checkpointed, known: @known })
 }
 
 fn Database.record(edit self, record: Record) {

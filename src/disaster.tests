@@ -1,5 +1,5 @@
-import server/scenarios { read_file_bytes, run_command }
-import ./commands { create_tables, damage, ok, refused, take_file }
+import server/scenarios { check_concurrent, read_file_bytes, remove_file, run_command, write_file }
+import ./commands { create_tables, damage, ok, reads, refused, take_file, transfer }
 import ./main
 
 fn with_tables(scene: fn()) {
@@ -39,5 +39,111 @@ test "a good backup isn't replaced by a damaged file, or by another database's" 
     expect read_file_bytes("saved/supplies.0") == good
     expect run_command("backup db db/pages")
       == refused("a backup can't go in the database's folder")
+  })
+}
+
+const files: List<Text> = ["supplies.0", "archive.0", "archive.1"]
+const archive_rows = "2019 = old scans\n2020 = new scans\n2021 = after the backup\n"
+
+// A backup is taken and work goes on. Then every page file is lost in the middle of a transaction.
+fn after_disaster(scene: fn()) {
+  with_tables(() => {
+    _ = ok("backup db saved")
+    _ = ok("run db", "put archive 2021 after the backup\n" + transfer + "checkpoint\nhalt")
+    for name in files { remove_file("db/pages/{name}") }
+    scene()
+  })
+}
+
+test "the supplies run before the archive is back" with scenarios {
+  after_disaster(() => {
+    expect ok("restore db supplies archive.1 --from saved") == """
+      restored supplies.0
+      restored archive.1
+      archive: blocked
+        archive.0 is missing: restore it
+          1 change to undo, from transaction 3 (transfer)
+        archive.1 has caught up
+      supplies: open
+
+      """
+
+    expect ok("run db", "get supplies gauze\nput supplies gauze 39") == "gauze = 40\ncommitted\n"
+    expect ok("restore db archive --from saved")
+      == "restored archive.0\narchive.1 is already there\narchive: open\nsupplies: open\n"
+    expect ok("scan db archive") == archive_rows
+    expect ok("scan db supplies") == "gauze = 39\n"
+  })
+}
+
+test "any order of restoring, with any fault on the way, ends with the same rows" with scenarios {
+  var order = copy files
+  order.swap(0, each(0..3))
+  order.swap(1, each(1..3))
+  command = "restore db {order.join(" ")} --from saved"
+  after_disaster(() => {
+    _ = simulate(() => run_command(command))
+
+    // Whatever has opened by now shows only committed rows.
+    for (read, rows) in [(reads[0], "gauze = 40\n"), (reads[1], archive_rows)] {
+      outcome = run_command(read)
+      expect (outcome.exit_code, outcome.stdout) == (0, rows) or outcome.exit_code == 4
+    }
+
+    expect ok(command).ends_with("archive: open\nsupplies: open\n")
+    scenarios.power_loss()
+    expect reads.map(read => ok(read)) == ["gauze = 40\n", archive_rows]
+  })
+}
+
+test "a restore can run beside new work, or beside another restore" with scenarios {
+  other = each("run db", "restore db archive.1 --from saved", "restore db archive.0 --from saved")
+  after_disaster(() => {
+    _ = ok("restore db supplies --from saved")
+    check_concurrent(
+      "restore db archive.1 --from saved",
+      other,
+      reads: ["status db", "scan db supplies"],
+      second_input: "put supplies gauze 39",
+    )
+  })
+}
+
+test "a file that no backup has is rebuilt from the log" with scenarios {
+  after_disaster(() => {
+    remove_file("saved/supplies.0")
+    expect ok(each("restore db supplies --from saved", "restore db supplies"))
+      .starts_with("rebuilt supplies.0 from the log alone\n")
+    expect ok("scan db supplies") == "gauze = 40\n"
+  })
+}
+
+test "a bad copy in the backup is refused, and the file stays away" with scenarios {
+  after_disaster(() => {
+    damage("saved/supplies.0", "gauze")
+    expect run_command("restore db supplies --from saved")
+      == refused("can't restore supplies.0: the backup's copy is damaged")
+
+    contents = take_file("saved/archive.0")
+    write_file("saved/archive.0", contents[..contents.size - 1])
+    expect run_command("restore db archive --from saved")
+      == refused("can't restore archive.0: the backup's copy is only partly copied")
+
+    expect run_command("restore db ward") == refused("there's no table or page file ward")
+    expect reads.all(read => run_command(read).exit_code == 4)
+  })
+}
+
+test "a restore replaces a damaged file, but not a stranger" with scenarios {
+  with_tables(() => {
+    _ = ok("backup db saved")
+    damage("db/pages/supplies.0", "gauze")
+    expect run_command("scan db supplies").exit_code == 4
+    _ = ok("restore db supplies --from saved")
+    expect ok("scan db supplies") == "gauze = 40\n"
+
+    write_file("db/pages/archive.0", take_file("saved/archive.1"))
+    expect run_command("restore db archive --from saved")
+      == refused("archive.0 may hold rows that exist nowhere else, so move it away first")
   })
 }

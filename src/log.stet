@@ -51,7 +51,8 @@ pub fn Segments.read<E>(
   var position = from
   while position <= last {
     start = @start_around(position)
-    contents = io.read(@path(start))
+    file = io.open(@path(start))
+    contents = file.read_exact(0, file.size()) else fail Damaged { position }
     if position >= start + contents.size { fail Damaged { position } }
 
     while position <= last and position < start + contents.size {

@@ -8,6 +8,7 @@ import ./ledger { FileCount, TableName }
 import ./log
 import ./refusal { Refusal }
 import ./report
+import ./restore
 import ./session
 
 // A database that opens with only some of its files, and lets the others catch up later.
@@ -18,6 +19,7 @@ type Command =
   | scan(db: cli.File, name: Text)                 // print a table's rows
   | status(db: cli.File)                           // say which tables are blocked, and why
   | backup(db: cli.File, to: cli.File)             // copy the page files to the folder TO
+  | restore(db: cli.File, names: Names, Source)    // bring back these tables or files, in order
 
 Command is cli.Cli
 
@@ -25,15 +27,33 @@ data Layout {
   files: FileCount = 1,  // how many page files to spread its rows over
 }
 
-// Keeps the work of recovery, even if the request itself is refused.
-fn with_database<E>(folder: Path, work: fn(edit database.Database) fails E | Refusal | io.Error) {
-  var db = database.open(folder)
-  work(edit db) catch Refusal(refusal) {
-    db.close()
-    fail refusal
+data Source {
+  from: cli.File?,  // the backup's folder; without one, files are rebuilt from the log alone
+}
+
+Source is cli.Cli { from as "--from BACKUP" }
+
+type Names = List<Text> where it.size > 0
+
+fn with_database<T: Owned, E>(
+  folder: Path,
+  work: fn(edit database.Database) -> T fails E | Refusal | io.Error,
+) -> T {
+  database.with_open(folder, database.Tuning {}, work)
+}
+
+fn restore_files(folder: Path, names: [Text], backup: Path?) {
+  known = with_database(folder, (edit db) => copy db.known)
+  for file in restore.files_named(known, names) {
+    name = known.files[file].name
+    Console.print(match restore.restore(folder, file, backup) {
+      :already_there => "{name} is already there"
+      :from_backup => "restored {name}"
+      :from_log => "rebuilt {name} from the log alone"
+    })
   }
 
-  db.close()
+  with_database(folder, (edit db) => report.print_status(db))
 }
 
 fn perform(command: Command) {
@@ -50,6 +70,7 @@ fn perform(command: Command) {
     :backup(folder, to) => with_database(folder.path(), (edit db) => {
       db.back_up(to.path(), name => Console.print("backed up {name}"))
     })
+    :restore(folder, names, source) => restore_files(folder.path(), names, source.from?.path())
   }
 }
 

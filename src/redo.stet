@@ -1,7 +1,7 @@
 // Brings page files forward by repeating their changes from the log, committed or not. It's the
 // same after a crash as for a copy from a backup: the file's own version says where to go on from.
 import ./availability { Slot, Trouble }
-import ./ledger { Change, FileNumber, Ledger }
+import ./ledger { Change, FileHistory, FileNumber, Ledger }
 import ./log { Position, Segments }
 import ./version { Version }
 
@@ -10,8 +10,14 @@ fn is_behind(slot: Slot, target: Version) -> Bool {
 }
 
 // Returns a record's position that's no later than the next change to a file at this version.
-pub fn start_for(segments: Segments, current: Version) -> Position {
-  segments.starts.last_where(start => start <= current.position) else segments.start()
+pub fn start_for(segments: Segments, history: FileHistory, current: Version) -> Position {
+  next_change = if current == history.backed_up and history.first_since_backup is some(first) {
+    first
+  } else {
+    current.position
+  }
+
+  segments.starts.last_where(start => start <= next_change) else segments.start()
 }
 
 // Says why the log doesn't lead on from this version.

@@ -44,7 +44,7 @@ fn History.file_after(self, changes: Int) -> PageFile {
 // Returns the value that the file ends with, or its trouble.
 fn History.outcome(self, take file: PageFile, flush_size: Size = 1000) -> Text {
   segments = log.Segments.find("log", 7)
-  from = start_for(segments, file.version)
+  from = start_for(segments, @known.files[0], file.version)
   var slots = Map<FileNumber, Slot>()
   slots[0] = :present(file)
   catch_up(edit slots, @known, segments, from, flush_size)

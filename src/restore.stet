@@ -1,0 +1,110 @@
+// Restores one page file at a time. The slow parts, copying it and catching it up, are done in
+// restoring/ with the database closed, so that other runs can work meanwhile. That's safe because
+// a file that's away gets no new changes, and no log is discarded. One rename then puts it in
+// place, and the database recovers it as it would after a crash, undoing its unfinished changes.
+import io
+import ./availability { Slot, Trouble }
+import ./database { Database, Tuning }
+import ./ledger { FileNumber, Ledger }
+import ./log { Segments }
+import ./page_file { Identity, PageFile }
+import ./pages
+import ./redo
+import ./refusal { Refusal }
+
+pub type Outcome = already_there | from_backup | from_log
+
+// Returns the files that these names stand for. A table's name stands for all of its files.
+pub fn files_named(known: Ledger, names: [Text]) -> List<FileNumber> {
+  var files = List<FileNumber>()
+  for name in names {
+    if known.tables.get(name) is some(named) {
+      for file in named.first_file..named.end_file() { files.push_unique(file) }
+    } else {
+      file = known.files.find_where(each => each.name == name) else fail Refusal.no_such_file(name)
+      files.push_unique(file)
+    }
+  }
+
+  files
+}
+
+// What restoring a file needs to know once the database is closed.
+data Plan { file: FileNumber, identity: Identity, known: Ledger, segments: Segments }
+
+fn is_wanted(db: Database, file: FileNumber) -> Bool {
+  :away(trouble) = db.slots[file] else return false
+  if not trouble.may_replace() { fail Refusal.in_the_way(db.known.files[file].name) }
+  true
+}
+
+fn cannot_restore(plan: Plan, source: Str, trouble: Trouble) -> Refusal {
+  :cannot_restore(plan.identity.name, "{source} {trouble.explain()}")
+}
+
+// Returns none if the backup has no copy, as when the table was created after it.
+fn copy_from_backup(plan: Plan, backup: Path, draft: Path) -> PageFile? {
+  if not io.exists(backup) { fail io.error(backup, :missing) }
+  match Slot.find("{backup}/{plan.identity.name}", plan.identity) {
+    :away(:missing) => none
+    :away(trouble) => fail cannot_restore(plan, "the backup's copy", trouble)
+    :present(saved) => saved.copy_to(draft) catch pages.Damaged(_) {
+      fail cannot_restore(plan, "the backup's copy", :damaged)
+    }
+  }
+}
+
+// Leaves at `draft` the file with all its changes, or fails.
+fn prepare(plan: Plan, backup: Path?, draft: Path, tuning: Tuning) -> Outcome {
+  copied = if backup is some(folder) { copy_from_backup(plan, folder, draft) } else { none }
+  outcome: Outcome = if copied is none { :from_log } else { :from_backup }
+  file = copied else page_file.create(draft, plan.identity)
+
+  start = redo.start_for(plan.segments, plan.known.files[plan.file], file.version)
+  var slots = Map<FileNumber, Slot>()
+  slots[plan.file] = :present(file)
+  redo.catch_up(edit slots, plan.known, plan.segments, start, tuning.flush_size)
+  _ = slots[plan.file].attempt((edit caught_up) => caught_up.flush())
+
+  match (slots[plan.file], outcome) {
+    (:present(_), _) => outcome
+    (:away(:too_old), :from_log) => fail Refusal.needs_backup(plan.identity.name)
+    (:away(trouble), _) => fail cannot_restore(plan, "the copy", trouble)
+  }
+}
+
+pub fn restore(
+  folder: Path,
+  file: FileNumber,
+  backup: Path?,
+  tuning: Tuning = Tuning {},
+) -> Outcome {
+  // Two runs mustn't share a draft. This lock is never waited for with the database open.
+  io.make_folders("{folder}/restoring")
+  _lock = io.lock("{folder}/restoring/{file}.lock")
+
+  plan = database.with_open(folder, tuning, (edit db) => {
+    if not is_wanted(db, file) { return none }
+    identity = db.identity(db.known.files[file].name)
+    some(Plan { file, identity, known: db.known, segments: db.writer.segments })
+  }) else return :already_there
+
+  draft: Path = "{folder}/restoring/{plan.identity.name}"
+  io.remove(draft)
+  outcome = prepare(plan, backup, draft, tuning) catch Refusal(refusal) {
+    io.remove(draft)
+    fail refusal
+  }
+
+  database.with_open(folder, tuning, (edit db) => {
+    // Someone may have put the file back by hand in the meantime.
+    if not is_wanted(db, file) {
+      io.remove(draft)
+      return Outcome.already_there
+    }
+
+    db.put_in_place(file, draft)
+    if db.slots[file] is :away(trouble) { fail cannot_restore(plan, "it", trouble) }
+    outcome
+  })
+}
