@@ -1,4 +1,5 @@
-// Backing up. A backup is a folder of page files, each whole at some version of its own.
+// Backing up, and discarding the log that backups have made unnecessary. A backup is a folder of
+// page files, each whole at some version of its own.
 part of database
 
 // Copies every file that's present, and passes on its name once the copy is checked and durable.
@@ -47,4 +48,14 @@ fn Database.back_up_file(edit self, file: FileNumber, name: Str, to: Path) -> Bo
 
   io.rename(draft, "{to}/{name}")
   true
+}
+
+// Returns how many bytes of log were discarded.
+pub fn Database.trim_log(edit self) -> Int {
+  // The checkpoint that was read may not be on the disk yet, and an older one needs older log.
+  @save_checkpoint()
+
+  start = @writer.segments.start()
+  @writer.discard_before(retention.keep_from(@known.files, @slots, @checkpointed))
+  @writer.segments.start() - start
 }

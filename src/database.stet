@@ -19,6 +19,7 @@ import ./log { Position }
 import ./page_file { Identity, PageFile }
 import ./redo
 import ./refusal { Refusal }
+import ./retention
 import ./tree { Row }
 import ./version { Version }
 import ./pages

@@ -167,3 +167,14 @@ pub fn Writer.record_at(self, position: Position) -> List<u8> {
     else panic("only the position of a record is asked for")
   copy frame.body
 }
+
+// Discards the segments that end at or before this position, but never the last. The oldest goes
+// first, so that a crash leaves no hole.
+pub fn Writer.discard_before(edit self, position: Position) {
+  while @segments.starts.size > 1 and @segments.starts[1] <= position { @segments.remove_oldest() }
+}
+
+fn Segments.remove_oldest(edit self) {
+  io.remove(@path(@starts[0]))
+  _ = @starts.remove(0)
+}

@@ -72,3 +72,11 @@ test "a log that has lost its end or a segment is refused" {
   io.remove("log/000000000000000018.log")
   expect records_in(reopen(known_end: 54)) fails Damaged { position: 18 }
 }
+
+test "discarding keeps the record at the position, and all after it" {
+  var writer = reopen(segment_size: 30)
+  add_and_sync(edit writer, ["a", "b", "c", "d", "e"])
+  position = each(0..=90)
+  writer.discard_before(position)
+  expect reopen(known_end: 90).segments.start() == position / 36 * 36
+}

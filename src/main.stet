@@ -20,6 +20,7 @@ type Command =
   | status(db: cli.File)                           // say which tables are blocked, and why
   | backup(db: cli.File, to: cli.File)             // copy the page files to the folder TO
   | restore(db: cli.File, names: Names, Source)    // bring back these tables or files, in order
+  | trim(db: cli.File)                             // discard the log that no file needs
 
 Command is cli.Cli
 
@@ -71,6 +72,10 @@ fn perform(command: Command) {
       db.back_up(to.path(), name => Console.print("backed up {name}"))
     })
     :restore(folder, names, source) => restore_files(folder.path(), names, source.from?.path())
+    :trim(folder) => with_database(folder.path(), (edit db) => {
+      discarded = db.trim_log()
+      report.print_trim(db, discarded)
+    })
   }
 }
 

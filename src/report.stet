@@ -2,6 +2,7 @@
 import ./availability { Slot, Trouble }
 import ./database { Database }
 import ./ledger { FileHistory }
+import ./retention
 
 fn remedy(trouble: Trouble) -> Str {
   match trouble {
@@ -26,7 +27,7 @@ fn print_file(history: FileHistory, slot: Slot) {
   }
 }
 
-pub fn print_table(db: Database, name: Str) {
+fn print_table(db: Database, name: Str) {
   shown = db.known.tables[name]
   if db.is_open(shown) {
     Console.print("{name}: open")
@@ -41,4 +42,18 @@ pub fn print_table(db: Database, name: Str) {
 
 pub fn print_status(db: Database) {
   for name in db.known.tables.keys().sorted() { print_table(db, name) }
+}
+
+// Says what a trim discarded, and what keeps the rest.
+pub fn print_trim(db: Database, discarded: Int) {
+  end = db.writer.end
+  Console.print("discarded {discarded} bytes of log, and kept {end - db.writer.segments.start()}")
+  for at, file in db.known.files {
+    needed = end - retention.needed_from(file, end)
+    if db.slots[at] is :away(_) {
+      Console.print("  {file.name} holds all of it until it's back")
+    } else if needed > 0 {
+      Console.print("  {file.name} holds the last {needed} until it's backed up")
+    }
+  }
 }
