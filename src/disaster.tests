@@ -1,4 +1,6 @@
-import server/scenarios { check_concurrent, read_file_bytes, remove_file, run_command, write_file }
+import server/scenarios {
+  check_concurrent, read_file_bytes, remove_file, run_command, start_command, wait, write_file,
+}
 import ./commands { create_tables, damage, ok, reads, refused, take_file, transfer }
 import ./main
 
@@ -198,5 +200,24 @@ test "whatever fails in a backup or a trim, every file can still be restored" wi
     for name in files { remove_file("db/pages/{name}") }
     _ = ok("restore db archive supplies --from saved")
     expect reads.map(read => ok(read)) == ["gauze = 40\n", archive_rows]
+  })
+}
+
+test "a script that stays connected lets a restore in, and then sees the table" with scenarios {
+  after_disaster(() => {
+    _ = ok("restore db supplies --from saved")
+    client = start_command("run db")
+    client.type_text("begin order\norder: put supplies gauze 39\n")
+    wait(1s)
+
+    restoring = start_command("restore db archive --from saved")
+    expect restoring.wait_for_exit(1s) is none
+    client.type_text("commit order\n")
+    expect restoring.wait_for_exit(1s) == 0
+
+    client.type_text("get archive 2020\n")
+    client.close_input()
+    expect client.wait_for_exit(1s) == 0
+    expect client.stdout() == "committed order\n2020 = new scans\n"
   })
 }

@@ -86,10 +86,20 @@ fn Session.close(take self) {
   (take @db).close()
 }
 
+// Between transactions, the database is closed while the script waits for input. So a script that
+// stays connected doesn't hold up a restore, and finds each table open once its files are back.
 pub fn run(folder: Path, take input: io.Reader) {
-  var session = Session { db: database.open(folder) }, number = 0
-  while input.read_line() is some(line) {
+  var connected: Session? = Session { db: database.open(folder) }, number = 0
+  loop {
+    if not input.buffered().has('\n')
+        and connected?.transactions.is_empty() == true
+        and connected.take() is some(idle) {
+      idle.close()
+    }
+
+    line = input.read_line() else break
     number += 1
+    var session = connected.take() else Session { db: database.open(folder) }
     goes_on = session.run_line(line) catch Refusal(refusal) {
       session.close()
       fail RefusedLine { number, refusal }
@@ -99,8 +109,11 @@ pub fn run(folder: Path, take input: io.Reader) {
       (take session.db).halt()
       return
     }
+
+    connected = session
   }
 
+  session = take connected else return
   left_open = session.transactions.keys().min()
   session.close()
   if left_open is some(name) { fail Refusal.not_ended(name) }
