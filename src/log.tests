@@ -56,6 +56,18 @@ test "a power cut keeps what was synced, and no part of a record" {
   expect records_in(reopen()) == kept + ["e"]
 }
 
+test "a record that's read back after a failed sync is then really on the disk" {
+  var writer = reopen()
+  add_and_sync(edit writer, ["a"])
+  Fs.failing_syncs = 1
+  expect add_and_sync(edit writer, ["b".repeat(5000)]) fails io.Error { .. }
+
+  var reopened = reopen()
+  add_and_sync(edit reopened, ["c"])
+  Disk.restart(each(0..4))
+  expect records_in(reopen()) == ["a", "b".repeat(5000), "c"]
+}
+
 test "damage to a synced record isn't taken for a torn end" {
   var writer = reopen()
   add_and_sync(edit writer, ["a"])
