@@ -81,6 +81,8 @@ pub fn is_ready(history: FileHistory, slot: Slot, running: Set<Size>) -> Bool {
 
 // `slots` has one for each of the ledger's files.
 pub fn is_open(wanted: Table, known: Ledger, slots: [Slot], running: Set<Size>) -> Bool {
+  require wanted.first_file + wanted.file_count <= min(slots.size, known.files.size)
+
   // A table is open exactly when all its own files have caught up and have nothing left to undo.
   claim result == every at in wanted.first_file..wanted.first_file + wanted.file_count {
     slots[at] is :present(file)

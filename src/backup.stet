@@ -52,6 +52,16 @@ fn Database.back_up_file(edit self, file: FileNumber, name: Str, to: Path) -> Bo
 
 // Returns how many bytes of log were discarded.
 pub fn Database.trim_log(edit self) -> Int {
+  // The log's start doesn't advance while a file is away, and never passes what a file needs.
+  claim if any slot in @slots { slot is :away(_) } {
+    @writer.segments.start() <= old @writer.segments.start()
+  }
+
+  claim @writer.segments.start() == old @writer.segments.start() or every file in @known.files {
+    (if file.first_since_backup is some(first) { @writer.segments.start() <= first })
+      and every _, unfinished in file.unfinished { @writer.segments.start() <= unfinished.first }
+  }
+
   // The checkpoint that was read may not be on the disk yet, and an older one needs older log.
   @save_checkpoint()
 

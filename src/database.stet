@@ -191,6 +191,9 @@ fn Database.has_edits(self, file: FileNumber) -> Bool {
 
 // Saves every edit to the page files, even of transactions that are still running.
 pub fn Database.save_checkpoint(edit self) {
+  // The log goes first, or a crash could leave a change in a file with no way to undo it.
+  claim before PageFile.flush(_) { log.Writer.sync returned _ }
+
   @writer.sync()
   for file in 0..@slots.size { _ = @attempt(file, (edit found) => found.flush()) }
   checkpoint.save(checkpoint_path(@folder), Checkpoint { position: @writer.end, known: @known })

@@ -104,6 +104,38 @@ fn FileHistory.add(edit self, position: Position, change: Change) {
 // Takes in the record that's at this position. A running database and recovery both come through
 // here, so they can't disagree about what the log means.
 pub fn Ledger.apply(edit self, position: Position, record: Record) {
+  // A change holds the log for its file, and only a backup of that file lets go of it.
+  claim if record is :changed(change) {
+    change.file < @files.size
+      and @files[change.file].first_since_backup
+        == ((old @files).get(change.file)?.first_since_backup else position)
+  }
+
+  claim @files.size >= (old @files).size
+  claim every at, file in old @files {
+    if file.first_since_backup is some(first) and record != :backed_up(at) {
+      @files[at].first_since_backup == first
+    }
+  }
+
+  // Unfinished work is remembered until its transaction commits, or its last change in that very
+  // file is undone.
+  claim if record is :changed(change) and change.purpose is :work(_) {
+    @files[change.file].unfinished.has(change.transaction.number)
+  }
+
+  claim every at, file in old @files {
+    every number, _ in file.unfinished {
+      @files[at].unfinished.has(number)
+        or record == :committed(number)
+        or (record is :changed(change)
+          and change.file == at
+          and change.transaction.number == number
+          and change.purpose is :undo
+          and change.previous is none)
+    }
+  }
+
   match record {
     :created(name, file_count) => {
       @tables[name] = Table { first_file: @files.size, file_count }

@@ -153,6 +153,9 @@ fn Writer.write_buffer(edit self) {
 }
 
 pub fn Writer.sync(edit self) {
+  claim if succeeds { @synced_end == @end }
+  claim if succeeds and old @synced_end != old @end { io.File.sync returned _ }
+
   if @synced_end == @end { return }
   @write_buffer()
   file = @file else panic("writing opens the segment")
@@ -171,6 +174,11 @@ pub fn Writer.record_at(self, position: Position) -> List<u8> {
 // Discards the segments that end at or before this position, but never the last. The oldest goes
 // first, so that a crash leaves no hole.
 pub fn Writer.discard_before(edit self, position: Position) {
+  claim @segments.start() == old @segments.start() or @segments.start() <= position
+  claim before Segments.remove_oldest(segments) {
+    segments.starts.size > 1 and segments.starts[1] <= position
+  }
+
   while @segments.starts.size > 1 and @segments.starts[1] <= position { @segments.remove_oldest() }
 }
 

@@ -11,6 +11,9 @@ import ./report
 import ./restore
 import ./session
 
+// Log is only discarded by the one function that asks how much has to be kept.
+claim never uses log.Writer.discard_before except [database.Database.trim_log]
+
 // A database that opens with only some of its files, and lets the others catch up later.
 type Command =
   | init(db: cli.File)                             // make an empty database in the folder DB

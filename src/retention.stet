@@ -7,6 +7,10 @@ import ./log { Position }
 // Returns the earliest record that this file could need, to redo or to undo, or `limit` if that's
 // earlier.
 pub fn needed_from(file: FileHistory, limit: Position) -> Position {
+  claim result <= limit
+  claim if file.first_since_backup is some(first) { result <= first }
+  claim every _, unfinished in file.unfinished { result <= unfinished.first }
+
   var earliest = min(file.first_since_backup else limit, limit)
   for _, unfinished in file.unfinished { earliest = min(earliest, unfinished.first) }
   earliest

@@ -14,6 +14,7 @@ fn Database.read_row(edit self, name: Str, file: FileNumber, key: Str) -> Text? 
 
 pub fn Database.get(edit self, transaction: Transaction, name: Str, key: Str) -> Text? {
   require @running.has(transaction.number)
+  claim before Database.read_row(_, _, _, _) { last availability.is_open returned true }
 
   file = @open_table(name).file_for(key)
   @locks.acquire(transaction, :read_row(name, key))
@@ -28,6 +29,7 @@ pub fn Database.scan<E>(
   visit: fn(Row) fails E | Refusal | io.Error,
 ) {
   require @running.has(transaction.number)
+  claim before PageFile.cursor(_) { last availability.is_open returned true }
 
   wanted = @open_table(name)
   @locks.acquire(transaction, :scan(name))
@@ -65,6 +67,7 @@ fn Database.push_next(
 // A value of none deletes the row.
 pub fn Database.set(edit self, transaction: Transaction, name: Str, key: Str, value: Text?) {
   require @running.has(transaction.number)
+  claim before Database.change_row(_, _, _, _, _, _, _) { last availability.is_open returned true }
 
   file = @open_table(name).file_for(key)
   @locks.acquire(transaction, :write_row(name, key))
@@ -98,6 +101,7 @@ fn Database.change_row(
 // file has failed since it was changed.
 pub fn Database.commit(edit self, transaction: Transaction) {
   require @running.has(transaction.number)
+  claim if succeeds { @writer.synced_end == @writer.end }
 
   if @known.files.any(file => file.unfinished.has(transaction.number)) {
     @record(:committed(transaction.number))
