@@ -34,20 +34,22 @@ pub fn Trouble.may_replace(self) -> Bool { self is :missing | :incomplete | :dam
 // The place of one page file in an open database.
 pub type Slot = present(PageFile) | away(Trouble)
 
-pub fn trouble_from(error: io.Error) -> Trouble {
-  if error.reason is :missing { :missing } else { :failing(error.unquoted()) }
+fn failing_as_trouble<T: Owned>(
+  work: fn() -> T fails page_file.Incomplete | pages.Damaged | io.Error,
+) -> T {
+  work() catch e {
+    match e {
+      page_file.Incomplete(_) => fail Trouble.incomplete
+      pages.Damaged(_) => fail Trouble.damaged
+      io.Error(error) if error.reason is :missing => fail Trouble.missing
+      io.Error(error) => fail Trouble.failing(error.unquoted())
+    }
+  }
 }
 
 // Looks for a page file. One that's present may still have to catch up.
 pub fn Slot.find(path: Path, identity: Identity) -> Slot {
-  file = page_file.open(path) catch e {
-    return :away(match e {
-      page_file.Incomplete(_) => :incomplete
-      pages.Damaged(_) => :damaged
-      io.Error(error) => trouble_from(error)
-    })
-  }
-
+  file = failing_as_trouble(() => page_file.open(path)) catch trouble { return :away(trouble) }
   if file.identity() == identity { :present(file) } else { :away(:stranger) }
 }
 
@@ -57,19 +59,14 @@ pub fn Slot.attempt<T: Owned>(
   edit self,
   work: fn(edit PageFile) -> T fails page_file.Incomplete | pages.Damaged | io.Error,
 ) -> T? {
-  trouble: Trouble = {
-    if edit self is :present(file) { return some(work(edit file)) }
-    return none
-  } catch e {
-    match e {
-      page_file.Incomplete(_) => :incomplete
-      pages.Damaged(_) => :damaged
-      io.Error(error) => trouble_from(error)
-    }
+  failing_as_trouble(() => if edit self is :present(file) {
+    some(work(edit file))
+  } else {
+    none
+  }) catch trouble {
+    self = :away(trouble)
+    none
   }
-
-  self = :away(trouble)
-  none
 }
 
 // `running` has the transactions of this run that may yet commit. Any other has to be undone.

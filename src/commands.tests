@@ -1,5 +1,6 @@
 // Helpers for the tests that run the real main on a simulated machine.
 import server/scenarios { CommandResult, read_file_bytes, remove_file, run_command, write_file }
+import ./main
 
 // Runs a command that has to succeed, and returns what it prints.
 pub fn ok(arguments: Str, input: Str = "") -> Text {
@@ -13,7 +14,7 @@ pub fn refused(message: Str, exit_code: Int = 1, stdout: Str = "") -> CommandRes
 }
 
 // Makes the database "db". In archive, the key "2019" goes in file 0 and "2020" in file 1.
-pub fn create_tables() {
+fn create_tables() {
   _ = ok("init db")
   _ = ok("create db supplies")
   _ = ok("create db archive --files 2")
@@ -27,6 +28,13 @@ pub fn create_tables() {
       commit load
       """,
   )
+}
+
+pub fn with_tables(scene: fn()) {
+  scenarios.run(main.main, autostart: false, () => {
+    create_tables()
+    scene()
+  })
 }
 
 pub const transfer = """

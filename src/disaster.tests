@@ -1,15 +1,7 @@
 import server/scenarios {
   check_concurrent, read_file_bytes, remove_file, run_command, start_command, wait, write_file,
 }
-import ./commands { create_tables, damage, ok, reads, refused, take_file, transfer }
-import ./main
-
-fn with_tables(scene: fn()) {
-  scenarios.run(main.main, autostart: false, () => {
-    create_tables()
-    scene()
-  })
-}
+import ./commands { damage, ok, reads, refused, take_file, transfer, with_tables }
 
 test "a backup copies every file, and one with files away says which it lacks" with scenarios {
   with_tables(() => {

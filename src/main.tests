@@ -1,13 +1,6 @@
 // These tests run the real main on a simulated machine.
 import server/scenarios { check_all_or_nothing, check_concurrent, run_command, start_command }
-import ./commands { create_tables, ok, reads, refused, transfer }
-
-fn with_tables(scene: fn()) {
-  scenarios.run(main, autostart: false, () => {
-    create_tables()
-    scene()
-  })
-}
+import ./commands { ok, reads, refused, transfer, with_tables }
 
 test "a script reads and changes rows" with scenarios {
   with_tables(() => {

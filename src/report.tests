@@ -1,13 +1,5 @@
 import server/scenarios { CommandResult, read_file_bytes, remove_file, run_command, write_file }
-import ./commands { create_tables, damage, ok, refused, take_file, transfer }
-import ./main
-
-fn with_tables(scene: fn()) {
-  scenarios.run(main.main, autostart: false, () => {
-    create_tables()
-    scene()
-  })
-}
+import ./commands { damage, ok, refused, take_file, transfer, with_tables }
 
 // Checks the line that the report has for archive.1, and that no other file is affected.
 fn expect_trouble(line: Str) {
