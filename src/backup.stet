@@ -40,10 +40,15 @@ fn Database.back_up_file(edit self, file: FileNumber, name: Str, to: Path) -> Bo
 
   draft: Path = "{to}/{name}.partial"
   io.remove(draft)
-  _ = source.copy_to(draft) catch pages.Damaged(_) {
+  _ = source.copy_to(draft) catch e {
     io.remove(draft)
     if @attempt(file, (edit found) => found.check()) is none { return false }
-    fail io.error(draft, :changed)
+
+    // The source is sound, so the fault is where the backup goes.
+    match e {
+      pages.Damaged(_) => fail io.error(draft, :changed)
+      io.Error(error) => fail error
+    }
   }
 
   io.rename(draft, "{to}/{name}")

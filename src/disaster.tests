@@ -213,3 +213,15 @@ test "a script that stays connected lets a restore in, and then sees the table" 
     expect client.stdout() == "committed order\n2020 = new scans\n"
   })
 }
+
+test "a restore or a backup that fills the disk gives the room back" with scenarios {
+  command = each("restore db archive --from saved", "backup db another")
+  after_disaster(() => {
+    _ = ok("restore db supplies --from saved")
+    scenarios.main_host().edit_disk((edit disk) => { disk.free_bytes = 10_000 })
+    outcome = run_command(command)
+    expect outcome.exit_code == 3 and outcome.stderr.contains("full")
+    expect read_file_bytes("db/restoring/archive.0") is none
+    expect read_file_bytes("another/supplies.0.partial") is none
+  })
+}

@@ -91,9 +91,9 @@ pub fn restore(
 
   draft: Path = "{folder}/restoring/{plan.identity.name}"
   io.remove(draft)
-  outcome = prepare(plan, backup, draft, tuning) catch Refusal(refusal) {
-    io.remove(draft)
-    fail refusal
+  outcome = prepare(plan, backup, draft, tuning) catch e {
+    io.remove(draft)  // It may have filled the disk that the open tables need.
+    fail e
   }
 
   database.with_open(folder, tuning, (edit db) => {
