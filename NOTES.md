@@ -16,3 +16,31 @@
 5. Log that a missing file needs is never discarded.
 6. Any order of restoring the files, with any kills between, ends with the same rows.
 7. A damaged, partly copied or wrong file is reported, and never read as if it were right.
+
+## Other rules that a user would notice
+- The log is kept back to each file's latest backup, so it grows until `backup` and then `trim` are
+  run. After that trim, an older backup of a file that has changed is refused.
+- A backup leaves out the files that are away, so keep the earlier backup that has them. One that
+  breaks off doesn't count. Other commands wait while a backup runs.
+- A file that the backup lacks is rebuilt from the log alone, if the log goes back far enough.
+- A restore stops at the first file that it can't restore. One that's killed copies that file afresh.
+- A file may also be copied into pages/ by hand. It catches up at the next command, which others
+  then wait for.
+- A restore replaces only a file that's missing, partly copied or damaged. No command overwrites a
+  page file from another database, or one that's ahead of the log.
+- A damaged page is found when it's read. Its file is then renamed to NAME.damaged, and its table is
+  blocked until it's restored.
+- If a page file can't be read or written, its table is blocked for that run, with a message on
+  standard error. What was committed is in the log, so the commit stands.
+- Damage to the log after its checkpoint stops the whole database. Damage before it blocks only the
+  files that need that part. After a crash, damage to the very last records that were synced looks
+  like a torn write, and they're dropped.
+- A commit that ends with a disk error or a kill may or may not have happened.
+- A script stops at its first refused line, and its open transactions are rolled back. They're also
+  rolled back if it ends without ending them, and it then exits with 1.
+- A transaction is refused a row that another has changed, and can't change one that another has
+  read. A scan counts as reading every row that the table has or might have.
+- Commands take turns. A script holds the database while it has a transaction open or lines ready
+  to run, and lets go while it waits for input otherwise.
+- A table's name is 1 to 64 lower-case letters, digits and underscores. Scripts are UTF-8, and keys
+  are ordered by their bytes. A value can't be empty, and the spaces around it are dropped.
