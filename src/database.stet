@@ -148,6 +148,12 @@ fn Database.recover(edit self, files: [FileNumber], saved: Checkpoint) {
   }
 }
 
+// A file that's present may not be on the disk yet, if it was copied in by hand, or by a restore
+// that was killed just after its rename.
+pub fn Database.make_durable(self, file: FileNumber) {
+  io.sync_all([file_path(@folder, @known.files[file].name), pages_folder(@folder), @folder])
+}
+
 // Moves a copy into the place of a file that's away, and recovers it.
 pub fn Database.put_in_place(edit self, file: FileNumber, from: Path) {
   require @running.is_empty()

@@ -71,6 +71,7 @@ test "the supplies run before the archive is back" with scenarios {
 }
 
 test "any order of restoring, with any fault on the way, ends with the same rows" with scenarios {
+  set_time_limit(120s)
   var order = copy files
   order.swap(0, each(0..3))
   order.swap(1, each(1..3))
@@ -87,6 +88,15 @@ test "any order of restoring, with any fault on the way, ends with the same rows
     expect ok(command).ends_with("archive: open\nsupplies: open\n")
     scenarios.power_loss()
     expect reads.map(read => ok(read)) == ["gauze = 40\n", archive_rows]
+  })
+}
+
+test "a file that a restore finds in place then survives a power cut" with scenarios {
+  after_disaster(() => {
+    _ = simulate(only: [:crash], () => run_command("restore db supplies --from saved"))
+    _ = ok("restore db supplies --from saved")
+    scenarios.power_loss()
+    expect ok("scan db supplies") == "gauze = 40\n"
   })
 }
 

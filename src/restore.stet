@@ -32,8 +32,13 @@ pub fn files_named(known: Ledger, names: [Text]) -> List<FileNumber> {
 // What restoring a file needs to know once the database is closed.
 data Plan { file: FileNumber, identity: Identity, known: Ledger, segments: Segments }
 
+// Returns false if the file is there already, and then makes sure that it stays.
 fn is_wanted(db: Database, file: FileNumber) -> Bool {
-  :away(trouble) = db.slots[file] else return false
+  :away(trouble) = db.slots[file] else {
+    db.make_durable(file)
+    return false
+  }
+
   if not trouble.may_replace() { fail Refusal.in_the_way(db.known.files[file].name) }
   true
 }
