@@ -89,9 +89,9 @@ large one in 6 s more. No command took over 140 MB.
 
 ## What's proved
 
-- A table counts as open exactly when each of its own files is present, is at the version that the
-  log gives for it, and has no unfinished changes but those of running transactions. A `get`, `put`,
-  `delete` or `scan` reaches a page file only after that check has passed.
+- A table counts as open exactly when each of its own files is present, is at the version that's
+  recorded for it, and has no unfinished changes but those of running transactions. A `get`, `put`,
+  `delete` or `scan` reads or changes rows only after such a check has passed.
 - A transaction that has changed a file is remembered there until the log has its commit, or an undo
   in that same file that's marked as the last.
 - A file's first change since its backup is remembered until that file is backed up again.
@@ -106,6 +106,8 @@ large one in 6 s more. No command took over 140 MB.
   ends the same. These are compared with a plain model over random histories with power cuts. They're
   also tried with simulated kills, power cuts and disk errors at the commands' file operations, and
   with real kills on 200,000 rows.
+- What feeds the proved rules: that the check is made on the table asked for, that every change and
+  commit is logged, and that what's remembered is saved and read back between runs.
 - The file formats, the tree, the row locks, commands that run at once, the wording of the reports,
   and that a trim does free the log that nothing needs.
 

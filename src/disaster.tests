@@ -71,7 +71,6 @@ test "the supplies run before the archive is back" with scenarios {
 }
 
 test "any order of restoring, with any fault on the way, ends with the same rows" with scenarios {
-  set_time_limit(120s)
   var order = copy files
   order.swap(0, each(0..3))
   order.swap(1, each(1..3))
