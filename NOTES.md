@@ -32,9 +32,13 @@
   blocked until it's restored.
 - If a page file can't be read or written, its table is blocked for that run, with a message on
   standard error. What was committed is in the log, so the commit stands.
-- Damage to the log after its checkpoint stops the whole database. Damage before it blocks only the
-  files that need that part. After a crash, damage to the very last records that were synced looks
-  like a torn write, and they're dropped.
+- Damage to the log after its checkpoint stops the whole database, and so does the loss of its end
+  or of its newest files. Damage before the checkpoint blocks only the files that read that part to
+  undo or to catch up, and catching up reads from the start of one of the log's files.
+- A lost end is known by log/mark, which says how far the log was synced. Commits since the
+  checkpoint can still be dropped without a word if the log's end is lost or damaged and:
+  - the power was cut too. The mark may then be behind, but only within the log's newest file.
+  - the mark is lost, damaged or as old as the rest, as in a mirror that fell behind.
 - A commit that ends with a disk error or a kill may or may not have happened.
 - A script stops at its first refused line, and its open transactions are rolled back. They're also
   rolled back if it ends without ending them, and it then exits with 1.

@@ -76,6 +76,7 @@ word, and a value is the rest of its line.
 - **DB/log/** is the part that has to survive, so keep it on mirrored storage. A backup doesn't
   include it. It has every change with the row's earlier value, and a checkpoint that says what
   version each file should be at and what's unfinished in it (src/log.stet, src/ledger.stet).
+  Its mark says how far it was synced, so that a lost end is noticed (src/log_mark.stet).
 - **DB/pages/** has the page files. Each is a copy-on-write B+ tree with checksums, and is always
   whole at some version (src/page_file.stet).
 - **Every opening recovers** the files that are present. It redoes what they lack, and undoes their

@@ -16,6 +16,7 @@ import ./ledger { Change, FileCount, FileNumber, Ledger, Purpose, Record, Table,
 import ./ledger { Transaction }
 import ./locks { Locks }
 import ./log { Position }
+import ./log_mark { Mark }
 import ./page_file { Identity, PageFile }
 import ./redo
 import ./refusal { Refusal }
@@ -56,6 +57,7 @@ pub fn create(folder: Path) {
   database = Random.bytes(8).le64(0) else panic("eight bytes were asked for")
   if io.exists(checkpoint_path(folder))
       or not log.Segments.find(log_folder(folder), database).starts.is_empty()
+      or Mark(log_folder(folder)).load() > 0
       or not io.list_names(pages_folder(folder)).is_empty() {
     fail Refusal.folder_in_use
   }

@@ -2,6 +2,7 @@
 // first record. The log is stored in segments, each in a file that's named for its first position.
 import io
 import ./frames
+import ./log_mark { Mark }
 
 pub type Position = Size
 
@@ -96,31 +97,42 @@ pub type Writer {
   pub readonly end: Position,
   pub readonly synced_end: Position,
   segment_size: Size,
+  mark: Mark,
   buffer: List<u8> = [],  // the records just before `end` that aren't written yet
   file: io.File? = none,  // the last segment, once it has been written to
 }
 
 // Opens the log, which is known to have been synced up to `known_end`, and cuts off a torn end.
+// A log that stops short of `known_end` or of its mark is refused, and left as it is.
 pub fn open(folder: Path, database: u64, known_end: Position, segment_size: Size) -> Writer {
+  claim if succeeds { result.end >= known_end }
+  claim if succeeds { last Mark.load returned reached and result.end >= reached }
+
   segments = Segments.find(folder, database)
+  var mark = Mark(folder)
+  least_end = max(known_end, mark.load())
   start = segments.starts.last() else {
-    if known_end > 0 { fail Damaged { position: 0 } }
-    return Writer { segments, end: 0, synced_end: 0, segment_size }
+    if least_end > 0 { fail Damaged { position: 0 } }
+    return Writer { segments, end: 0, synced_end: 0, segment_size, mark }
   }
 
   path = segments.path(start)
   var end: Position = start + io.open(path).size()
-  if end < known_end { fail Damaged { position: end } }
-  if end > known_end {
-    contents = io.read(path)
-    end = segments.end_of_whole(start, contents, max(start, known_end))
-
-    // If the last run's sync failed, its bytes read back but no later sync would save them. Only
-    // a new file is sure to be on the disk.
-    io.save(path, contents[..end - start])
+  contents = if end > known_end { some(io.read(path)) } else { none }
+  if contents is some(found) {
+    end = segments.end_of_whole(start, found, max(start, known_end))
   }
 
-  Writer { segments, end, synced_end: end, segment_size }
+  if end < least_end { fail Damaged { position: end } }
+
+  // If the last run's sync failed, its bytes read back but no later sync would save them. Only a
+  // new file is sure to be on the disk.
+  if contents is some(found) {
+    io.save(path, found[..end - start])
+    mark.save(end)
+  }
+
+  Writer { segments, end, synced_end: end, segment_size, mark }
 }
 
 // Adds a record and returns its position. It isn't durable until the next sync.
@@ -156,10 +168,17 @@ pub fn Writer.sync(edit self) {
   claim if succeeds { @synced_end == @end }
   claim if succeeds and old @synced_end != old @end { io.File.sync returned _ }
 
+  // The mark is never ahead of the disk, or a power cut would leave a sound log that's refused.
+  claim before Mark.save(_, position) { position == old @end and io.File.sync returned _ }
+  claim before Mark.advance(_, position) { position == old @end and io.File.sync returned _ }
+
   if @synced_end == @end { return }
   @write_buffer()
   file = @file else panic("writing opens the segment")
   file.sync()
+
+  // From a segment's first sync on, its loss has to be noticed even after a power cut.
+  if @segments.starts.last() == @synced_end { @mark.save(@end) } else { @mark.advance(@end) }
   @synced_end = @end
 }
 

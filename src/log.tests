@@ -72,6 +72,7 @@ test "damage to a synced record isn't taken for a torn end" {
   var writer = reopen()
   add_and_sync(edit writer, ["a"])
   add_and_sync(edit writer, ["b"])
+  if each(false, true) { io.remove("log/mark") }
   at = each(0..18)
   Fs.files[first_segment][at] ^= 1
   expect reopen() fails Damaged { position: 0 }
@@ -91,4 +92,77 @@ test "discarding keeps the record at the position, and all after it" {
   position = each(0..=90)
   writer.discard_before(position)
   expect reopen(known_end: 90).segments.start() == position / 36 * 36
+}
+
+test "a log whose synced end is cut off or damaged is refused, and left as it is" {
+  var writer = reopen()
+  add_and_sync(edit writer, ["a"])
+  add_and_sync(edit writer, ["b"])
+  at = each(0..36)
+  if each(false, true) {
+    Fs.files[first_segment].truncate(at)
+  } else {
+    Fs.files[first_segment][at] ^= 1
+  }
+
+  found = io.read(first_segment)
+  expect reopen() fails Damaged { position: at / 18 * 18 }
+  expect io.read(first_segment) == found
+}
+
+test "another database's log isn't taken for a torn end" {
+  var writer = reopen()
+  add_and_sync(edit writer, ["a"])
+  expect open("log", 8, 0, 1000) fails Damaged { position: 0 }
+  expect records_in(reopen()) == ["a"]
+}
+
+test "a log with no mark, or a torn one, opens and gets a new one" {
+  var writer = reopen()
+  add_and_sync(edit writer, ["a"])
+  if each(false, true) { io.remove("log/mark") } else { Fs.files["log/mark"][20] ^= 1 }
+
+  writer = reopen(known_end: each(0, 18))
+  add_and_sync(edit writer, ["b"])
+  Fs.files[first_segment].truncate(18)
+  expect reopen() fails Damaged { position: 18 }
+}
+
+// A run that adds a record, and in which one change to the disk fails.
+fn add_with_fault(record: Str, failing_change: Int, known_end: Position, segment_size: Size) {
+  Fs.failing_changes = [failing_change]
+  {
+    var writer = reopen(known_end, segment_size)
+    add_and_sync(edit writer, [record])
+  } catch io.Error(_) {}
+
+  Fs.failing_changes = []
+}
+
+test "the loss of the newest segment is noticed, even after a fault and a power cut" {
+  Disk.garbles_torn_writes = true
+  var writer = reopen(segment_size: 50)
+  add_and_sync(edit writer, ["a", "b", "c"])
+  add_with_fault("d", each(0..12), known_end: 54, segment_size: 50)
+  writer = reopen(known_end: 54, segment_size: 50)
+  add_and_sync(edit writer, ["e"])
+  Disk.restart(each(0..6))
+
+  newest: Path = "log/000000000000000054.log"
+  io.rename(newest, "elsewhere")
+  expect reopen(known_end: 54) fails Damaged { position: 54 }
+  io.rename("elsewhere", newest)
+  expect records_in(reopen(known_end: 54)).last() == "e"
+}
+
+test "a record that's synced after two runs have failed survives a power cut" {
+  var writer = reopen()
+  add_and_sync(edit writer, ["a"])
+  add_with_fault("b", each(0..4), known_end: 18, segment_size: 1000)
+  add_with_fault("c", each(0..12), known_end: 18, segment_size: 1000)
+  writer = reopen(known_end: 18)
+  add_and_sync(edit writer, ["d"])
+  synced = records_in(writer)
+  Disk.restart(each(0..6))
+  expect records_in(reopen(known_end: 18)) == synced
 }

@@ -62,13 +62,24 @@ test "mistakes are refused with a reason" with scenarios {
   })
 }
 
+// The mark holds a position in the log, which is longer once a transaction has been undone.
+const varying: List<Text> = ["db/log/mark"]
+
 test "whatever fails, a transaction happens completely or not at all" with scenarios {
   script = transfer + each("", "checkpoint\n") + "commit transfer"
-  with_tables(() => check_all_or_nothing("run db", input: script, reads: reads))
+  with_tables(
+    () => check_all_or_nothing("run db", input: script, reads: reads, ignored_files: varying)
+  )
 }
 
 test "whatever fails, a table is created completely or not at all" with scenarios {
-  with_tables(() => check_all_or_nothing("create db ward --files 2", reads: ["scan db ward"]))
+  with_tables(
+    () => check_all_or_nothing(
+      "create db ward --files 2",
+      reads: ["scan db ward"],
+      ignored_files: varying,
+    )
+  )
 }
 
 test "two scripts at once act as if one ran after the other" with scenarios {

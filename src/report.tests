@@ -48,7 +48,7 @@ test "a file that's half copied or has the wrong name isn't used" with scenarios
 
 test "a file that's ahead of the log isn't used, however far the log then grows" with scenarios {
   with_tables(() => {
-    mirrored = ["db/log/checkpoint", "db/log/000000000000000000.log"]
+    mirrored = ["db/log/checkpoint", "db/log/mark", "db/log/000000000000000000.log"]
     mirror = mirrored.map(path => read_file_bytes(path) else panic("no {path}"))
     _ = ok("run db", "put archive 2020 never mirrored")
     for at, path in mirrored { write_file(path, mirror[at]) }
@@ -89,5 +89,32 @@ test "a database whose log has lost commits doesn't open" with scenarios {
       == refused("the log is damaged or missing at position 0", exit_code: 3)
     damage("db/log/checkpoint", "supplies")
     expect run_command("status db") == refused("the log's checkpoint is damaged", exit_code: 3)
+  })
+}
+
+test "a database whose log has lost its newest file doesn't open until that's back" with scenarios {
+  with_tables(() => {
+    // A backup starts a new segment, which the checkpoint knows nothing of.
+    _ = ok("backup db saved")
+    end = read_file_bytes("db/log/000000000000000000.log")?.size else panic("there's no log")
+    newest = "db/log/{end.zero_pad(18)}.log"
+    _ = ok("run db", "put supplies gauze 99\nhalt")
+    if each(false, true) { scenarios.power_loss() }
+
+    contents = take_file(newest)
+    expect run_command("scan db supplies")
+      == refused("the log is damaged or missing at position {end}", exit_code: 3)
+    write_file(newest, contents)
+    expect ok("scan db supplies") == "gauze = 99\n"
+  })
+}
+
+test "no database is made over any one part of another" with scenarios {
+  parts = ["log/checkpoint", "log/mark", "log/000000000000000000.log", "pages/supplies.0"]
+  left = parts[each(0..4)]
+  with_tables(() => {
+    write_file("site/{left}", take_file("db/{left}"))
+    expect run_command("init site")
+      == refused("that folder already has a database, or files of one")
   })
 }
