@@ -26,7 +26,11 @@ pub fn Database.back_up<E>(edit self, to: Path, done: fn(Str) fails E | Refusal 
 
 // Returns false if the file is away.
 fn Database.back_up_file(edit self, file: FileNumber, name: Str, to: Path) -> Bool {
-  // Once the log before this version is gone, the file itself mustn't fall back to an earlier one.
+  claim before PageFile.copy_to(source, _) {
+    any PageFile.settle(settled) returned _ { settled.version == source.version }
+  }
+
+  // The file itself mustn't fall back to a version before its backup's.
   _ = @attempt(file, (edit found) => found.settle())
   :present(source) = @slots[file] else return false
 
@@ -69,6 +73,9 @@ pub fn Database.trim_log(edit self) -> Int {
 
   // The checkpoint that was read may not be on the disk yet, and an older one needs older log.
   @save_checkpoint()
+
+  // Nor may a file's version, if it has caught up from an older backup than its latest.
+  for file in 0..@slots.size { _ = @attempt(file, (edit found) => found.settle()) }
 
   start = @writer.segments.start()
   @writer.discard_before(retention.keep_from(@known.files, @slots, @checkpointed))

@@ -100,3 +100,45 @@ test "nobody sees or overwrites a change until it's committed" {
   db.commit(ann)
   expect db.get(bo, "stock", "gauze") == "ann's"
 }
+
+fn back_up(to: Path) {
+  with_open("db", Tuning {}, (edit db) => db.back_up(to, _ => {}))
+}
+
+// Commits a value that's then only in the log.
+fn commit_and_halt(value: Str) {
+  var db = open("db")
+  db.set_both(value, commits: true)
+  db.halt()
+}
+
+// Lets the files catch up, but one change to the disk fails, which may leave a header half written.
+fn catch_up_with_fault() {
+  db = open("db")
+  Fs.failing_changes = [each(0..10)]
+  db.close() catch io.Error(_) {}
+  Fs.failing_changes = []
+}
+
+test "a power cut doesn't put a file behind its backup" {
+  with_tables().close()
+  commit_and_halt("later")
+  catch_up_with_fault()
+  back_up("saved")
+  Disk.restart(0)
+  expect page_file.open("db/pages/stock.0").version == page_file.open("saved/stock.0").version
+}
+
+test "a power cut doesn't put a file behind the log that a trim kept" {
+  with_tables().close()
+  back_up("monday")
+  commit_and_halt("later")
+  back_up("tuesday")
+  io.copy_file("monday/stock.0", "db/pages/stock.0")
+  catch_up_with_fault()
+  expect with_open("db", Tuning {}, (edit db) => db.trim_log()) > 0
+
+  Disk.restart(0)
+  var reopened = open("db")
+  expect reopened.gauze("stock") == "later"
+}
