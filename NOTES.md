@@ -28,6 +28,8 @@
   then wait for.
 - A restore replaces only a file that's missing, partly copied or damaged. No command overwrites a
   page file from another database, or one that's ahead of the log.
+- A backup doesn't replace a copy with changes that the log lacks, or one whose last change is in a
+  damaged part of the log. A copy from before the log that's kept can't be checked, and is replaced.
 - A damaged page is found when it's read. Its file is then renamed to NAME.damaged, and its table is
   blocked until it's restored.
 - If a page file can't be read or written, its table is blocked for that run, with a message on

@@ -30,13 +30,22 @@ fn Database.back_up_file(edit self, file: FileNumber, name: Str, to: Path) -> Bo
     any PageFile.settle(settled) returned _ { settled.version == source.version }
   }
 
+  // A copy that's ahead of the log is never replaced, and nor is a whole file of another name or
+  // database.
+  claim before PageFile.copy_to(_, _) {
+    last Slot.find returned found and match found {
+      :present(earlier) => earlier.version == (old @known).files[file].latest
+        or earlier.version.position < (old @known).files[file].latest.position
+      :away(trouble) => trouble is :missing | :incomplete | :damaged
+    }
+  }
+
   // The file itself mustn't fall back to a version before its backup's.
   _ = @attempt(file, (edit found) => found.settle())
   :present(source) = @slots[file] else return false
 
   may_replace = match Slot.find("{to}/{name}", @identity(name)) {
-    :present(earlier) =>
-      earlier.version == source.version or earlier.version.position < source.version.position
+    :present(earlier) => @may_have_been_at(file, earlier.version)
     :away(trouble) => trouble.may_replace()
   }
 
@@ -57,6 +66,18 @@ fn Database.back_up_file(edit self, file: FileNumber, name: Str, to: Path) -> Bo
 
   io.rename(draft, "{to}/{name}")
   true
+}
+
+// Returns false if a copy at this version has changes that this log lacks, as another site's may.
+// A version from before the log that's kept can't be checked, and passes.
+fn Database.may_have_been_at(self, file: FileNumber, seen: Version) -> Bool {
+  history = @known.files[file]
+  if seen.position >= history.latest.position { return seen == history.latest }
+  if seen == history.backed_up or seen == Version.empty() { return true }
+  if seen.position < @writer.segments.start() { return true }
+
+  record = @record_at(seen.position) catch log.Damaged(_) { return false }
+  record is :changed(change) and change.file == file and change.digest == seen.digest
 }
 
 // Returns how many bytes of log were discarded.

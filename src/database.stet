@@ -160,6 +160,9 @@ pub fn Database.make_durable(self, file: FileNumber) {
 pub fn Database.put_in_place(edit self, file: FileNumber, from: Path) {
   require @running.is_empty()
 
+  // Any other file may hold rows that exist nowhere else.
+  proved require @slots.get(file) is some(:away(:missing | :incomplete | :damaged))
+
   name = copy @known.files[file].name
   io.make_folders(pages_folder(@folder))
   io.rename(from, file_path(@folder, name))
@@ -172,6 +175,10 @@ pub fn Database.put_in_place(edit self, file: FileNumber, from: Path) {
 fn Database.record(edit self, record: Record) {
   position = @writer.add(bytes.encode(record))
   @known.apply(position, record)
+}
+
+fn Database.record_at(self, position: Position) -> Record {
+  ledger.decode(position, @writer.record_at(position))
 }
 
 // Does some work on a page file. If that fails, its table is blocked and the others go on.

@@ -36,6 +36,45 @@ test "a good backup isn't replaced by a damaged file, or by another database's" 
   })
 }
 
+test "a backup's copy with changes that this log lacks is never replaced" with scenarios {
+  with_tables(() => {
+    for path in ["log/checkpoint", "log/mark", "log/000000000000000000.log"] {
+      write_file("site/{path}", read_file_bytes("db/{path}") else panic("there's no {path}"))
+    }
+
+    _ = ok("run db", "put supplies gauze 39")
+    _ = ok("backup db saved")
+    only_copy = read_file_bytes("saved/supplies.0")
+
+    // The site's own file is behind that copy, then at the same position, and then past it.
+    _ = ok("restore site supplies archive")
+    for _ in 0..3 {
+      expect run_command("backup site saved") == refused(
+        "the backup's supplies.0 may hold rows that exist nowhere else, so move it away first"
+      )
+
+      expect read_file_bytes("saved/supplies.0") == only_copy
+      _ = ok("run site", each("put supplies gauze 38", "put supplies gauze 7"))
+    }
+  })
+}
+
+test "backups can take turns in two folders, with or without trims" with scenarios {
+  trims = each(false, true)
+  with_tables(() => {
+    _ = ok("create db ward")
+    for round in 0..5 {
+      _ = ok("backup db saved{round % 2}")
+      if trims { _ = ok("trim db") }
+      _ = ok("run db", "put ward beds {round}")
+    }
+
+    remove_file("db/pages/ward.0")
+    _ = ok("restore db ward --from saved0")
+    expect ok("scan db ward") == "beds = 4\n"
+  })
+}
+
 const files: List<Text> = ["supplies.0", "archive.0", "archive.1"]
 const archive_rows = "2019 = old scans\n2020 = new scans\n2021 = after the backup\n"
 
@@ -109,6 +148,29 @@ test "a restore can run beside new work, or beside another restore" with scenari
       reads: ["status db", "scan db supplies"],
       second_input: "put supplies gauze 39",
     )
+  })
+}
+
+test "a restore leaves alone a file that's put in place while it's copying" with scenarios {
+  is_stranger = each(false, true)
+  after_disaster(() => {
+    by_hand = take_file(if is_stranger { "saved/archive.0" } else { "saved/supplies.0" })
+    scenarios.set_disk_fault(:stalled("saved"))
+    restoring = start_command("restore db supplies --from saved")
+    expect restoring.wait_for_exit(1s) is none
+    write_file("db/pages/supplies.0", by_hand)
+    scenarios.set_disk_fault(:ok)
+
+    if is_stranger {
+      expect restoring.wait_for_exit(1s) == 1
+      expect read_file_bytes("db/pages/supplies.0") == by_hand
+    } else {
+      expect restoring.wait_for_exit(1s) == 0
+      expect restoring.stdout().starts_with("supplies.0 is already there\n")
+      expect ok("scan db supplies") == "gauze = 40\n"
+    }
+
+    expect read_file_bytes("db/restoring/supplies.0") is none
   })
 }
 

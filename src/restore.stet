@@ -78,6 +78,14 @@ fn prepare(plan: Plan, backup: Path?, draft: Path, tuning: Tuning) -> Outcome {
   }
 }
 
+// Returns false if someone has put the file back by hand in the meantime.
+fn place(edit db: Database, plan: Plan, draft: Path) -> Bool {
+  if not is_wanted(db, plan.file) { return false }
+  db.put_in_place(plan.file, draft)
+  if db.slots[plan.file] is :away(trouble) { fail cannot_restore(plan, "it", trouble) }
+  true
+}
+
 pub fn restore(
   folder: Path,
   file: FileNumber,
@@ -96,20 +104,15 @@ pub fn restore(
 
   draft: Path = "{folder}/restoring/{plan.identity.name}"
   io.remove(draft)
-  outcome = prepare(plan, backup, draft, tuning) catch e {
+  {
+    outcome = prepare(plan, backup, draft, tuning)
+    is_placed = database.with_open(folder, tuning, (edit db) => place(edit db, plan, draft))
+    if is_placed { return outcome }
+  } catch e {
     io.remove(draft)  // It may have filled the disk that the open tables need.
     fail e
   }
 
-  database.with_open(folder, tuning, (edit db) => {
-    // Someone may have put the file back by hand in the meantime.
-    if not is_wanted(db, file) {
-      io.remove(draft)
-      return Outcome.already_there
-    }
-
-    db.put_in_place(file, draft)
-    if db.slots[file] is :away(trouble) { fail cannot_restore(plan, "it", trouble) }
-    outcome
-  })
+  io.remove(draft)
+  :already_there
 }

@@ -129,7 +129,7 @@ fn Database.finish(edit self, transaction: Transaction) {
 fn Database.undo(edit self, file: FileNumber, number: Size) {
   while @slots[file] is :present(_) {
     position = @known.files[file].unfinished.get(number)?.latest else return
-    record = ledger.decode(position, @writer.record_at(position)) catch log.Damaged(_) {
+    record = @record_at(position) catch log.Damaged(_) {
       @slots[file] = :away(:log_damaged(position))
       return
     }
