@@ -82,6 +82,42 @@ pub Ledger is Bytes { is_saved = true }
 
 pub fn Ledger.new(database: u64) -> Ledger { Ledger { database } }
 
+// `now` is what's remembered of a file once it has had this change, if `was` is from before.
+pub spec fn has_taken_in(
+  was: FileHistory,
+  position: Position,
+  change: Change,
+  now: FileHistory,
+) -> Bool {
+  number = change.transaction.number
+  count = was.unfinished.get(number)?.count else 0
+  first = was.unfinished.get(number)?.first else position
+  is_work = change.purpose is :work(_)
+  next_to_undo = if is_work { some(position) } else { change.previous }
+
+  now.latest == Version { position, digest: change.digest }
+    and now.name == was.name
+    and now.backed_up == was.backed_up
+    and now.unfinished.get(number)?.latest == next_to_undo
+    and (if now.unfinished.get(number) is some(left) {
+      left.first == first and left.count == if is_work { count + 1 } else { count - 1 }
+    })
+    and keeps_others(was, number, now)
+}
+
+// The same, for a commit.
+pub spec fn has_committed(was: FileHistory, number: Size, now: FileHistory) -> Bool {
+  identical(now, FileHistory { ..was, unfinished: now.unfinished })
+    and not now.unfinished.has(number)
+    and keeps_others(was, number, now)
+}
+
+pub spec fn keeps_others(was: FileHistory, number: Size, now: FileHistory) -> Bool {
+  every other: Size {
+    other == number or now.unfinished.get(other) == was.unfinished.get(other)
+  }
+}
+
 fn FileHistory.add(edit self, position: Position, change: Change) {
   @latest = Version { position, digest: change.digest }
   if @first_since_backup is none { @first_since_backup = position }
@@ -135,6 +171,40 @@ pub fn Ledger.apply(edit self, position: Position, record: Record) {
           and change.previous is none)
     }
   }
+
+  // Just what's remembered of each file, after each kind of record.
+  claim every at, was in old @files {
+    match record {
+      :changed(change) if change.file == at => has_taken_in(was, position, change, @files[at])
+      :committed(number) => has_committed(was, number, @files[at])
+      :backed_up(file) if file == at => identical(@files[at], FileHistory {
+        ..was,
+        backed_up: was.latest,
+        first_since_backup: none,
+      })
+      else => identical(@files[at], was)
+    }
+  }
+
+  // A new table gets empty files that no other has, and nothing else adds or changes a table.
+  claim if record is :created(name, file_count) {
+    @tables.get(name) == Table { first_file: (old @files).size, file_count }
+      and @files.size == (old @files).size + file_count
+      and every other: Text {
+        other == name or @tables.get(other) == (old @tables).get(other)
+      }
+  } else {
+    identical(@tables, old @tables) and @files.size == (old @files).size
+  }
+
+  claim every at in (old @files).size..@files.size {
+    @files[at].latest == Version.empty() and @files[at].unfinished.is_empty()
+  }
+
+  // A number that's in the log isn't offered again, or a new commit would keep a crashed run's
+  // work.
+  claim @next_transaction >= old @next_transaction
+  claim if record is :changed(change) { @next_transaction > change.transaction.number }
 
   match record {
     :created(name, file_count) => {
