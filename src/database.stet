@@ -264,8 +264,24 @@ pub fn Database.is_open(self, wanted: Table) -> Bool {
   availability.is_open(wanted, @known, @slots, @running)
 }
 
+// The file is present, has caught up, and has nothing left to undo.
+spec fn Database.is_ready(self, file: Int) -> Bool {
+  @slots.get(file) is some(:present(found))
+    and @known.files.get(file) is some(history)
+    and found.version == history.latest
+    and every number, _ in history.unfinished { @running.has(number) }
+}
+
+spec fn Database.has_open_table(self, name: Str) -> Bool {
+  @known.tables.get(name) is some(named)
+    and every file in named.first_file..named.first_file + named.file_count { @is_ready(file) }
+}
+
 // Every read and write of rows starts here.
 fn Database.open_table(self, name: Str) -> Table {
+  claim succeeds == @has_open_table(name)
+  claim if succeeds { @known.tables.get(name) == result }
+
   wanted = @known.tables.get(name) else fail Refusal.no_such_table(name)
   if not @is_open(wanted) { fail @blocked(name) }
   wanted

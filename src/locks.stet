@@ -22,10 +22,42 @@ fn Holder.conflicts_with(self, access: Access) -> Bool {
 }
 
 pub type Locks { holders: Map<Size, Holder> = Map() }
+  claim every _, holder in @holders {
+    every access in holder.accesses {
+      if access is :write_row(name, _) { holder.written_tables.has(name) }
+    }
+  }
 
 pub fn Locks.new() -> Locks { Locks {} }
 
+pub spec fn Locks.holds(self, number: Size, access: Access) -> Bool {
+  @holders.get(number) is some(holder) and holder.accesses.has(access)
+}
+
+// The first changes a row that the second reads, changes or scans.
+pub spec fn disturbs(first: Access, second: Access) -> Bool {
+  first is :write_row(name, key)
+    and (second == first or second == :read_row(name, key) or second == :scan(name))
+}
+
 pub fn Locks.acquire(edit self, transaction: Transaction, access: Access) {
+  // Nobody gets at a row that another has changed, or changes one that another has seen.
+  claim every number: Size {
+    every held: Access {
+      if succeeds and number != transaction.number and (old self).holds(number, held) {
+        not disturbs(held, access) and not disturbs(access, held)
+      }
+    }
+  }
+
+  claim every number: Size {
+    every held: Access {
+      @holds(number, held)
+        == ((old self).holds(number, held)
+          or (succeeds and number == transaction.number and held == access))
+    }
+  }
+
   for number, other in @holders {
     if number != transaction.number and other.conflicts_with(access) {
       fail Refusal.locked(other.name)
@@ -39,5 +71,11 @@ pub fn Locks.acquire(edit self, transaction: Transaction, access: Access) {
 }
 
 pub fn Locks.release(edit self, transaction: Transaction) {
+  claim every number: Size {
+    every held: Access {
+      @holds(number, held) == ((old self).holds(number, held) and number != transaction.number)
+    }
+  }
+
   _ = @holders.swap_remove(transaction.number)
 }

@@ -8,13 +8,32 @@ pub fn Database.begin(edit self, name: Str) -> Transaction {
   Transaction { number, name }
 }
 
+// The table is open, and this is the file where it keeps the key.
+spec fn Database.may_use(self, name: Str, file: FileNumber, key: Str) -> Bool {
+  @has_open_table(name) and @known.tables.get(name) is some(named) and file == named.file_for(key)
+}
+
 fn Database.read_row(edit self, name: Str, file: FileNumber, key: Str) -> Text? {
+  proved require @may_use(name, file, key)
+  claim before PageFile.get(found, _) { identical((old @slots).get(file), some(:present(found))) }
+  claim if succeeds { last PageFile.get(_, key) returned value and value == result }
+
   @attempt(file, (edit found) => found.get(key)) else fail @blocked(name)
+}
+
+spec fn is_locked(transaction: Transaction, access: locks.Access) -> Bool {
+  Locks.acquire(_, transaction, access) returned _
 }
 
 pub fn Database.get(edit self, transaction: Transaction, name: Str, key: Str) -> Text? {
   require @running.has(transaction.number)
-  claim before Database.read_row(_, _, _, _) { last availability.is_open returned true }
+
+  // The answer is what was read for this key in this table, which is open.
+  claim if succeeds {
+    last Database.read_row(_, name, _, key) returned value and value == result
+  }
+
+  claim before Database.read_row(_, _, _, _) { is_locked(transaction, :read_row(name, key)) }
 
   file = @open_table(name).file_for(key)
   @locks.acquire(transaction, :read_row(name, key))
@@ -29,7 +48,14 @@ pub fn Database.scan<E>(
   visit: fn(Row) fails E | Refusal | io.Error,
 ) {
   require @running.has(transaction.number)
-  claim before PageFile.cursor(_) { last availability.is_open returned true }
+  claim before PageFile.cursor(_) {
+    (old self).has_open_table(name) and is_locked(transaction, :scan(name))
+  }
+
+  claim before Database.cursor(_, _, file) {
+    (old @known).tables.get(name) is some(named)
+      and named.first_file <= file < named.first_file + named.file_count
+  }
 
   wanted = @open_table(name)
   @locks.acquire(transaction, :scan(name))
@@ -38,7 +64,7 @@ pub fn Database.scan<E>(
 
   var heads = Heap<Head>()
   for file in files {
-    cursor = @attempt(file, (edit found) => found.cursor()) else fail @blocked(name)
+    cursor = @cursor(name, file)
     @push_next(edit heads, name, file, cursor)
   }
 
@@ -46,6 +72,12 @@ pub fn Database.scan<E>(
     visit(head.row)
     @push_next(edit heads, name, head.file, take head.cursor)
   }
+}
+
+fn Database.cursor(edit self, name: Str, file: FileNumber) -> tree.Cursor {
+  claim before PageFile.cursor(found) { identical((old @slots).get(file), some(:present(found))) }
+
+  @attempt(file, (edit found) => found.cursor()) else fail @blocked(name)
 }
 
 // A file's next row in a scan.
@@ -67,7 +99,11 @@ fn Database.push_next(
 // A value of none deletes the row.
 pub fn Database.set(edit self, transaction: Transaction, name: Str, key: Str, value: Text?) {
   require @running.has(transaction.number)
-  claim before Database.change_row(_, _, _, _, _, _, _) { last availability.is_open returned true }
+  claim before Database.change_row(_, file, changed, _, _, _, _) {
+    changed == key
+      and (old self).may_use(name, file, key)
+      and is_locked(transaction, :write_row(name, key))
+  }
 
   file = @open_table(name).file_for(key)
   @locks.acquire(transaction, :write_row(name, key))
