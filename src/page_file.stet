@@ -66,12 +66,37 @@ pub fn PageFile.identity(self) -> read Identity { @header.identity }
 pub fn PageFile.has_edits(self) -> Bool { not @edits.is_empty() }
 
 pub fn PageFile.get(edit self, key: Str) -> Text? {
+  claim @version == old @version and identical(@edits, old @edits)
+  claim if @edits.get(key) is some(value) {
+    succeeds and result == value
+  } else if succeeds {
+    last tree.find(_, root, key, _) returned value and root == @header.root and result == value
+  }
+
   if @edits.get(key) is some(value) { return copy value }
   tree.find(@path, @header.root, key, edit @cache)
 }
 
+// `now` is `was` with this one row changed, and is at the version that follows.
+pub spec fn has_applied(
+  was: PageFile,
+  position: Position,
+  key: Str,
+  value: Str?,
+  now: PageFile,
+) -> Bool {
+  now.version.position == position
+    and now.header == was.header
+    and now.edits.get(key) is some(edited)
+    and edited == value
+    and every other: Text { other == key or now.edits.get(other) == was.edits.get(other) }
+}
+
 // Makes the change that's at this position in the log.
 pub fn PageFile.apply(edit self, position: Position, key: Str, value: Str?) {
+  claim has_applied(old self, position, key, value, self)
+  claim @version == (old @version).after(position, key, value)
+
   @version = @version.after(position, key, value)
   @edits[key] = value
 }

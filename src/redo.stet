@@ -3,6 +3,7 @@
 import ./availability { Slot, Trouble }
 import ./ledger { Change, FileHistory, FileNumber, Ledger }
 import ./log { Position, Segments }
+import ./page_file
 import ./version { Version }
 
 fn is_behind(slot: Slot, target: Version) -> Bool {
@@ -27,6 +28,21 @@ fn mismatch(segments: Segments, current: Version) -> Trouble {
 
 // Returns false if the change doesn't follow from the file's version.
 fn repeat(edit slot: Slot, position: Position, change: Change) -> Bool {
+  // A file that lacks the change gets just that, unless its history differs. Any other is left
+  // alone, so no change is made twice, however often recovery starts again.
+  claim if old slot is :present(was) and was.version.position < position {
+    if was.version.after(position, change.key, change.value).digest == change.digest {
+      result
+        and slot is :present(now)
+        and page_file.has_applied(was, position, change.key, change.value, now)
+        and now.version.digest == change.digest
+    } else {
+      not result and identical(slot, old slot)
+    }
+  } else {
+    result and identical(slot, old slot)
+  }
+
   if edit slot is :present(file) and file.version.position < position {
     if file.version.after(position, change.key, change.value).digest != change.digest {
       return false
@@ -36,6 +52,16 @@ fn repeat(edit slot: Slot, position: Position, change: Change) -> Bool {
   }
 
   true
+}
+
+spec fn has_same_files(a: Map<FileNumber, Slot>, b: Map<FileNumber, Slot>) -> Bool {
+  every file: FileNumber { a.has(file) == b.has(file) }
+}
+
+fn flush_all(edit slots: Map<FileNumber, Slot>) {
+  claim has_same_files(slots, old slots)
+
+  for at in slots.keys() { _ = slots[at].attempt((edit file) => file.flush()) }
 }
 
 // Replays the log from `from` for all these files in one pass. Afterward, each is at the version
@@ -48,10 +74,31 @@ pub fn catch_up(
   from: Position,
   flush_size: Size,
 ) {
+  claim if succeeds {
+    every at, slot in slots {
+      if slot is :present(file) { known.files.get(at)?.latest == file.version }
+    }
+  }
+
+  claim has_same_files(slots, old slots)
+
+  // Only a change that was read from the log is repeated.
+  claim before repeat(_, position, change) {
+    last ledger.decode(position, _) returned record and record == :changed(change)
+  }
+
+  claim never uses page_file.PageFile.apply except [repeat]
+
   var behind = Set.of(slots.keys().filter(at => is_behind(slots[at], known.files[at].latest)))
   var unflushed = 0
   if behind.map(at => known.files[at].latest.position).max() is some(last) {
     segments.read(from, last, (position, encoded) => {
+      invariant every file: FileNumber {
+        if behind.has(file) { slots.has(file) }
+      }
+
+      invariant has_same_files(slots, old slots)
+
       :changed(change) = ledger.decode(position, encoded) else return true
       if not behind.has(change.file) { return true }
 
@@ -66,17 +113,23 @@ pub fn catch_up(
 
       unflushed += encoded.size
       if unflushed >= flush_size {
-        for _, edit each in slots { _ = each.attempt((edit file) => file.flush()) }
+        flush_all(edit slots)
         unflushed = 0
       }
 
       not behind.is_empty()
     }) catch log.Damaged(damage) {
-      for at in behind { slots[at] = :away(:log_damaged(damage.position)) }
+      for at in behind {
+        invariant has_same_files(slots, old slots)
+
+        slots[at] = :away(:log_damaged(damage.position))
+      }
     }
   }
 
   for at, edit slot in slots {
+    invariant has_same_files(slots, old slots)
+
     target = known.files[at].latest
     if slot is :present(file) and file.version != target {
       slot =
