@@ -173,6 +173,16 @@ pub fn Database.put_in_place(edit self, file: FileNumber, from: Path) {
 }
 
 fn Database.record(edit self, record: Record) {
+  // The ledger only learns what the log has been given, and at the same position.
+  claim before Ledger.apply(_, position, applied) {
+    applied == record
+      and last log.Writer.add(_, encoded) returned at
+      and at == position
+      and encoded == bytes.encode(record)
+  }
+
+  claim if succeeds { Ledger.apply(_, _, record) returned _ }
+
   position = @writer.add(bytes.encode(record))
   @known.apply(position, record)
 }

@@ -37,6 +37,15 @@ pub data Change {
   previous: Position?,
 }
 
+// This puts back the row that `done` changed, and leads on to the change before that one.
+pub spec fn Change.undoes(self, done: Change) -> Bool {
+  @purpose is :undo
+    and done.purpose == :work(@value)
+    and @key == done.key
+    and @transaction == done.transaction
+    and @previous == done.previous
+}
+
 pub type Record =
   | created(name: TableName, file_count: FileCount)
   | changed(Change)
@@ -44,6 +53,7 @@ pub type Record =
   | backed_up(file: FileNumber)
 
 pub Record is Bytes { is_saved = true }
+claim every record: Record { bytes.try_decode<Record>(bytes.encode(record)) == record }
 
 // The changes of one transaction to one file that are neither committed nor undone.
 pub data Unfinished { name: Text, count: Int, first: Position, latest: Position }
@@ -56,6 +66,11 @@ pub data FileHistory {
   backed_up: Version = Version.empty(),
   first_since_backup: Position? = none,
   unfinished: Map<Size, Unfinished> = Map(),
+}
+
+// This is new work on a row that held `before`, chained to its transaction's last in the file.
+pub spec fn Change.is_work_on(self, history: FileHistory, before: Text?) -> Bool {
+  @purpose == :work(before) and @previous == history.unfinished.get(@transaction.number)?.latest
 }
 
 pub data Table { first_file: FileNumber, file_count: FileCount }

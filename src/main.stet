@@ -6,6 +6,8 @@ import ./checkpoint
 import ./database
 import ./ledger { FileCount, TableName }
 import ./log
+import ./page_file
+import ./redo
 import ./refusal { Refusal }
 import ./report
 import ./restore
@@ -13,6 +15,12 @@ import ./session
 
 // Log is only discarded by the one function that asks how much has to be kept.
 claim never uses log.Writer.discard_before except [database.Database.trim_log]
+
+// There's no way to change a row, the log or the ledger but by the functions whose claims say how.
+claim never uses page_file.PageFile.apply except [database.Database.change_row, redo.catch_up]
+claim never uses database.Database.change_row except [database.Database.set, database.Database.undo]
+claim never uses log.Writer.add except [database.Database.record]
+claim never uses ledger.Ledger.apply except [database.Database.record, database.open]
 
 // A database that opens with only some of its files, and lets the others catch up later.
 type Command =

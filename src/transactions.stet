@@ -105,6 +105,19 @@ pub fn Database.set(edit self, transaction: Transaction, name: Str, key: Str, va
       and is_locked(transaction, :write_row(name, key))
   }
 
+  // The change is logged with all that it takes to undo it.
+  claim if succeeds { Database.record returned _ }
+  claim before Database.record(_, record) {
+    record is :changed(change)
+      and change.key == key
+      and change.value == value
+      and change.transaction == transaction
+      and (old @known).files.get(change.file) is some(history)
+      and last Database.read_row(_, _, file, key) returned earlier
+      and file == change.file
+      and change.is_work_on(history, earlier)
+  }
+
   file = @open_table(name).file_for(key)
   @locks.acquire(transaction, :write_row(name, key))
   before = @read_row(name, file, key)
@@ -121,6 +134,23 @@ fn Database.change_row(
   purpose: Purpose,
   previous: Position?,
 ) {
+  // The file and the log get the same change, so redoing it gives the same row and version.
+  claim if succeeds { Database.record returned _ }
+  claim before Database.record(db, record) {
+    (old @slots).get(file) is some(:present(was))
+      and db.slots.get(file) is some(:present(now))
+      and page_file.has_applied(was, db.writer.end, key, value, now)
+      and record == :changed(Change {
+        file,
+        key,
+        value,
+        digest: now.version.digest,
+        transaction,
+        purpose,
+        previous,
+      })
+  }
+
   edit slot = @slots[file]
   if edit slot is :present(found) {
     found.apply(@writer.end, key, value)
@@ -138,6 +168,13 @@ fn Database.change_row(
 pub fn Database.commit(edit self, transaction: Transaction) {
   require @running.has(transaction.number)
   claim if succeeds { @writer.synced_end == @writer.end }
+
+  // Nothing of it is left to undo in any file, and no other transaction is committed with it.
+  claim if succeeds {
+    every file in @known.files { not file.unfinished.has(transaction.number) }
+  }
+
+  claim before Database.record(_, record) { record == :committed(transaction.number) }
 
   if @known.files.any(file => file.unfinished.has(transaction.number)) {
     @record(:committed(transaction.number))
@@ -160,9 +197,28 @@ fn Database.finish(edit self, transaction: Transaction) {
   @locks.release(transaction)
 }
 
+// Nothing of the transaction is left in this file, unless the file is away.
+spec fn Database.has_undone(self, file: Int, number: Size) -> Bool {
+  if @slots.get(file) is some(:present(_)) and @known.files.get(file) is some(history) {
+    not history.unfinished.has(number)
+  }
+}
+
 // Undoes a transaction's changes to one file, latest first, for as long as the file is present.
 // Each step is logged, so a run that's killed here leaves the next only the steps that remain.
 fn Database.undo(edit self, file: FileNumber, number: Size) {
+  claim if succeeds { @has_undone(file, number) }
+
+  // Each step undoes the transaction's latest change that's left in this file.
+  claim before Database.record(db, record) {
+    record is :changed(change)
+      and change.file == file
+      and db.known.files.get(file) is some(history)
+      and last Database.record_at(_, position) returned :changed(done)
+      and history.unfinished.get(number)?.latest == position
+      and change.undoes(done)
+  }
+
   while @slots[file] is :present(_) {
     position = @known.files[file].unfinished.get(number)?.latest else return
     record = @record_at(position) catch log.Damaged(_) {
