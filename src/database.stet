@@ -67,6 +67,13 @@ pub fn create(folder: Path) {
 
 // Waits until no other run has the database open.
 pub fn open(folder: Path, tuning: Tuning = Tuning {}) -> Database {
+  // Every file that isn't away is ready, so its table waits for no other table's files.
+  claim if succeeds {
+    result.running.is_empty()
+      and result.slots.size == result.known.files.size
+      and every file, slot in result.slots { slot is :away(_) or result.is_ready(file) }
+  }
+
   if not io.exists(checkpoint_path(folder)) { fail Refusal.no_database }
   folder_lock = io.lock("{folder}/")
   saved = checkpoint.load(checkpoint_path(folder))
@@ -123,9 +130,39 @@ fn Database.find_file(self, name: Str) -> Slot {
   slot
 }
 
-// Looks for these files, redoes what they lack, and undoes what's unfinished in them. Those that
-// go on from the same place share a pass over the log. After a crash, that's all of them.
+// Every file that's present is at the version that the ledger has for it.
+spec fn Database.is_in_step(self) -> Bool {
+  @slots.size == @known.files.size and every file in 0..@slots.size {
+    if @slots[file] is :present(found) { found.version == @known.files[file].latest }
+  }
+}
+
+// Looks for these files, redoes what they lack, and undoes what's unfinished in them.
 fn Database.recover(edit self, files: [FileNumber], saved: Checkpoint) {
+  claim if succeeds and (old self).is_in_step() { @is_in_step() }
+  claim identical(@running, old @running)
+  claim if succeeds {
+    every file in files {
+      every number: Size { @has_undone(file, number) }
+    }
+  }
+
+  @catch_up(files, saved)
+  for at, file in files {
+    invariant if (old self).is_in_step() { @is_in_step() }
+    invariant every done in files[..at] {
+      every number: Size { @has_undone(done, number) }
+    }
+
+    @undo_all(file)
+  }
+}
+
+// Files that go on from the same place share a pass over the log. After a crash, that's all of
+// them.
+fn Database.catch_up(edit self, files: [FileNumber], saved: Checkpoint) {
+  claim if succeeds and (old self).is_in_step() { @is_in_step() }
+
   var by_start = Map<Position, Map<FileNumber, Slot>>()
   for file in files {
     history = @known.files[file]
@@ -141,12 +178,32 @@ fn Database.recover(edit self, files: [FileNumber], saved: Checkpoint) {
   }
 
   for start, edit group in by_start {
+    invariant if (old self).is_in_step() { @is_in_step() }
+
     redo.catch_up(edit group, @known, @writer.segments, start, @tuning.flush_size)
-    for file, edit slot in group { swap(edit @slots[file], edit slot) }
+    for file in group.keys() {
+      invariant if (old self).is_in_step() { @is_in_step() }
+      invariant every at, slot in group {
+        if slot is :present(found) { @known.files.get(at)?.latest == found.version }
+      }
+
+      @slots[file] = group.swap_remove(file) else panic("each file is in its group once")
+    }
+  }
+}
+
+fn Database.undo_all(edit self, file: FileNumber) {
+  claim if succeeds { @goes_on_from(old self) }
+  claim if succeeds {
+    every number: Size { @has_undone(file, number) }
   }
 
-  for file in files {
-    for number in @known.files[file].unfinished.keys() { @undo(file, number) }
+  numbers = @known.files[file].unfinished.keys()
+  for at, number in numbers {
+    invariant @goes_on_from(old self)
+    invariant every done in numbers[..at] { @has_undone(file, done) }
+
+    @undo(file, number)
   }
 }
 
@@ -218,9 +275,15 @@ fn Database.has_edits(self, file: FileNumber) -> Bool {
 pub fn Database.save_checkpoint(edit self) {
   // The log goes first, or a crash could leave a change in a file with no way to undo it.
   claim before PageFile.flush(_) { log.Writer.sync returned _ }
+  claim @goes_on_from(old self)
 
   @writer.sync()
-  for file in 0..@slots.size { _ = @attempt(file, (edit found) => found.flush()) }
+  for file in 0..@slots.size {
+    invariant @goes_on_from(old self)
+
+    _ = @attempt(file, (edit found) => found.flush())
+  }
+
   checkpoint.save(checkpoint_path(@folder), Checkpoint { position: @writer.end, known: @known })
   @checkpointed = @writer.end
 }

@@ -134,6 +134,10 @@ fn Database.change_row(
   purpose: Purpose,
   previous: Position?,
 ) {
+  claim if succeeds and not (old self).has_undone(file, transaction.number) {
+    @goes_on_from(old self)
+  }
+
   // The file and the log get the same change, so redoing it gives the same row and version.
   claim if succeeds { Database.record returned _ }
   claim before Database.record(db, record) {
@@ -187,9 +191,17 @@ pub fn Database.commit(edit self, transaction: Transaction) {
 // Undoes the transaction in the files that are present. In the others, it's remembered.
 pub fn Database.roll_back(edit self, transaction: Transaction) {
   require @running.has(transaction.number)
+  claim if succeeds {
+    every file in 0..@slots.size { @has_undone(file, transaction.number) }
+  }
 
   @finish(transaction)
-  for file in 0..@slots.size { @undo(file, transaction.number) }
+  for file in 0..@slots.size {
+    invariant @slots.size == (old @slots).size
+    invariant every done in 0..file { @has_undone(done, transaction.number) }
+
+    @undo(file, transaction.number)
+  }
 }
 
 fn Database.finish(edit self, transaction: Transaction) {
@@ -204,10 +216,21 @@ spec fn Database.has_undone(self, file: Int, number: Size) -> Bool {
   }
 }
 
+// What was caught up or undone in `was` still is.
+spec fn Database.goes_on_from(self, was: Database) -> Bool {
+  @slots.size == was.slots.size
+    and (if was.is_in_step() { @is_in_step() })
+    and every file: FileNumber {
+      every number: Size {
+        if was.has_undone(file, number) { @has_undone(file, number) }
+      }
+    }
+}
+
 // Undoes a transaction's changes to one file, latest first, for as long as the file is present.
 // Each step is logged, so a run that's killed here leaves the next only the steps that remain.
 fn Database.undo(edit self, file: FileNumber, number: Size) {
-  claim if succeeds { @has_undone(file, number) }
+  claim if succeeds { @has_undone(file, number) and @goes_on_from(old self) }
 
   // Each step undoes the transaction's latest change that's left in this file.
   claim before Database.record(db, record) {
@@ -216,10 +239,13 @@ fn Database.undo(edit self, file: FileNumber, number: Size) {
       and db.known.files.get(file) is some(history)
       and last Database.record_at(_, position) returned :changed(done)
       and history.unfinished.get(number)?.latest == position
+      and done.transaction.number == number
       and change.undoes(done)
   }
 
   while @slots[file] is :present(_) {
+    invariant @goes_on_from(old self)
+
     position = @known.files[file].unfinished.get(number)?.latest else return
     record = @record_at(position) catch log.Damaged(_) {
       @slots[file] = :away(:log_damaged(position))
@@ -228,6 +254,10 @@ fn Database.undo(edit self, file: FileNumber, number: Size) {
 
     :changed(change) = record else panic("a chain has only changes")
     :work(before) = change.purpose else panic("an undo is never in a chain")
+    if change.file != file or change.transaction.number != number {
+      panic("a chain stays in one file and one transaction")
+    }
+
     @change_row(file, change.key, before, change.transaction, :undo, change.previous)
   }
 }
