@@ -92,6 +92,10 @@ pub fn Database.trim_log(edit self) -> Int {
       and every _, unfinished in file.unfinished { @writer.segments.start() <= unfinished.first }
   }
 
+  claim before log.Writer.discard_before(_, position) {
+    last checkpoint.save(_, saved) returned _ and position <= saved.position
+  }
+
   // The checkpoint that was read may not be on the disk yet, and an older one needs older log.
   @save_checkpoint()
 

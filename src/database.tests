@@ -71,10 +71,33 @@ test "a missing file's undo waits for it, and leaves later work alone" {
   expect db.gauze("stock") == "later" and db.gauze("archive") == "committed"
 }
 
+test "a commit straight after a crash doesn't keep a missing file's unfinished work" {
+  var db = with_tables()
+  db.save_checkpoint()
+  db.set_both("unfinished", commits: false)
+  db.halt()
+  io.rename("db/pages/archive.0", "elsewhere")
+
+  db = open("db")
+  transaction = db.begin("order")
+  db.set(transaction, "stock", "gauze", "later")
+  db.commit(transaction)
+  db.close()
+
+  io.rename("elsewhere", "db/pages/archive.0")
+  db = open("db")
+  expect db.gauze("archive") == "committed"
+}
+
 test "a table isn't created over a file with rows" {
   var db = with_tables(flush_size: 1)
   io.copy_file("db/pages/stock.0", "db/pages/ward.1")
   expect db.create_table("ward", 2) fails Refusal.in_the_way("ward.1")
+
+  var ahead = page_file.create("db/pages/beds.0", db.identity("beds.0"))
+  ahead.apply(9000, "gauze", "from a log that went further")
+  ahead.flush()
+  expect db.create_table("beds", 1) fails Refusal.in_the_way("beds.0")
   expect db.create_table("stock", 1) fails Refusal.table_exists("stock")
 }
 
@@ -141,4 +164,23 @@ test "a power cut doesn't put a file behind the log that a trim kept" {
   Disk.restart(0)
   var reopened = open("db")
   expect reopened.gauze("stock") == "later"
+}
+
+test "a new table survives a crash" {
+  var db = with_tables()
+  db.create_table("ward", 1)
+  db = crash(db)
+  expect db.gauze("ward") is none
+}
+
+test "a file that can't be written is blocked for that run, and its commit stands" {
+  var db = with_tables()
+  Fs.denied = ["db/pages/archive.0"]
+  db.save_checkpoint()
+  expect db.gauze("archive") fails Refusal.blocked("archive", _)
+  expect db.gauze("stock") == "committed"
+
+  Fs.denied = []
+  db = crash(db)
+  expect db.gauze("archive") == "committed"
 }

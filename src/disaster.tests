@@ -206,6 +206,7 @@ test "a restore replaces a damaged file, but not a stranger" with scenarios {
     expect run_command("scan db supplies").exit_code == 4
     _ = ok("restore db supplies --from saved")
     expect ok("scan db supplies") == "gauze = 40\n"
+    expect read_file_bytes("db/pages/supplies.0.damaged") is none
 
     write_file("db/pages/archive.0", take_file("saved/archive.1"))
     expect run_command("restore db archive --from saved")
@@ -294,5 +295,29 @@ test "a restore or a backup that fills the disk gives the room back" with scenar
     expect outcome.exit_code == 3 and outcome.stderr.contains("full")
     expect read_file_bytes("db/restoring/archive.0") is none
     expect read_file_bytes("another/supplies.0.partial") is none
+  })
+}
+
+test "a backup that breaks off lets go of no log" with scenarios {
+  with_tables(() => {
+    write_file("saved/archive.1", read_file_bytes("db/pages/archive.0") else [])
+    outcome = run_command("backup db saved")
+    expect (outcome.exit_code, outcome.stdout) == (1, "backed up supplies.0\nbacked up archive.0\n")
+    trimmed = ok("trim db")
+    expect files.all(name => trimmed.contains("\n  {name} holds the last "))
+  })
+}
+
+test "a restore that can't undo, or can't find the backup, doesn't report success" with scenarios {
+  with_tables(() => {
+    _ = ok("run db", transfer + "checkpoint\nhalt")
+    write_file("saved/archive.1", take_file("db/pages/archive.1"))
+    expect run_command("restore db archive.1 --from mistyped")
+      == refused("mistyped: no such file or folder", exit_code: 3)
+
+    damage("db/log/000000000000000000.log", "overwritten")
+    outcome = run_command("restore db archive.1 --from saved")
+    expect (outcome.exit_code, outcome.stdout) == (1, "")
+    expect outcome.stderr.starts_with("reopen: can't restore archive.1: it needs the log at ")
   })
 }

@@ -166,3 +166,19 @@ test "a record that's synced after two runs have failed survives a power cut" {
   Disk.restart(each(0..6))
   expect records_in(reopen(known_end: 18)) == synced
 }
+
+test "a damaged or misplaced record in an earlier segment isn't skipped" {
+  var writer = reopen(segment_size: 1)
+  add_and_sync(edit writer, ["a", "b", "c"])
+  middle = "log/000000000000000018.log"
+  if each(false, true) {
+    at = each(0..18)
+    Fs.files[middle][at] ^= 1
+  } else {
+    misplaced = io.read(first_segment)
+    Fs.files[middle] = misplaced
+  }
+
+  expect records_in(reopen()) fails Damaged { position: 18 }
+  expect reopen().record_at(18) fails Damaged { position: 18 }
+}

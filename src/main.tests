@@ -82,6 +82,25 @@ test "whatever fails, a table is created completely or not at all" with scenario
   )
 }
 
+test "a commit that didn't reach the disk isn't reported" with scenarios {
+  script = each("put supplies gauze 39", transfer + "commit transfer")
+  with_tables(() => {
+    scenarios.set_disk_fault(:error_after(0))
+    outcome = run_command("run db", input: script)
+    expect (outcome.exit_code, outcome.stdout) == (3, "")
+  })
+}
+
+test "whatever fails, a commit that was reported survives a power cut" with scenarios {
+  with_tables(() => {
+    outcome = simulate(() => run_command("run db", input: transfer + "commit transfer\nhalt\n"))
+    scenarios.power_loss()
+    if outcome.stdout == "committed transfer\n" {
+      expect reads.map(read => ok(read)) == ["gauze = 0\n", "2020 = overwritten\n"]
+    }
+  })
+}
+
 test "two scripts at once act as if one ran after the other" with scenarios {
   with_tables(
     () => check_concurrent(

@@ -74,3 +74,26 @@ test "a copy has the same rows, and damage isn't copied unnoticed" {
   Fs.files["stock.0"][2 * page_size + 500] ^= 1
   expect file.copy_to("second copy") fails Damaged {}
 }
+
+test "a copy is on the disk, once its name is" {
+  _ = file_at(2).copy_to("copy")
+  io.sync_parent("copy")
+  Disk.restart(0)
+  expect expect_whole("copy").version.position == 2
+}
+
+test "damage to the list of free pages isn't copied unnoticed" {
+  file = file_at(2)
+  list = file.header.space.free_list else panic("a flush saves the list")
+  Fs.files["stock.0"][list.page * page_size + 8] ^= 1
+  expect file.copy_to("copy") fails Damaged {}
+}
+
+test "a flush doesn't write to another file that has taken this one's place" {
+  var file = file_at(0)
+  var stranger = create("stock.0", Identity { database: 8, name: "stock.0" })
+  advance(edit stranger)
+  contents = io.read("stock.0")
+  expect advance(edit file) fails Damaged {}
+  expect io.read("stock.0") == contents
+}

@@ -33,6 +33,14 @@ fn Session.perform(edit self, transaction: Transaction, action: Action) {
   }
 }
 
+// Every "committed" is printed here.
+fn Session.commit(edit self, transaction: Transaction, message: Str?) {
+  claim before Console.print(_) { Database.commit(_, transaction) returned _ }
+
+  @db.commit(transaction)
+  if message is some(line) { Console.print(line) }
+}
+
 fn Session.perform_alone(edit self, action: Action) {
   transaction = @db.begin("unnamed")
   @perform(transaction, action) catch Refusal(refusal) {
@@ -40,8 +48,7 @@ fn Session.perform_alone(edit self, action: Action) {
     fail refusal
   }
 
-  @db.commit(transaction)
-  if action is :set(_, _, _) { Console.print("committed") }
+  @commit(transaction, if action is :set(_, _, _) { "committed" } else { none })
 }
 
 fn Session.end(edit self, name: Str) -> Transaction {
@@ -65,8 +72,7 @@ fn Session.run_line(edit self, line: [u8]) -> Bool {
     }
     :commit(name) => {
       transaction = @end(name)
-      @db.commit(transaction)
-      Console.print("committed {name}")
+      @commit(transaction, "committed {name}")
     }
     :roll_back(name) => @roll_back(name)
     :checkpoint => @db.save_checkpoint()
