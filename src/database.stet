@@ -74,6 +74,9 @@ pub fn open(folder: Path, tuning: Tuning = Tuning {}) -> Database {
       and every file, slot in result.slots { slot is :away(_) or result.is_ready(file) }
   }
 
+  // It gets there by undoing unfinished work, and never by committing it.
+  claim never uses Database.record except [Database.undo]
+
   if not io.exists(checkpoint_path(folder)) { fail Refusal.no_database }
   folder_lock = io.lock("{folder}/")
   saved = checkpoint.load(checkpoint_path(folder))
@@ -158,8 +161,7 @@ fn Database.recover(edit self, files: [FileNumber], saved: Checkpoint) {
   }
 }
 
-// Files that go on from the same place share a pass over the log. After a crash, that's all of
-// them.
+// Files that go on from the same place share a pass over the log. After a crash, they all do.
 fn Database.catch_up(edit self, files: [FileNumber], saved: Checkpoint) {
   claim if succeeds and (old self).is_in_step() { @is_in_step() }
 

@@ -195,6 +195,8 @@ pub fn Database.roll_back(edit self, transaction: Transaction) {
     every file in 0..@slots.size { @has_undone(file, transaction.number) }
   }
 
+  claim never uses Database.record except [Database.undo]
+
   @finish(transaction)
   for file in 0..@slots.size {
     invariant @slots.size == (old @slots).size
