@@ -90,27 +90,68 @@ large one in 6 s more. No command took over 140 MB.
 
 ## What's proved
 
+No proof covers what the disk holds after a kill or a power cut. Within a run:
+
+**Opening a table**
 - A table counts as open exactly when each of its own files is present, is at the version that's
-  recorded for it, and has no unfinished changes but those of running transactions. A `get`, `put`,
-  `delete` or `scan` reads or changes rows only after such a check has passed.
-- A transaction that has changed a file is remembered there until the log has its commit, or an undo
-  in that same file that's marked as the last.
-- A file's first change since its backup is remembered until that file is backed up again.
-- A trim never moves the log's start past that change, or past the first unfinished change of any
-  transaction, and doesn't advance it at all while it finds a file away.
-- A commit returns only once the log is synced to its end, and a checkpoint syncs the log before it
-  writes to a page file.
+  recorded for it, and has no unfinished changes but those of running transactions.
+- Once the database has opened, each file either meets that test or is counted as away. That a sound
+  file isn't counted as away is only tested.
+- A `get`, `put`, `delete` or `scan` reaches rows only if the table that it names is open, and only
+  in that table's files. The first three use the file where the key belongs. That a scan gives every
+  row, in order, is only tested.
+- Each takes its lock first. None is granted on a row that another transaction has locked to change,
+  or to change a row that another has locked to read or scan. That locks are held until the
+  transaction ends, and that a free row is granted, are only tested.
+
+**What's remembered**
+- Each log record has an exact effect on what's remembered: a file's latest version, its first
+  change since its backup, and the first, the latest and the count of each transaction's unfinished
+  changes in it. Those are forgotten only at the commit, or at an undo in that same file that's
+  marked as the last. Saving all this and reading it back between runs is only tested.
+
+**Redo, undo and commit**
+- A change is logged just as it's made to the file, with the value that was read from the row and a
+  link to its transaction's change before. A log record decodes to what was encoded.
+- Redoing a record changes just its row, to just its value, and does nothing to a file that's at or
+  past it. After catching up, a file is at its recorded version, or is away. That it was given each
+  of its own records, and no others, is checked by its digest.
+- Each step of an undo takes the transaction's latest change that's left in the file, puts back the
+  earlier value, and is logged. A rollback leaves nothing unfinished in any file that's present.
+- Any mix of such changes, undos and commits leaves a row with its last committed value, once no
+  unfinished change to it is left. No change to undo comes before the one that's remembered as first.
+  This is proved of those steps (src/undo_proof.stet), and not of the program as a whole. It takes as
+  given that the files and the log give back what was put in them, that positions grow, and that two
+  transactions never have unfinished changes to one row.
+- A script prints `committed` only after the commit has returned. By then nothing of the transaction
+  is left to undo, and the log is synced to its end. A checkpoint syncs the log before it writes to
+  a page file.
+
+**Keeping the log and the files**
+- A trim never moves the log's start past a file's first change since its backup, the first
+  unfinished change of any transaction, or the checkpoint that it has just saved. It doesn't advance
+  it at all while it finds a file away. That it does free the rest is only tested.
+- A log that ends before its checkpoint or its mark doesn't open, and a sync moves the mark only
+  after the log's file is synced. That the mark keeps up is only tested, and NOTES.md has its limits.
+- A restore puts its copy in place only if, holding the database again, it has found the file
+  missing, partly copied or damaged.
+- A backup finishes a file's half-written header before it copies the file. It copies only over
+  what it found missing, partly copied, damaged, at the same version or at an earlier position. That
+  it spares an earlier copy with another history is only tested, and so is telling those cases apart.
 
 ## What's only tested
 
-- That redo and undo give the right rows, that committed rows last, and that any order of restoring
-  ends the same. These are compared with a plain model over random histories with power cuts. They're
-  also tried with simulated kills, power cuts and disk errors at the commands' file operations, and
-  with real kills on 200,000 rows.
-- What feeds the proved rules: that the check is made on the table asked for, that every change and
-  commit is logged, and that what's remembered is saved and read back between runs.
-- The file formats, the tree, the row locks, commands that run at once, the wording of the reports,
-  and that a trim does free the log that nothing needs.
+Besides the jobs named above:
+- That the whole program keeps committed rows and no others through kills, power cuts and restores,
+  and that any order of restoring ends the same. It's compared with a plain model over random
+  histories with power cuts. It's also tried with simulated kills, power cuts and disk errors at the
+  commands' file operations, and with real kills on 200,000 rows.
+- That a power cut doesn't put a file behind its backup, or behind the log that a trim kept.
+- The page and frame formats, the tree, the scripts' syntax, commands that run at once, and the
+  wording of the reports.
 
-Checksums of pages and log records, and the digest of a file's history, are checked at run time as
-they're read.
+## What's checked at run time
+
+- The checksums of pages, log records, the checkpoint and the mark, as they're read.
+- The digest of a file's history, at each change that's redone.
+- That each record that an undo reads is of its own file and transaction. If not, the run panics.
