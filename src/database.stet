@@ -151,14 +151,7 @@ fn Database.recover(edit self, files: [FileNumber], saved: Checkpoint) {
   }
 
   @catch_up(files, saved)
-  for at, file in files {
-    invariant if (old self).is_in_step() { @is_in_step() }
-    invariant every done in files[..at] {
-      every number: Size { @has_undone(done, number) }
-    }
-
-    @undo_all(file)
-  }
+  for file in files { @undo_all(file) }
 }
 
 // Files that go on from the same place share a pass over the log. After a crash, they all do.
@@ -202,7 +195,6 @@ fn Database.undo_all(edit self, file: FileNumber) {
 
   numbers = @known.files[file].unfinished.keys()
   for at, number in numbers {
-    invariant @goes_on_from(old self)
     invariant every done in numbers[..at] { @has_undone(file, done) }
 
     @undo(file, number)

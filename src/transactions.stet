@@ -198,12 +198,7 @@ pub fn Database.roll_back(edit self, transaction: Transaction) {
   claim never uses Database.record except [Database.undo]
 
   @finish(transaction)
-  for file in 0..@slots.size {
-    invariant @slots.size == (old @slots).size
-    invariant every done in 0..file { @has_undone(done, transaction.number) }
-
-    @undo(file, transaction.number)
-  }
+  for file in 0..@slots.size { @undo(file, transaction.number) }
 }
 
 fn Database.finish(edit self, transaction: Transaction) {
@@ -246,8 +241,6 @@ fn Database.undo(edit self, file: FileNumber, number: Size) {
   }
 
   while @slots[file] is :present(_) {
-    invariant @goes_on_from(old self)
-
     position = @known.files[file].unfinished.get(number)?.latest else return
     record = @record_at(position) catch log.Damaged(_) {
       @slots[file] = :away(:log_damaged(position))

@@ -128,11 +128,6 @@ pub proof fn work_keeps_it_sound(
   }
 
   claim next.is_sound()
-
-  prove chain[..chain.size - 1] == story.chain(number)
-  prove story.is_remembered(number) and story.can_undo(number)
-  prove next.is_remembered(number)
-  prove next.can_undo(number)
 }
 
 pub proof fn an_undo_keeps_it_sound(
@@ -162,10 +157,6 @@ pub proof fn an_undo_keeps_it_sound(
   }
 
   claim next.is_sound()
-
-  prove story.is_remembered(number) and story.can_undo(number)
-  prove next.is_remembered(number)
-  prove next.can_undo(number)
 }
 
 pub proof fn a_commit_keeps_it_sound(story: Story, number: Size, history: FileHistory) {
@@ -181,9 +172,7 @@ pub proof fn a_commit_keeps_it_sound(story: Story, number: Size, history: FileHi
 
   claim next.is_sound()
 
-  prove story.can_undo(number)
   prove every other: Size { next.can_undo(other) } by {
-    prove story.can_undo(other)
     other_rows_ignore_it(story.chain(other), story.key, story.committed, next.committed)
   }
 }
