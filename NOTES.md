@@ -39,7 +39,8 @@
   undo or to catch up, and catching up reads from the start of one of the log's files.
 - A lost end is known by log/mark, which says how far the log was synced. Commits since the
   checkpoint can still be dropped without a word if the log's end is lost or damaged and:
-  - the power was cut too. The mark may then be behind, but only within the log's newest file.
+  - the power was cut too. The mark may then be behind, though never by a whole file with a
+    commit that was reported.
   - the mark is lost, damaged or as old as the rest, as in a mirror that fell behind.
 - A commit that ends with a disk error or a kill may or may not have happened.
 - A script stops at its first refused line, and its open transactions are rolled back. They're also

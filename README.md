@@ -119,10 +119,10 @@ No proof covers what the disk holds after a kill or a power cut. Within a run:
 - Each step of an undo takes the transaction's latest change that's left in the file, puts back the
   earlier value, and is logged. A rollback leaves nothing unfinished in any file that's present.
 - Any mix of such changes, undos and commits leaves a row with its last committed value, once no
-  unfinished change to it is left. No change to undo comes before the one that's remembered as first.
-  This is proved of those steps (src/undo_proof.stet), and not of the program as a whole. It takes as
-  given that the files and the log give back what was put in them, that positions grow, and that two
-  transactions never have unfinished changes to one row.
+  unfinished change to it is left. No change to undo comes before the one that's remembered as
+  first. This is proved of those steps (src/undo_proof.stet), and not of the program as a whole. It
+  takes as given that the files and the log give back what was put in them, that positions grow, and
+  that two transactions never have unfinished changes to one row.
 - A script prints `committed` only after the commit has returned. By then nothing of the transaction
   is left to undo, and the log is synced to its end. A checkpoint syncs the log before it writes to
   a page file.
@@ -132,12 +132,13 @@ No proof covers what the disk holds after a kill or a power cut. Within a run:
   unfinished change of any transaction, or the checkpoint that it has just saved. It doesn't advance
   it at all while it finds a file away. That it does free the rest is only tested.
 - A log that ends before its checkpoint or its mark doesn't open, and a sync moves the mark only
-  after the log's file is synced. That the mark keeps up is only tested, and NOTES.md has its limits.
+  after the log's file is synced. That the mark keeps up is only tested, and NOTES.md has its
+  limits.
 - A restore puts its copy in place only if, holding the database again, it has found the file
   missing, partly copied or damaged.
-- A backup finishes a file's half-written header before it copies the file. It copies only over
-  what it found missing, partly copied, damaged, at the same version or at an earlier position. That
-  it spares an earlier copy with another history is only tested, and so is telling those cases apart.
+- A backup finishes a file's half-written header before it copies the file. It copies only over what
+  it found missing, partly copied, damaged, at the same version or at an earlier position. That it
+  spares an earlier copy with another history is only tested, and so is telling those cases apart.
 
 ## What's only tested
 
