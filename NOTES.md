@@ -32,8 +32,8 @@
   damaged part of the log. A copy from before the log that's kept can't be checked, and is replaced.
 - A damaged page is found when it's read. Its file is then renamed to NAME.damaged, and its table is
   blocked until it's restored.
-- If a page file can't be read or written, its table is blocked for that run, with a message on
-  standard error. What was committed is in the log, so the commit stands.
+- If a page file can't be read or written, or its header changes under a run, its table is blocked
+  for that run, with a message on standard error. What was committed is in the log, so it stands.
 - Damage to the log after its checkpoint stops the whole database, and so does the loss of its end
   or of its newest files. Damage before the checkpoint blocks only the files that read that part to
   undo or to catch up, and catching up reads from the start of one of the log's files.

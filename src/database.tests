@@ -184,3 +184,16 @@ test "a file that can't be written is blocked for that run, and its commit stand
   db = crash(db)
   expect db.gauze("archive") == "committed"
 }
+
+test "a file that loses an unsynced header during a trim isn't set aside as damaged" {
+  with_tables().close()
+  commit_and_halt("later")
+  catch_up_with_fault()
+  var db = open("db")
+  Disk.drop_cache()
+  _ = db.trim_log()
+  db.close()
+
+  db = open("db")
+  expect db.gauze("stock") == "later"
+}

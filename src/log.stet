@@ -79,6 +79,7 @@ fn Segments.record_at(self, position: Position) -> List<u8> {
 // only tear what wasn't synced. So if a later record is flagged as the first after a sync, the bad
 // one was once on the disk, and stopping there would drop transactions that had committed.
 fn Segments.end_of_whole(self, start: Position, contents: [u8], from: Position) -> Position {
+  if from > start + contents.size { fail Damaged { position: start + contents.size } }
   var end = from
   while frames.read(contents[end - start..], @salt(end)) is some(frame) { end += frame.size }
 

@@ -182,3 +182,10 @@ test "a damaged or misplaced record in an earlier segment isn't skipped" {
   expect records_in(reopen()) fails Damaged { position: 18 }
   expect reopen().record_at(18) fails Damaged { position: 18 }
 }
+
+test "a segment that shrinks as the log is opened is refused" {
+  var writer = reopen()
+  add_and_sync(edit writer, ["a", "b"])
+  contents = io.read(first_segment)
+  expect writer.segments.end_of_whole(0, contents[..5], from: 18) fails Damaged { position: 5 }
+}

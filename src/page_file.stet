@@ -112,7 +112,11 @@ pub fn PageFile.cursor(self) -> tree.Cursor {
 pub fn PageFile.settle(self) {
   file = io.open_to_write(@path, create: false)
   (first, second) = (header_in(file, 0), header_in(file, 1))
-  if (first else second) != @header { fail Damaged {} }
+  found = first else second else fail Damaged {}
+
+  // The file has been replaced, or has lost a header whose sync failed. It may well be sound, so
+  // it's left for the next run to judge.
+  if found != @header { fail file.error(:changed) }
   if first == second { return }
 
   // If the second is torn, then the first was synced, and writing it again could tear them both.

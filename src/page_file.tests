@@ -94,6 +94,6 @@ test "a flush doesn't write to another file that has taken this one's place" {
   var stranger = create("stock.0", Identity { database: 8, name: "stock.0" })
   advance(edit stranger)
   contents = io.read("stock.0")
-  expect advance(edit file) fails Damaged {}
+  expect advance(edit file) fails io.Error { reason: :changed, .. }
   expect io.read("stock.0") == contents
 }
