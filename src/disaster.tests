@@ -1,3 +1,5 @@
+import file_details
+import io
 import server/scenarios {
   check_concurrent, read_file_bytes, remove_file, run_command, start_command, wait, write_file,
 }
@@ -319,5 +321,41 @@ test "a restore that can't undo, or can't find the backup, doesn't report succes
     outcome = run_command("restore db archive.1 --from saved")
     expect (outcome.exit_code, outcome.stdout) == (1, "")
     expect outcome.stderr.starts_with("reopen: can't restore archive.1: it needs the log at ")
+  })
+}
+
+// The folder "db/site" has page files of its own, and the very log that "db" has. Real sites would
+// mount it. A link stands in for that here, and a link can't leave the folder that it's in.
+fn with_shared_log(scene: fn()) {
+  with_tables(() => {
+    scenarios.main_host().run_function(() => {
+      {
+        io.make_folders("db/site")
+        io.rename("db/log", "db/site/log")
+        file_details.make_symlink("site/log", "db/log")
+      } catch e {
+        panic("{e}")
+      }
+    })
+
+    _ = ok("restore db/site supplies archive")
+    scene()
+  })
+}
+
+test "two folders that share a log both keep their commits" with scenarios {
+  with_shared_log(() => {
+    client = start_command("run db")
+    client.type_text("begin order\norder: put supplies saline 12\n")
+    wait(1s)
+    other = start_command("run db/site", piped_input: "put supplies tape 7")
+    wait(1s)
+    client.type_text("commit order\n")
+    client.close_input()
+    expect (client.wait_for_exit(1s), other.wait_for_exit(1s)) == (0, 0)
+
+    for folder in ["db", "db/site"] {
+      expect ok("scan {folder} supplies") == "gauze = 40\nsaline = 12\ntape = 7\n"
+    }
   })
 }
