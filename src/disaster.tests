@@ -359,3 +359,17 @@ test "two folders that share a log both keep their commits" with scenarios {
     }
   })
 }
+
+test "commands take turns with a log, whichever folder they reach it by" with scenarios {
+  first = each("run db", "create db ward", "backup db saved", "trim db")
+  second = each("run db/site", "create db/site beds")
+  with_shared_log(
+    () => check_concurrent(
+      first,
+      second,
+      reads: ["status db", "status db/site", "scan db supplies", "scan db/site supplies"],
+      first_input: "put supplies saline 12",
+      second_input: "put supplies tape 7",
+    )
+  )
+}
