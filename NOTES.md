@@ -49,5 +49,7 @@
   read. A scan counts as reading every row that the table has or might have.
 - Commands take turns. A script holds the database while it has a transaction open or lines ready
   to run, and lets go while it waits for input otherwise.
+- Folders that have the same log mounted take turns too, and each catches its own page files up. A
+  trim only knows which files are away in the folder where it's run.
 - A table's name is 1 to 64 lower-case letters, digits and underscores. Scripts are UTF-8, and keys
   are ordered by their bytes. A value can't be empty, and the spaces around it are dropped.

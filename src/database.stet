@@ -38,7 +38,7 @@ pub type Database {
   running: Set<Size> = Set(),
   locks: Locks = Locks(),
   next_transaction: Size,
-  folder_lock: io.Lock,
+  lock: io.File,
 }
 
 fn log_folder(folder: Path) -> Path { "{folder}/log" }
@@ -49,10 +49,18 @@ fn file_path(folder: Path, name: Str) -> Path { "{folder}/pages/{name}" }
 // A file in which a bad page was found is kept under this name, so that later runs know it too.
 fn damaged_path(folder: Path, name: Str) -> Path { "{folder}/pages/{name}.damaged" }
 
+// Waits for this run's turn with the log, which lasts until the result is dropped. The lock is kept
+// with the log, since other folders may share that, and is on a file, since other machines may.
+fn lock_log(folder: Path) -> io.File {
+  lock = io.open_to_write("{log_folder(folder)}/lock", durable: false)
+  lock.lock()
+  lock
+}
+
 pub fn create(folder: Path) {
   io.make_folders(log_folder(folder))
   io.make_folders(pages_folder(folder))
-  _lock = io.lock("{folder}/")
+  _lock = lock_log(folder)
 
   database = Random.bytes(8).le64(0) else panic("eight bytes were asked for")
   if io.exists(checkpoint_path(folder))
@@ -78,7 +86,7 @@ pub fn open(folder: Path, tuning: Tuning = Tuning {}) -> Database {
   claim never uses Database.record except [Database.undo]
 
   if not io.exists(checkpoint_path(folder)) { fail Refusal.no_database }
-  folder_lock = io.lock("{folder}/")
+  lock = lock_log(folder)
   saved = checkpoint.load(checkpoint_path(folder))
   writer = log.open(log_folder(folder), saved.known.database, saved.position, tuning.segment_size)
 
@@ -98,7 +106,7 @@ pub fn open(folder: Path, tuning: Tuning = Tuning {}) -> Database {
     tuning,
     checkpointed: saved.position,
     next_transaction,
-    folder_lock,
+    lock,
   }
 
   db.slots = List.filled_by(db.known.files.size, _ => Slot.away(:missing))
