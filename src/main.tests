@@ -62,6 +62,13 @@ test "mistakes are refused with a reason" with scenarios {
   })
 }
 
+test "a transaction whose lines would be comments isn't reported as committed" with scenarios {
+  with_tables(() => {
+    expect run_command("run db", input: "begin #17\n#17: put supplies gauze 39\ncommit #17")
+      == refused("line 1: that isn't a statement")
+  })
+}
+
 // The mark holds a position in the log, which is longer once a transaction has been undone.
 const varying: List<Text> = ["db/log/mark"]
 
