@@ -61,3 +61,13 @@ test "a line with a word too many or too few is refused" {
   expect parse(each("put stock gauze", "get stock", "get a b c", "scan", "scan a b")) is none
   expect parse(each("begin", "commit a b", "halt now", "order:", "order: begin a")) is none
 }
+
+test "a transaction that can be begun can be given work, and ended" (rest: Str) {
+  name = "{Char(each(u8(0)..128))}{rest}"
+  if parse("begin {name}") is some(:begin(begun)) {
+    expect parse("{begun}: delete stock gauze")
+      == Statement.act(begun, :set("stock", "gauze", none))
+    expect parse("commit {begun}") == Statement.commit(begun)
+    expect parse("rollback {begun}") == Statement.roll_back(begun)
+  }
+}
