@@ -61,8 +61,8 @@ reopen scan site archive                      # 2020 = chest scans
 The exit code is 1 for a refused request, 2 for a wrong command line, 3 for a failing disk or a
 damaged log, and 4 for a blocked table or a backup that lacks files.
 
-A script has one statement on each line, and a line that begins with `#` is a comment. A key is one
-word, and a value is the rest of its line.
+A script has one statement on each line, and a line that begins with `#` is a comment, so a
+transaction's name can't begin with one. A key is one word, and a value is the rest of its line.
 
 | Statement | What it does |
 |-|-|

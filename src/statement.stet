@@ -33,14 +33,17 @@ fn parse_action(text: Str) -> Action? {
   }
 }
 
+fn is_comment(text: Str) -> Bool { text.starts_with("#") }
+
 pub fn parse(line: Str) -> Statement? {
   (first, rest) = split_word(line)
-  if first == "" or first.starts_with("#") { return :nothing }
+  if first == "" or is_comment(first) { return :nothing }
   if first.strip_suffix(":") is some(name) { return :act(name, try parse_action(rest)) }
 
   has_one_operand = rest.words().count() == 1
   match first {
-    "begin" if has_one_operand => :begin(rest)
+    // A transaction's lines begin with its name, so they mustn't be taken for comments.
+    "begin" if has_one_operand and not is_comment(rest) => :begin(rest)
     "commit" if has_one_operand => :commit(rest)
     "rollback" if has_one_operand => :roll_back(rest)
     "checkpoint" if rest == "" => :checkpoint
