@@ -27,7 +27,8 @@
 - A file may also be copied into pages/ by hand. It catches up at the next command, which others
   then wait for.
 - A restore replaces only a file that's missing, partly copied or damaged. No command overwrites a
-  page file from another database, or one that's ahead of the log.
+  page file from another database, or one that's ahead of the log, so long as its header can be
+  read. That goes for NAME.damaged too, and until such a one is moved, nothing else takes its name.
 - A backup doesn't replace a copy with changes that the log lacks, or one whose last change is in a
   damaged part of the log. A copy from before the log that's kept can't be checked, and is replaced.
 - A damaged page is found when it's read. Its file is then renamed to NAME.damaged, and its table is

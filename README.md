@@ -136,9 +136,10 @@ No proof covers what the disk holds after a kill or a power cut. Within a run:
   limits.
 - A restore puts its copy in place only if, holding the database again, it has found the file
   missing, partly copied or damaged.
-- A backup finishes a file's half-written header before it copies the file. It copies only over what
-  it found missing, partly copied, damaged, at the same version or at an earlier position. That it
-  spares an earlier copy with another history is only tested, and so is telling those cases apart.
+- Neither a restore nor a backup replaces a file whose header, when it looked, named another
+  database or file, or was ahead of the log. Reading the header is only tested, and so is sparing an
+  earlier copy with another history.
+- A backup finishes a file's half-written header before it copies the file.
 
 ## What's only tested
 

@@ -60,7 +60,11 @@ pub fn Slot.attempt<T: Owned>(
   work: fn(edit PageFile) -> T fails page_file.Incomplete | pages.Damaged | io.Error,
 ) -> T? {
   failing_as_trouble(() => if edit self is :present(file) {
-    some(work(edit file))
+    some(work(edit file) catch pages.Damaged(damage) {
+      // Another file in its place would have the wrong pages too.
+      file.confirm()
+      fail damage
+    })
   } else {
     none
   }) catch trouble {

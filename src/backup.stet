@@ -30,26 +30,16 @@ fn Database.back_up_file(edit self, file: FileNumber, name: Str, to: Path) -> Bo
     any PageFile.settle(settled) returned _ { settled.version == source.version }
   }
 
-  // A copy that's ahead of the log is never replaced, and nor is a whole file of another name or
-  // database.
-  claim before PageFile.copy_to(_, _) {
-    last Slot.find returned found and match found {
-      :present(earlier) => earlier.version == (old @known).files[file].latest
-        or earlier.version.position < (old @known).files[file].latest.position
-      :away(trouble) => trouble is :missing | :incomplete | :damaged
-    }
+  claim before io.rename(_, replaced, _) {
+    last Database.may_discard(_, file, replaced) returned true
   }
 
   // The file itself mustn't fall back to a version before its backup's.
   _ = @attempt(file, (edit found) => found.settle())
   :present(source) = @slots[file] else return false
 
-  may_replace = match Slot.find("{to}/{name}", @identity(name)) {
-    :present(earlier) => @may_have_been_at(file, earlier.version)
-    :away(trouble) => trouble.may_replace()
-  }
-
-  if not may_replace { fail Refusal.in_the_way("the backup's {name}") }
+  target: Path = "{to}/{name}"
+  if not @may_discard(file, target) { fail Refusal.in_the_way("the backup's {name}") }
 
   draft: Path = "{to}/{name}.partial"
   io.remove(draft)
@@ -64,20 +54,8 @@ fn Database.back_up_file(edit self, file: FileNumber, name: Str, to: Path) -> Bo
     }
   }
 
-  io.rename(draft, "{to}/{name}")
+  io.rename(draft, target)
   true
-}
-
-// Returns false if a copy at this version has changes that this log lacks, as another site's may.
-// A version from before the log that's kept can't be checked, and passes.
-fn Database.may_have_been_at(self, file: FileNumber, seen: Version) -> Bool {
-  history = @known.files[file]
-  if seen.position >= history.latest.position { return seen == history.latest }
-  if seen == history.backed_up or seen == Version.empty() { return true }
-  if seen.position < @writer.segments.start() { return true }
-
-  record = @record_at(seen.position) catch log.Damaged(_) { return false }
-  record is :changed(change) and change.file == file and change.digest == seen.digest
 }
 
 // Returns how many bytes of log were discarded.

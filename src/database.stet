@@ -215,6 +215,55 @@ pub fn Database.make_durable(self, file: FileNumber) {
   io.sync_all([file_path(@folder, @known.files[file].name), pages_folder(@folder), @folder])
 }
 
+// Returns false if what's at this path, where a copy of the file belongs, may hold rows that the
+// log lacks. Only its header counts, since most of a file that's cut short or damaged could be
+// saved.
+fn Database.may_discard(self, file: FileNumber, path: Path) -> Bool {
+  // It's never another database's or table's file, or one that's ahead of the log.
+  claim if succeeds and result {
+    last page_file.label(path) returned found
+      and if found is some(label) {
+        label.identity.database == @known.database
+          and label.identity.name == @known.files[file].name
+          and (label.version == @known.files[file].latest
+            or label.version.position < @known.files[file].latest.position)
+      }
+  }
+
+  label = page_file.label(path) else return true
+  label.identity == @identity(@known.files[file].name) and @may_have_been_at(file, label.version)
+}
+
+// Returns false if a copy at this version has changes that this log lacks, as another site's may.
+// A version from before the log that's kept can't be checked, and passes.
+fn Database.may_have_been_at(self, file: FileNumber, seen: Version) -> Bool {
+  history = @known.files[file]
+  if seen.position >= history.latest.position { return seen == history.latest }
+  if seen == history.backed_up or seen == Version.empty() { return true }
+  if seen.position < @writer.segments.start() { return true }
+
+  record = @record_at(seen.position) catch log.Damaged(_) { return false }
+  record is :changed(change) and change.file == file and change.digest == seen.digest
+}
+
+// Refuses if putting a copy in this file's place would destroy one that has to be kept.
+pub fn Database.check_place(self, file: FileNumber) {
+  claim if succeeds {
+    Database.may_discard(_, file, file_path(@folder, @known.files[file].name)) returned true
+      and Database.may_discard(
+        _,
+        file,
+        damaged_path(@folder, @known.files[file].name),
+      ) returned true
+  }
+
+  name = @known.files[file].name
+  if not @may_discard(file, file_path(@folder, name)) { fail Refusal.in_the_way(name) }
+  if not @may_discard(file, damaged_path(@folder, name)) {
+    fail Refusal.in_the_way("{name}.damaged")
+  }
+}
+
 // Moves a copy into the place of a file that's away, and recovers it.
 pub fn Database.put_in_place(edit self, file: FileNumber, from: Path) {
   require @running.is_empty()
@@ -261,7 +310,7 @@ fn Database.attempt<T: Owned>(
   if @slots[file] is :away(trouble) {
     name = @known.files[file].name
     io.print_error("{name} {trouble.explain()}")
-    if trouble is :damaged {
+    if trouble is :damaged and @may_discard(file, damaged_path(@folder, name)) {
       io.rename(file_path(@folder, name), damaged_path(@folder, name))
     }
   }

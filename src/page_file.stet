@@ -46,6 +46,10 @@ fn write_header(file: io.File, page: Int, header: Header) {
   file.sync()
 }
 
+fn header_of(file: io.File) -> Header {
+  header_in(file, 0) else header_in(file, 1) else fail Damaged {}
+}
+
 // Replaces any file at this path with one that has no rows.
 pub fn create(path: Path, identity: Identity) -> PageFile {
   header = Header { identity, version: Version.empty(), root: none, space: Space {} }
@@ -56,9 +60,25 @@ pub fn create(path: Path, identity: Identity) -> PageFile {
 // This reads only the header, and writes nothing.
 pub fn open(path: Path) -> PageFile {
   file = io.open(path)
-  header = header_in(file, 0) else header_in(file, 1) else fail Damaged {}
+  header = header_of(file)
   if file.size() < header.space.page_count * page_size { fail Incomplete {} }
   PageFile { path, header, version: header.version }
+}
+
+// What a file says that it is.
+pub data Label { identity: Identity, version: Version }
+
+// This works on a file that's cut short or has bad pages. It returns none if there's no file, or no
+// whole header.
+pub fn label(path: Path) -> Label? {
+  file = io.open(path) catch io.Error { reason: :missing, .. } { return none }
+  header = header_of(file) catch Incomplete(_) | Damaged(_) { return none }
+  Label { identity: header.identity, version: header.version }
+}
+
+// Fails if the file has been replaced or cut short since it was opened.
+pub fn PageFile.confirm(self) {
+  if open(@path).header != @header { fail io.error(@path, :changed) }
 }
 
 pub fn PageFile.identity(self) -> read Identity { @header.identity }

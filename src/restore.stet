@@ -40,6 +40,7 @@ fn is_wanted(db: Database, file: FileNumber) -> Bool {
   }
 
   if not trouble.may_replace() { fail Refusal.in_the_way(db.known.files[file].name) }
+  db.check_place(file)
   true
 }
 
@@ -80,6 +81,8 @@ fn prepare(plan: Plan, backup: Path?, draft: Path, tuning: Tuning) -> Outcome {
 
 // Returns false if someone has put the file back by hand in the meantime.
 fn place(edit db: Database, plan: Plan, draft: Path) -> Bool {
+  claim before Database.put_in_place(_, file, _) { Database.check_place(_, file) returned _ }
+
   if not is_wanted(db, plan.file) { return false }
   db.put_in_place(plan.file, draft)
   if db.slots[plan.file] is :away(trouble) { fail cannot_restore(plan, "it", trouble) }
