@@ -118,3 +118,25 @@ test "no database is made over any one part of another" with scenarios {
       == refused("that folder already has a database, or files of one")
   })
 }
+
+test "a file of old log that can't be read blocks only the table that needs it" with scenarios {
+  with_tables(() => {
+    _ = ok("backup db monday")
+    end = read_file_bytes("db/log/000000000000000000.log")?.size else panic("there's no log")
+    _ = ok("run db", "put archive 2020 newer scans")
+    _ = ok("backup db tuesday")
+    write_file("db/pages/archive.1", take_file("monday/archive.1"))
+
+    unreadable = "db/log/{end.zero_pad(18)}.log"
+    scenarios.main_host().edit_disk((edit disk) => { disk.denied = [unreadable] })
+    expect ok("scan db supplies") == "gauze = 40\n"
+    expect_trouble(
+      "can't be used: {unreadable}: access is denied: mend that, or move it away and restore it"
+    )
+
+    remove_file("db/pages/archive.1")
+    expect run_command("restore db archive.1").exit_code == 3
+    _ = ok("restore db archive.1 --from tuesday")
+    expect ok("scan db archive") == "2019 = old scans\n2020 = newer scans\n"
+  })
+}
