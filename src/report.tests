@@ -140,3 +140,32 @@ test "a file of old log that can't be read blocks only the table that needs it" 
     expect ok("scan db archive") == "2019 = old scans\n2020 = newer scans\n"
   })
 }
+
+type Harm = unreadable | removed | cut_short | garbled
+
+test "no harm to log from before the checkpoint closes a table that doesn't need it"
+    with scenarios {
+  (harm, needs_undo) = (each(Harm.all), each(false, true))
+  with_tables(() => {
+    _ = ok("backup db monday")
+    end = read_file_bytes("db/log/000000000000000000.log")?.size else panic("there's no log")
+    _ = ok("run db", "begin a\na: put archive 2020 overwritten\ncheckpoint\nhalt")
+    unfinished = take_file("db/pages/archive.1")
+    expect run_command("backup db tuesday").exit_code == 4
+    write_file(
+      "db/pages/archive.1",
+      if needs_undo { unfinished } else { take_file("monday/archive.1") },
+    )
+
+    needed = "db/log/{end.zero_pad(18)}.log"
+    match harm {
+      :unreadable => scenarios.main_host().edit_disk((edit disk) => { disk.denied = [needed] })
+      :removed => remove_file(needed)
+      :cut_short => write_file(needed, take_file(needed)[..20])
+      :garbled => damage(needed, "overwritten")
+    }
+
+    expect ok("run db", "get supplies gauze\nput supplies gauze 39") == "gauze = 40\ncommitted\n"
+    expect run_command("scan db archive").exit_code == 4
+  })
+}
