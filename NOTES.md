@@ -36,8 +36,9 @@
 - If a page file can't be read or written, or its header changes under a run, its table is blocked
   for that run, with a message on standard error. What was committed is in the log, so it stands.
 - Damage to the log after its checkpoint stops the whole database, and so does the loss of its end
-  or of its newest files. Damage before the checkpoint blocks only the files that read that part to
-  undo or to catch up, and catching up reads from the start of one of the log's files.
+  or of its newest files. Damage or a disk error before the checkpoint blocks only the files that
+  read that part to undo or to catch up, and catching up reads from the start of one of the log's
+  files.
 - A lost end is known by log/mark, which says how far the log was synced. Commits since the
   checkpoint can still be dropped without a word if the log's end is lost or damaged and:
   - the power was cut too. The mark may then be behind, though never by a whole file with a

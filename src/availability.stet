@@ -47,6 +47,16 @@ fn failing_as_trouble<T: Owned>(
   }
 }
 
+// Reads old log on behalf of a page file. If that fails, it's only that file's trouble.
+pub fn reading_log<T: Owned>(read: fn() -> T fails log.Damaged | io.Error) -> T fails Trouble {
+  read() catch e {
+    match e {
+      log.Damaged(damage) => fail Trouble.log_damaged(damage.position)
+      io.Error(error) => fail Trouble.failing(error.unquoted())
+    }
+  }
+}
+
 // Looks for a page file. One that's present may still have to catch up.
 pub fn Slot.find(path: Path, identity: Identity) -> Slot {
   file = failing_as_trouble(() => page_file.open(path)) catch trouble { return :away(trouble) }

@@ -99,7 +99,12 @@ fn complain(code: u8, message: Str) -> u8 {
 }
 
 fn report_refusal(refusal: Refusal, place: Str) -> u8 {
-  code = if refusal is :blocked(_, _) | :left_out(_) { blocked_code } else { refused_code }
+  code = match refusal {
+    :blocked(_, _) | :left_out(_) => blocked_code
+    :cannot_restore(_, _, is_disk_error) if is_disk_error => storage_failed_code
+    else => refused_code
+  }
+
   complain(code, "{place}{refusal.message()}")
 }
 

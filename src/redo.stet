@@ -74,10 +74,9 @@ pub fn catch_up(
   from: Position,
   flush_size: Size,
 ) {
-  claim if succeeds {
-    every at, slot in slots {
-      if slot is :present(file) { known.files.get(at)?.latest == file.version }
-    }
+  claim succeeds
+  claim every at, slot in slots {
+    if slot is :present(file) { known.files.get(at)?.latest == file.version }
   }
 
   claim has_same_files(slots, old slots)
@@ -92,7 +91,7 @@ pub fn catch_up(
   var behind = Set.of(slots.keys().filter(at => is_behind(slots[at], known.files[at].latest)))
   var unflushed = 0
   if behind.map(at => known.files[at].latest.position).max() is some(last) {
-    segments.read(from, last, (position, encoded) => {
+    availability.reading_log(() => segments.read(from, last, (position, encoded) => {
       invariant every file: FileNumber {
         if behind.has(file) { slots.has(file) }
       }
@@ -118,11 +117,11 @@ pub fn catch_up(
       }
 
       not behind.is_empty()
-    }) catch log.Damaged(damage) {
+    })) catch trouble {
       for at in behind {
         invariant has_same_files(slots, old slots)
 
-        slots[at] = :away(:log_damaged(damage.position))
+        slots[at] = :away(trouble)
       }
     }
   }

@@ -12,7 +12,7 @@ pub type Refusal =
   | left_out(files: List<Text>)
   | no_such_file(name: Text)
   | needs_backup(file: Text)
-  | cannot_restore(file: Text, reason: Text)
+  | cannot_restore(file: Text, reason: Text, is_disk_error: Bool)
   | not_utf8
   | not_understood
   | not_begun(transaction: Text)
@@ -32,7 +32,7 @@ pub fn Refusal.message(self) -> Text {
     :left_out(files) => "the backup lacks {files.join(", ")}"
     :no_such_file(name) => "there's no table or page file {name}"
     :needs_backup(file) => "can't restore {file}: the log alone isn't enough, and no copy was found"
-    :cannot_restore(file, reason) => "can't restore {file}: {reason}"
+    :cannot_restore(file, reason, _) => "can't restore {file}: {reason}"
     :not_utf8 => "that isn't UTF-8"
     :not_understood => "that isn't a statement"
     :not_begun(transaction) => "transaction {transaction} isn't running"

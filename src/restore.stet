@@ -45,7 +45,8 @@ fn is_wanted(db: Database, file: FileNumber) -> Bool {
 }
 
 fn cannot_restore(plan: Plan, source: Str, trouble: Trouble) -> Refusal {
-  :cannot_restore(plan.identity.name, "{source} {trouble.explain()}")
+  reason = "{source} {trouble.explain()}"
+  :cannot_restore(plan.identity.name, reason, is_disk_error: trouble is :failing(_))
 }
 
 // Returns none if the backup has no copy, as when the table was created after it.

@@ -242,8 +242,8 @@ fn Database.undo(edit self, file: FileNumber, number: Size) {
 
   while @slots[file] is :present(_) {
     position = @known.files[file].unfinished.get(number)?.latest else return
-    record = @record_at(position) catch log.Damaged(_) {
-      @slots[file] = :away(:log_damaged(position))
+    record = availability.reading_log(() => @record_at(position)) catch trouble {
+      @slots[file] = :away(trouble)
       return
     }
 
