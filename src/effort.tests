@@ -1,6 +1,6 @@
 // Bringing many files back mustn't cost a pass over the log for each.
-import server/scenarios { remove_file }
-import ./commands { ok, with_tables }
+import server/scenarios { remove_file, write_file }
+import ./commands { ok, take_file, with_tables }
 
 const file_count = 10
 const log_size = 2_000_000
@@ -36,5 +36,39 @@ test "restoring a table doesn't read the log once for each of its files" with sc
     put_rows("late")
     lose_the_files()
     expect_open_after_one_pass("restore db scans")
+  })
+}
+
+type Way = as_a_table | file_by_file | by_hand
+
+test "files share a pass however they come back, and wherever each left off" with scenarios {
+  (way, is_latest_backup) = (each(Way.all), each(false, true))
+  with_tables(() => {
+    // Each backup starts a new file of log, so the page files' last changes are spread over many.
+    _ = ok("create db scans --files {file_count}")
+    for key in 0..file_count {
+      _ = ok("run db", "put scans {key} early")
+      _ = ok("backup db saved")
+    }
+
+    put_rows("middle")
+    lengthen_the_log()
+    put_rows("late")
+    if not is_latest_backup { _ = ok("backup db newer") }
+    rows = ok("scan db scans")
+    lose_the_files()
+
+    names = List.filled_by(file_count, index => "scans.{index}").reversed()
+    if way is :by_hand {
+      for name in names { write_file("db/pages/{name}", take_file("saved/{name}")) }
+    }
+
+    expect_open_after_one_pass(match way {
+      :as_a_table => "restore db scans --from saved"
+      :file_by_file => "restore db {names.join(" ")} --from saved"
+      :by_hand => "status db"
+    })
+
+    expect ok("scan db scans") == rows
   })
 }
