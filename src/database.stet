@@ -162,36 +162,31 @@ fn Database.recover(edit self, files: [FileNumber], saved: Checkpoint) {
   for file in files { @undo_all(file) }
 }
 
-// Files that go on from the same place share a pass over the log. After a crash, they all do.
 fn Database.catch_up(edit self, files: [FileNumber], saved: Checkpoint) {
   claim if succeeds and (old self).is_in_step() { @is_in_step() }
 
-  var by_start = Map<Position, Map<FileNumber, Slot>>()
+  var group = Map<FileNumber, Slot>(), starts = Map<FileNumber, Position>()
   for file in files {
     history = @known.files[file]
     slot = @find_file(history.name)
     at_checkpoint = saved.known.files.get(file)?.latest else Version.empty()
-    start = if slot is :present(found) and found.version.position < at_checkpoint.position {
+    starts[file] = if slot is :present(found) and found.version.position < at_checkpoint.position {
       redo.start_for(@writer.segments, history, found.version)
     } else {
       saved.position
     }
 
-    by_start.get_or_insert(start, Map()).put(file, slot)
+    group[file] = slot
   }
 
-  for start, edit group in by_start {
+  redo.catch_up(edit group, @known, @writer.segments, starts, @tuning.flush_size)
+  for file in group.keys() {
     invariant if (old self).is_in_step() { @is_in_step() }
-
-    redo.catch_up(edit group, @known, @writer.segments, start, @tuning.flush_size)
-    for file in group.keys() {
-      invariant if (old self).is_in_step() { @is_in_step() }
-      invariant every at, slot in group {
-        if slot is :present(found) { @known.files.get(at)?.latest == found.version }
-      }
-
-      @slots[file] = group.swap_remove(file) else panic("each file is in its group once")
+    invariant every at, slot in group {
+      if slot is :present(found) { @known.files.get(at)?.latest == found.version }
     }
+
+    @slots[file] = group.swap_remove(file) else panic("each file is in the group once")
   }
 }
 

@@ -64,14 +64,78 @@ fn flush_all(edit slots: Map<FileNumber, Slot>) {
   for at in slots.keys() { _ = slots[at].attempt((edit file) => file.flush()) }
 }
 
-// Replays the log from `from` for all these files in one pass. Afterward, each is at the version
-// that the ledger has for it, or else is away. The log must be on the disk, since the files are
-// flushed whenever they've taken `flush_size` bytes of it.
+// A file that's behind, and the position from which it needs the log.
+data Start { position: Position, file: FileNumber }
+
+// Takes the files that need the log by this position off `waiting`, which has the earliest last.
+fn join(edit waiting: List<Start>, edit behind: Set<FileNumber>, position: Position) {
+  while waiting.last() is some(next) and next.position <= position {
+    behind.add(next.file)
+    _ = waiting.pop()
+  }
+}
+
+// Reads on from where the earliest waiting file starts. Others join as their starts are reached,
+// and it stops once none that has joined is behind. So a bad stretch only blocks the files that
+// need it.
+fn replay(
+  edit slots: Map<FileNumber, Slot>,
+  edit waiting: List<Start>,
+  known: Ledger,
+  segments: Segments,
+  flush_size: Size,
+) {
+  claim succeeds
+  claim has_same_files(slots, old slots)
+
+  // Only a change that was read from the log is repeated.
+  claim before repeat(_, position, change) {
+    last ledger.decode(position, _) returned record and record == :changed(change)
+  }
+
+  from = waiting.last()?.position else return
+  last = waiting.map(start => known.files[start.file].latest.position).max() else return
+  var behind = Set<FileNumber>(), unflushed = 0
+  join(edit waiting, edit behind, from)
+  availability.reading_log(() => segments.read(from, last, (position, encoded) => {
+    invariant has_same_files(slots, old slots)
+
+    join(edit waiting, edit behind, position)
+    :changed(change) = ledger.decode(position, encoded) else return true
+    if not behind.has(change.file) { return true }
+
+    edit slot = slots[change.file]
+    if not repeat(edit slot, position, change) and slot is :present(file) {
+      slot = :away(mismatch(segments, file.version))
+    }
+
+    if not is_behind(slot, known.files[change.file].latest) { _ = behind.swap_remove(change.file) }
+
+    unflushed += encoded.size
+    if unflushed >= flush_size {
+      flush_all(edit slots)
+      unflushed = 0
+    }
+
+    not behind.is_empty()
+  })) catch trouble {
+    for at in behind {
+      invariant has_same_files(slots, old slots)
+
+      edit slot = slots[at]
+      slot = :away(trouble)
+    }
+  }
+}
+
+// Replays the log for all these files, each from its own start, and reads no record twice.
+// Afterward, each is at the version that the ledger has for it, or else is away. The log must be on
+// the disk, since the files are flushed whenever they've taken `flush_size` bytes of it.
 pub fn catch_up(
   edit slots: Map<FileNumber, Slot>,
   known: Ledger,
   segments: Segments,
-  from: Position,
+  starts: Map<FileNumber, Position>,
   flush_size: Size,
 ) {
   claim succeeds
@@ -80,50 +144,22 @@ pub fn catch_up(
   }
 
   claim has_same_files(slots, old slots)
-
-  // Only a change that was read from the log is repeated.
-  claim before repeat(_, position, change) {
-    last ledger.decode(position, _) returned record and record == :changed(change)
-  }
-
   claim never uses page_file.PageFile.apply except [repeat]
 
-  var behind = Set.of(slots.keys().filter(at => is_behind(slots[at], known.files[at].latest)))
-  var unflushed = 0
-  if behind.map(at => known.files[at].latest.position).max() is some(last) {
-    availability.reading_log(() => segments.read(from, last, (position, encoded) => {
-      invariant every file: FileNumber {
-        if behind.has(file) { slots.has(file) }
-      }
-
-      invariant has_same_files(slots, old slots)
-
-      :changed(change) = ledger.decode(position, encoded) else return true
-      if not behind.has(change.file) { return true }
-
-      edit slot = slots[change.file]
-      if not repeat(edit slot, position, change) and slot is :present(file) {
-        slot = :away(mismatch(segments, file.version))
-      }
-
-      if not is_behind(slot, known.files[change.file].latest) {
-        _ = behind.swap_remove(change.file)
-      }
-
-      unflushed += encoded.size
-      if unflushed >= flush_size {
-        flush_all(edit slots)
-        unflushed = 0
-      }
-
-      not behind.is_empty()
-    })) catch trouble {
-      for at in behind {
-        invariant has_same_files(slots, old slots)
-
-        slots[at] = :away(trouble)
-      }
+  // If a file's last change is before the log that's kept, there's nothing to read for it.
+  var waiting = List<Start>()
+  for file, slot in slots {
+    target = known.files[file].latest
+    if is_behind(slot, target) and starts[file] <= target.position {
+      waiting.push(Start { position: starts[file], file })
     }
+  }
+
+  waiting.sort_by(start => -start.position)
+  while not waiting.is_empty() {
+    invariant has_same_files(slots, old slots)
+
+    replay(edit slots, edit waiting, known, segments, flush_size)
   }
 
   for at, edit slot in slots {

@@ -47,7 +47,7 @@ fn History.outcome(self, take file: PageFile, flush_size: Size = 1000) -> Text {
   from = start_for(segments, @known.files[0], file.version)
   var slots = Map<FileNumber, Slot>()
   slots[0] = :present(file)
-  catch_up(edit slots, @known, segments, from, flush_size)
+  catch_up(edit slots, @known, segments, Map.of_pairs([(0, from)]), flush_size)
   if slots[0] is :away(trouble) { return "{trouble}" }
   slots[0].attempt((edit caught_up) => caught_up.get("gauze") else "no row") else "failed"
 }
@@ -88,4 +88,29 @@ test "a table with a change to undo is closed, unless that transaction is runnin
   expect not availability.is_open(stock, made.known, [:present(made.file_after(3))], Set())
   expect not availability.is_open(stock, made.known, [:present(made.file_after(2))], running)
   expect not availability.is_open(stock, made.known, [:away(:missing)], running)
+}
+
+test "a hole in the log blocks only the files that start before it" {
+  var made = history()
+  made.add(:created("ward", 1))
+  late = made.writer.end
+  made.add(:changed(Change {
+    file: 1,
+    key: "beds",
+    value: "4",
+    digest: Version.empty().after(late, "beds", "4").digest,
+    transaction: Transaction { number: 1, name: "order" },
+    purpose: :work(none),
+    previous: none,
+  }))
+
+  made.writer.sync()
+  remove_segment(made.positions[1])
+
+  var slots = Map<FileNumber, Slot>()
+  slots[0] = :present(made.file_after(1))
+  slots[1] = :present(page_file.create("ward.0", Identity { database: 7, name: "ward.0" }))
+  starts: Map<FileNumber, Position> = Map.of_pairs([(0, made.positions[0]), (1, late)])
+  catch_up(edit slots, made.known, log.Segments.find("log", 7), starts, 1000)
+  expect slots[0] is :away(:log_damaged(_)) and slots[1] is :present(_)
 }

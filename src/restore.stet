@@ -70,7 +70,13 @@ fn prepare(plan: Plan, backup: Path?, draft: Path, tuning: Tuning) -> Outcome {
   start = redo.start_for(plan.segments, plan.known.files[plan.file], file.version)
   var slots = Map<FileNumber, Slot>()
   slots[plan.file] = :present(file)
-  redo.catch_up(edit slots, plan.known, plan.segments, start, tuning.flush_size)
+  redo.catch_up(
+    edit slots,
+    plan.known,
+    plan.segments,
+    Map.of_pairs([(plan.file, start)]),
+    tuning.flush_size,
+  )
   _ = slots[plan.file].attempt((edit caught_up) => caught_up.flush())
 
   match (slots[plan.file], outcome) {
