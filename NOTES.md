@@ -23,7 +23,9 @@
 - A backup leaves out the files that are away, so keep the earlier backup that has them. One that
   breaks off doesn't count. Other commands wait while a backup runs.
 - A file that the backup lacks is rebuilt from the log alone, if the log goes back far enough.
-- A restore stops at the first file that it can't restore. One that's killed copies that file afresh.
+- A restore stops at the first file that it can't restore. One that's killed copies afresh the files
+  that weren't in place yet. That's one large file, or up to 100 of a table's that together are no
+  larger than the log or 32 MB.
 - A file may also be copied into pages/ by hand. It catches up at the next command, which others
   then wait for.
 - A restore replaces only a file that's missing, partly copied or damaged. No command overwrites a

@@ -373,3 +373,41 @@ test "commands take turns with a log, whichever folder they reach it by" with sc
     )
   )
 }
+
+test "a restore brings back just the files before the first that it can't" with scenarios {
+  (bad, is_in_the_way) = (each(0..5), each(false, true))
+  with_tables(() => {
+    _ = ok("create db ward --files 5")
+    _ = ok("backup db saved")
+    for index in 0..5 { remove_file("db/pages/ward.{index}") }
+    stranger = take_file("saved/archive.0")
+    write_file(if is_in_the_way { "db/pages/ward.{bad}" } else { "saved/ward.{bad}" }, stranger)
+
+    outcome = run_command("restore db ward --from saved")
+    expect outcome.exit_code == 1 and outcome.stderr.contains("ward.{bad}")
+    expect outcome.stdout == List.filled_by(bad, index => "restored ward.{index}\n").join("")
+    for index in bad + 1..5 { expect read_file_bytes("db/pages/ward.{index}") is none }
+    for index in 0..5 { expect read_file_bytes("db/restoring/ward.{index}") is none }
+  })
+}
+
+test "two restores of the same files in opposite orders both finish" with scenarios {
+  after_disaster(
+    () => check_concurrent(
+      "restore db archive.0 archive.1 --from saved",
+      "restore db archive.1 archive.0 --from saved",
+      reads: ["scan db archive"],
+    )
+  )
+}
+
+test "the supplies open while the same restore is still copying the archive" with scenarios {
+  after_disaster(() => {
+    scenarios.set_disk_fault(:stalled("saved/archive.0"))
+    restoring = start_command("restore db supplies archive --from saved")
+    expect restoring.wait_for_exit(1s) is none
+    expect ok("scan db supplies") == "gauze = 40\n"
+    scenarios.set_disk_fault(:ok)
+    expect restoring.wait_for_exit(1s) == 0
+  })
+}

@@ -77,6 +77,8 @@ pub data Table { first_file: FileNumber, file_count: FileCount }
 
 pub fn Table.end_file(self) -> FileNumber { @first_file + @file_count }
 
+pub fn Table.has_file(self, file: FileNumber) -> Bool { @first_file <= file < @end_file() }
+
 // Saved files depend on this choice, so it can never change.
 pub fn Table.file_for(self, key: Str) -> FileNumber {
   claim @first_file <= result < @first_file + @file_count

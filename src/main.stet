@@ -55,15 +55,13 @@ fn with_database<T: Owned, E>(
 }
 
 fn restore_files(folder: Path, names: [Text], backup: Path?) {
-  known = with_database(folder, (edit db) => copy db.known)
-  for file in restore.files_named(known, names) {
-    name = known.files[file].name
-    Console.print(match restore.restore(folder, file, backup) {
+  restore.restore(folder, names, backup, database.Tuning {}, (name, outcome) => {
+    Console.print(match outcome {
       :already_there => "{name} is already there"
       :from_backup => "restored {name}"
       :from_log => "rebuilt {name} from the log alone"
     })
-  }
+  })
 
   with_database(folder, (edit db) => report.print_status(db))
 }

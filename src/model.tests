@@ -104,9 +104,13 @@ fn Model.with_power_cut<E>(edit self, work: fn() fails E) {
   Disk.restart(@rng.below(1000))
 }
 
-fn Model.restore_file(edit self, file: Int) {
-  @with_power_cut(() => { _ = restore.restore("db", file, "saved", tuning) })
-  if Fs.files.has("db/pages/{files[file]}") { _ = @missing.swap_remove(files[file]) }
+// Restores some of the files, which may or may not be missing, in any order.
+fn Model.restore_some(edit self) {
+  var names = copy files
+  @rng.shuffle(edit names)
+  names.truncate(1 + @rng.below(names.size))
+  @with_power_cut(() => restore.restore("db", names, "saved", tuning, (_, _) => {}))
+  @missing.retain(name => not Fs.files.has("db/pages/{name}"))
 }
 
 fn back_up() {
@@ -135,9 +139,7 @@ test "any history leaves exactly the committed rows" (seed: u64) {
     match model.rng.below(13) {
       0..=3 => model.work()
       4 => model.lose_a_file()
-      5..=8 => for file, name in files {
-        if model.missing.has(name) and model.rng.below(2) == 0 { model.restore_file(file) }
-      }
+      5..=8 => model.restore_some()
       9 => model.with_power_cut(back_up)
       10 => model.with_power_cut(trim)
       11 => model.with_power_cut(() => database.open("db", tuning).close())
@@ -150,7 +152,7 @@ test "any history leaves exactly the committed rows" (seed: u64) {
   for name in files { io.remove("db/pages/{name}") }
   model.missing = Set.of(files)
   while not model.missing.is_empty() {
-    model.restore_file(model.rng.below(files.size))
+    model.restore_some()
     model.expect_same()
   }
 }

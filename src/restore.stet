@@ -1,12 +1,14 @@
-// Restores one page file at a time. The slow parts, copying it and catching it up, are done in
-// restoring/ with the database closed, so that other runs can work meanwhile. That's safe because
-// a file that's away gets no new changes, and no log is discarded. One rename then puts it in
-// place, and the database recovers it as it would after a crash, undoing its unfinished changes.
+// Restores page files. The slow parts, copying them and catching them up, are done in restoring/
+// with the database closed, so that other runs can work meanwhile. That's safe because a file
+// that's away gets no new changes, and no log is discarded. Each is then put in place by one
+// rename, and the database recovers it as it would after a crash, undoing its unfinished changes.
+//
+// A table's small files are prepared in batches, or each would cost a whole pass over the log.
 import io
 import ./availability { Slot, Trouble }
 import ./database { Database, Tuning }
 import ./ledger { FileNumber, Ledger }
-import ./log { Segments }
+import ./log { Position, Segments }
 import ./page_file { Identity, PageFile }
 import ./pages
 import ./redo
@@ -14,8 +16,11 @@ import ./refusal { Refusal }
 
 pub type Outcome = already_there | from_backup | from_log
 
+// Each file in a batch holds a lock open.
+const max_batch_files = 100
+
 // Returns the files that these names stand for. A table's name stands for all of its files.
-pub fn files_named(known: Ledger, names: [Text]) -> List<FileNumber> {
+fn files_named(known: Ledger, names: [Text]) -> List<FileNumber> {
   var files = List<FileNumber>()
   for name in names {
     if known.tables.get(name) is some(named) {
@@ -29,8 +34,27 @@ pub fn files_named(known: Ledger, names: [Text]) -> List<FileNumber> {
   files
 }
 
-// What restoring a file needs to know once the database is closed.
-data Plan { file: FileNumber, identity: Identity, known: Ledger, segments: Segments }
+// Returns how many of these files, from the first, make a batch. They're of one table, so that it
+// doesn't wait for another's. A kill wastes their copying, so that's kept to about `max_bytes`.
+fn batch_size(known: Ledger, files: [FileNumber], backup: Path?, max_bytes: Size) -> Int {
+  owner = known.tables.values().first_where(each => each.has_file(files[0]))
+    else panic("every file is a table's")
+
+  var total = 0
+  for count, file in files {
+    if backup is some(folder) {
+      // If this fails, so will copying the file, and that's reported in its turn.
+      total += (io.stat("{folder}/{known.files[file].name}") catch _ { none })?.size else 0
+    }
+
+    if count > 0 and (total > max_bytes or not owner.has_file(file)) { return count }
+  }
+
+  files.size
+}
+
+// What restoring needs to know once the database is closed.
+data Plan { wanted: Map<FileNumber, Identity>, known: Ledger, segments: Segments }
 
 // Returns false if the file is there already, and then makes sure that it stays.
 fn is_wanted(db: Database, file: FileNumber) -> Bool {
@@ -44,85 +68,154 @@ fn is_wanted(db: Database, file: FileNumber) -> Bool {
   true
 }
 
-fn cannot_restore(plan: Plan, source: Str, trouble: Trouble) -> Refusal {
-  reason = "{source} {trouble.explain()}"
-  :cannot_restore(plan.identity.name, reason, is_disk_error: trouble is :failing(_))
+fn plan_for(db: Database, files: [FileNumber]) -> Plan {
+  var wanted = Map<FileNumber, Identity>()
+  for file in files {
+    if is_wanted(db, file) { wanted[file] = db.identity(db.known.files[file].name) }
+  }
+
+  Plan { wanted, known: db.known, segments: db.writer.segments }
 }
 
+fn cannot_restore(name: Str, source: Str, trouble: Trouble) -> Refusal {
+  :cannot_restore(name, "{source} {trouble.explain()}", is_disk_error: trouble is :failing(_))
+}
+
+fn draft_path(folder: Path, name: Str) -> Path { "{folder}/restoring/{name}" }
+
 // Returns none if the backup has no copy, as when the table was created after it.
-fn copy_from_backup(plan: Plan, backup: Path, draft: Path) -> PageFile? {
+fn copy_from_backup(identity: Identity, backup: Path, draft: Path) -> PageFile? {
   if not io.exists(backup) { fail io.error(backup, :missing) }
-  match Slot.find("{backup}/{plan.identity.name}", plan.identity) {
+  match Slot.find("{backup}/{identity.name}", identity) {
     :away(:missing) => none
-    :away(trouble) => fail cannot_restore(plan, "the backup's copy", trouble)
+    :away(trouble) => fail cannot_restore(identity.name, "the backup's copy", trouble)
     :present(saved) => saved.copy_to(draft) catch pages.Damaged(_) {
-      fail cannot_restore(plan, "the backup's copy", :damaged)
+      fail cannot_restore(identity.name, "the backup's copy", :damaged)
     }
   }
 }
 
-// Leaves at `draft` the file with all its changes, or fails.
-fn prepare(plan: Plan, backup: Path?, draft: Path, tuning: Tuning) -> Outcome {
-  copied = if backup is some(folder) { copy_from_backup(plan, folder, draft) } else { none }
-  outcome: Outcome = if copied is none { :from_log } else { :from_backup }
-  file = copied else page_file.create(draft, plan.identity)
-
-  start = redo.start_for(plan.segments, plan.known.files[plan.file], file.version)
-  var slots = Map<FileNumber, Slot>()
-  slots[plan.file] = :present(file)
-  redo.catch_up(
-    edit slots,
-    plan.known,
-    plan.segments,
-    Map.of_pairs([(plan.file, start)]),
-    tuning.flush_size,
-  )
-  _ = slots[plan.file].attempt((edit caught_up) => caught_up.flush())
-
-  match (slots[plan.file], outcome) {
-    (:present(_), _) => outcome
-    (:away(:too_old), :from_log) => fail Refusal.needs_backup(plan.identity.name)
-    (:away(trouble), _) => fail cannot_restore(plan, "the copy", trouble)
+// Leaves a draft of each wanted file, with all its changes, and says where it came from.
+fn prepare(folder: Path, plan: Plan, backup: Path?, tuning: Tuning) -> Map<FileNumber, Outcome> {
+  var outcomes = Map<FileNumber, Outcome>()
+  var slots = Map<FileNumber, Slot>(), starts = Map<FileNumber, Position>()
+  for file, identity in plan.wanted {
+    draft = draft_path(folder, identity.name)
+    io.remove(draft)
+    copied = if backup is some(from) { copy_from_backup(identity, from, draft) } else { none }
+    outcomes[file] = if copied is none { :from_log } else { :from_backup }
+    drafted = copied else page_file.create(draft, identity)
+    starts[file] = redo.start_for(plan.segments, plan.known.files[file], drafted.version)
+    slots[file] = :present(drafted)
   }
+
+  redo.catch_up(edit slots, plan.known, plan.segments, starts, tuning.flush_size)
+  for file, identity in plan.wanted {
+    _ = slots[file].attempt((edit caught_up) => caught_up.flush())
+    match (slots[file], outcomes[file]) {
+      (:present(_), _) => {}
+      (:away(:too_old), :from_log) => fail Refusal.needs_backup(identity.name)
+      (:away(trouble), _) => fail cannot_restore(identity.name, "the copy", trouble)
+    }
+  }
+
+  outcomes
 }
 
 // Returns false if someone has put the file back by hand in the meantime.
-fn place(edit db: Database, plan: Plan, draft: Path) -> Bool {
-  claim before Database.put_in_place(_, file, _) { Database.check_place(_, file) returned _ }
+fn place(edit db: Database, file: FileNumber, draft: Path) -> Bool {
+  claim before Database.put_in_place(_, placed, _) { Database.check_place(_, placed) returned _ }
 
-  if not is_wanted(db, plan.file) { return false }
-  db.put_in_place(plan.file, draft)
-  if db.slots[plan.file] is :away(trouble) { fail cannot_restore(plan, "it", trouble) }
+  if not is_wanted(db, file) { return false }
+  db.put_in_place(file, draft)
+  if db.slots[file] is :away(trouble) {
+    fail cannot_restore(db.known.files[file].name, "it", trouble)
+  }
+
   true
 }
 
-pub fn restore(
+// Returns false, having restored nothing, if there are several files and one can't be prepared.
+fn restore_batch<E>(
   folder: Path,
-  file: FileNumber,
+  files: [FileNumber],
   backup: Path?,
-  tuning: Tuning = Tuning {},
-) -> Outcome {
-  // Two runs mustn't share a draft. This lock is never waited for with the database open.
-  io.make_folders("{folder}/restoring")
-  _lock = io.lock("{folder}/restoring/{file}.lock")
+  tuning: Tuning,
+  done: fn(FileNumber, Outcome) fails E | Refusal | io.Error,
+) -> Bool {
+  // Two runs mustn't share a draft. These are taken in order, and never with the database open.
+  _locks = files.sorted().map(file => io.lock("{folder}/restoring/{file}.lock"))
 
-  plan = database.with_open(folder, tuning, (edit db) => {
-    if not is_wanted(db, file) { return none }
-    identity = db.identity(db.known.files[file].name)
-    some(Plan { file, identity, known: db.known, segments: db.writer.segments })
-  }) else return :already_there
+  plan = database.with_open(
+    folder,
+    tuning,
+    (edit db) => plan_for(db, files),
+  ) catch Refusal(refusal) {
+    if files.size > 1 { return false }
+    fail refusal
+  }
 
-  draft: Path = "{folder}/restoring/{plan.identity.name}"
-  io.remove(draft)
-  {
-    outcome = prepare(plan, backup, draft, tuning)
-    is_placed = database.with_open(folder, tuning, (edit db) => place(edit db, plan, draft))
-    if is_placed { return outcome }
-  } catch e {
-    io.remove(draft)  // It may have filled the disk that the open tables need.
+  with_drafts(folder, plan, () => {
+    outcomes = prepare(folder, plan, backup, tuning) catch e {
+      if files.size > 1 { return false }
+      fail e
+    }
+
+    for file in files {
+      draft = draft_path(folder, plan.known.files[file].name)
+      is_placed = plan.wanted.has(file)
+        and database.with_open(folder, tuning, (edit db) => place(edit db, file, draft))
+      done(file, if is_placed { outcomes[file] } else { :already_there })
+    }
+
+    true
+  })
+}
+
+// Removes the drafts that are left afterward. They may have filled the disk that open tables need.
+fn with_drafts<E>(folder: Path, plan: Plan, work: fn() -> Bool fails E | io.Error) -> Bool {
+  result = work() catch e {
+    remove_drafts(folder, plan)
     fail e
   }
 
-  io.remove(draft)
-  :already_there
+  remove_drafts(folder, plan)
+  result
+}
+
+fn remove_drafts(folder: Path, plan: Plan) {
+  for _, identity in plan.wanted { io.remove(draft_path(folder, identity.name)) }
+}
+
+// Restores these tables or files in order, as far as the first that can't be, and passes on each
+// file's name once it's in place.
+pub fn restore<E>(
+  folder: Path,
+  names: [Text],
+  backup: Path?,
+  tuning: Tuning,
+  done: fn(Str, Outcome) fails E | Refusal | io.Error,
+) {
+  (known, log_size) = database.with_open(
+    folder,
+    tuning,
+    (edit db) => (copy db.known, db.writer.end - db.writer.segments.start()),
+  )
+
+  files = files_named(known, names)
+  io.make_folders("{folder}/restoring")
+
+  var count = 0, max_files = max_batch_files
+  while count < files.size {
+    next = files[count..].first_items(max_files)
+    batch = next[..batch_size(known, next, backup, max(log_size, tuning.flush_size))]
+    if restore_batch(folder, batch, backup, tuning, (file, outcome) => {
+      done(known.files[file].name, outcome)
+    }) {
+      count += batch.size
+    } else {
+      // Smaller batches restore the files before the bad one, until it's alone and fails.
+      max_files = batch.size / 2
+    }
+  }
 }
