@@ -73,3 +73,22 @@ test "a damaged page is noticed" {
   Fs.files["tree"][page * pages.page_size + 9] ^= 1
   expect tree.rows() fails pages.Damaged {}
 }
+
+// Returns how many nodes it takes to reach each leaf.
+fn leaf_depths(link: Link) -> List<Int> {
+  :branch(children) = read_node("tree", link) else return [1]
+  children.flat_map(child => leaf_depths(child.link)).map(depth => depth + 1)
+}
+
+fn Tree.depths(self) -> List<Int> {
+  if @root is some(link) { leaf_depths(link) } else { [] }
+}
+
+test "long keys that are added in order don't make a chain" {
+  var tree = Tree {}
+  for number in 0..64 {
+    tree = tree.merged(Map.of_pairs([(number.zero_pad(2100), some("value"))]))
+  }
+
+  expect tree.depths().max() is some(deepest) and deepest <= 7
+}
