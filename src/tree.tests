@@ -92,3 +92,16 @@ test "long keys that are added in order don't make a chain" {
 
   expect tree.depths().max() is some(deepest) and deepest <= 7
 }
+
+test "the tree stays balanced and shallow, whatever is added and deleted" (steps: List<Step>) {
+  var tree = Tree {}
+  for at, step in steps {
+    value = step.value.map(length => "v".repeat(length.size))
+    tree = tree.merged(Map.of_pairs([(step.key.zero_pad(2100), value)]))
+
+    // Each level takes twice as many changes to reach as the one before.
+    depths = tree.depths()
+    expect depths.min() == depths.max()
+    if depths.max() is some(deepest) { expect 1 << (deepest - 1) <= at + 1 }
+  }
+}
