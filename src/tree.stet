@@ -33,7 +33,15 @@ pub fn merge(edit draft: Draft, root: Link?, edits: [Edit]) -> Link? {
   }
 
   while level.size > 1 { level = write_branches(edit draft, level) }
-  level.first()?.link
+
+  // The tree only gets shallower at its root, so its leaves stay at one depth.
+  var top = (try level.first()).link
+  while decode(pages.read(draft.file, top).bytes) is :branch(children) and children.size == 1 {
+    _ = draft.replace(top)
+    top = children[0].link
+  }
+
+  top
 }
 
 // Returns the nodes that take this one's place.
@@ -78,14 +86,15 @@ fn merge_rows(rows: [Row], edits: [Edit]) -> List<Row> {
   merged
 }
 
-// Divides items of these sizes evenly among nodes, and returns each node's range of items. All but
-// the last have at least `min_count`.
+// Divides items of these sizes evenly among nodes, and returns each node's range of items. Each has
+// at least `min_count`, if there are that many.
 fn pack(sizes: [Int], min_count: Int) -> List<(Int, Int)> {
   total = sizes.sum()
   target = total / max(total.ceil_div(node_room), 1)
   var ranges = List<(Int, Int)>(), start = 0, used = 0
   for at, size in sizes {
-    if at - start >= min_count and (used >= target or used + size > node_room) {
+    if min(at - start, sizes.size - at) >= min_count
+        and (used >= target or used + size > node_room) {
       ranges.push((start, at))
       (start, used) = (at, 0)
     }
@@ -105,11 +114,9 @@ fn write_leaves(edit draft: Draft, rows: [Row]) -> List<Child> {
   })
 }
 
-// A child that's alone needs no branch, so the tree gets shallower as it empties.
 fn write_branches(edit draft: Draft, children: [Child]) -> List<Child> {
   sizes = children.map(child => child.first_key.size + child_overhead)
   pack(sizes, min_count: 2).map(((start, end)) => {
-    if end - start == 1 { return copy children[start] }
     link = draft.write(bytes.encode(Node.branch(copy children[start..end])))
     Child { first_key: children[start].first_key, link }
   })
