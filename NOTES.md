@@ -53,6 +53,8 @@
   read. A scan counts as reading every row that the table has or might have.
 - Commands take turns. A script holds the database while it has a transaction open or lines ready
   to run, and lets go while it waits for input otherwise.
+- A command doesn't hold the database for a reader that has stalled. After a second, the rest of its
+  output goes to a nameless file in DB, which needs room for it, and is delivered from there.
 - Folders that have the same log mounted take turns too, and each catches its own page files up. A
   trim only knows which files are away in the folder where it's run.
 - A table's name is 1 to 64 lower-case letters, digits and underscores. Scripts are UTF-8, and keys

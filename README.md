@@ -59,7 +59,14 @@ reopen scan site archive                      # 2020 = chest scans
 | `trim DB` | Discards the log that no file needs, and says what holds the rest |
 
 The exit code is 1 for a refused request, 2 for a wrong command line, 3 for a failing disk or a
-damaged log, and 4 for a blocked table or a backup that lacks files.
+damaged log, and 4 for a blocked table or a backup that lacks files. It's 141 if the output's pipe is
+closed.
+
+Commands can be piped into each other. This copies a table in one transaction:
+```sh
+reopen scan db supplies | sed -e 's/^/t: put copy /; s/ = / /; 1i begin t' -e '$a commit t' \
+  | reopen run db
+```
 
 A script has one statement on each line, and a line that begins with `#` is a comment, so a
 transaction's name can't begin with one. A key is one word, and a value is the rest of its line.

@@ -6,6 +6,7 @@ import ./checkpoint
 import ./database
 import ./ledger { FileCount, TableName }
 import ./log
+import ./output { Output }
 import ./page_file
 import ./redo
 import ./refusal { Refusal }
@@ -54,43 +55,56 @@ fn with_database<T: Owned, E>(
   database.with_open(folder, database.Tuning {}, work)
 }
 
-fn restore_files(folder: Path, names: [Text], backup: Path?) {
+fn restore_files(folder: Path, names: [Text], backup: Path?, edit out: Output) {
   restore.restore(folder, names, backup, database.Tuning {}, (name, outcome) => {
-    Console.print(match outcome {
+    out.print(match outcome {
       :already_there => "{name} is already there"
       :from_backup => "restored {name}"
       :from_log => "rebuilt {name} from the log alone"
     })
   })
 
-  with_database(folder, (edit db) => report.print_status(db))
+  with_database(folder, (edit db) => report.print_status(edit out, db))
 }
 
-fn perform(command: Command) {
+fn Command.folder(self) -> Path {
+  match self {
+    :init(db) | :status(db) | :trim(db) => db.path()
+    :run(db, _) | :scan(db, _) | :backup(db, _) => db.path()
+    :create(db, _, _) | :restore(db, _, _) => db.path()
+  }
+}
+
+fn perform(command: Command, edit out: Output) {
+  // Any other way of printing could wait for its reader with the database open.
+  claim never uses Console.print except [Output.send]
+
   match command {
     :init(folder) => database.create(folder.path())
     :create(folder, name, layout) =>
       with_database(folder.path(), (edit db) => db.create_table(name, layout.files))
-    :run(folder, script) => session.run(folder.path(), io.reader_or_stdin(script?.path()))
+    :run(folder, script) => session.run(folder.path(), io.reader_or_stdin(script?.path()), edit out)
     :scan(folder, name) => with_database(folder.path(), (edit db) => {
       transaction = db.begin("scan")
-      db.scan(transaction, name, session.print_row)
+      db.scan(transaction, name, row => out.print_row(row.key, row.value))
     })
-    :status(folder) => with_database(folder.path(), (edit db) => report.print_status(db))
+    :status(folder) => with_database(folder.path(), (edit db) => report.print_status(edit out, db))
     :backup(folder, to) => with_database(folder.path(), (edit db) => {
-      db.back_up(to.path(), name => Console.print("backed up {name}"))
+      db.back_up(to.path(), name => out.print("backed up {name}"))
     })
-    :restore(folder, names, source) => restore_files(folder.path(), names, source.from?.path())
+    :restore(folder, names, source) =>
+      restore_files(folder.path(), names, source.from?.path(), edit out)
     :trim(folder) => with_database(folder.path(), (edit db) => {
       discarded = db.trim_log()
-      report.print_trim(db, discarded)
+      report.print_trim(edit out, db, discarded)
     })
   }
 }
 
 const refused_code: u8 = 1
 const storage_failed_code: u8 = 3
-const blocked_code: u8 = 4  // The same request may work once more files are back.
+const blocked_code: u8 = 4        // The same request may work once more files are back.
+const closed_pipe_code: u8 = 141  // This is what a shell gives a program that SIGPIPE ends.
 
 fn complain(code: u8, message: Str) -> u8 {
   io.report(code, "reopen: {system.unquoted_line(message)}")
@@ -108,10 +122,16 @@ fn report_refusal(refusal: Refusal, place: Str) -> u8 {
 
 fn main() -> u8 {
   command = cli.read<Command>("reopen") catch e { return cli.report(e) }
-  perform(command) catch e {
+  var out = Output(command.folder())
+  {
+    perform(command, edit out)
+    out.deliver()
+  } catch e {
+    out.deliver() catch _ {}  // The first failure is the one to report.
     return match e {
       Refusal(refusal) => report_refusal(refusal, "")
       session.RefusedLine(line) => report_refusal(line.refusal, "line {line.number}: ")
+      io.Error(error) if error.reason is :closed => closed_pipe_code
       io.Error(error) => complain(storage_failed_code, error.unquoted())
       log.Damaged(damage) => complain(storage_failed_code, "{damage}")
       checkpoint.Damaged(damage) => complain(storage_failed_code, "{damage}")

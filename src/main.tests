@@ -119,3 +119,12 @@ test "two scripts at once act as if one ran after the other" with scenarios {
     )
   )
 }
+
+test "a closed pipe ends a command quietly" with scenarios {
+  with_tables(() => {
+    client = start_command("run db")
+    client.close_output()
+    client.type_text("scan supplies\n")
+    expect (client.wait_for_exit(1s), client.stderr()) == (141, "")
+  })
+}

@@ -2,6 +2,7 @@
 import ./availability { Slot, Trouble }
 import ./database { Database }
 import ./ledger { FileHistory }
+import ./output { Output }
 import ./retention
 
 fn remedy(trouble: Trouble) -> Str {
@@ -14,8 +15,8 @@ fn remedy(trouble: Trouble) -> Str {
   }
 }
 
-fn print_file(history: FileHistory, slot: Slot) {
-  Console.print(match slot {
+fn print_file(edit out: Output, history: FileHistory, slot: Slot) {
+  out.print(match slot {
     :present(_) => "  {history.name} has caught up"
     :away(trouble) => "  {history.name} {trouble.explain()}: {remedy(trouble)}"
   })
@@ -23,37 +24,37 @@ fn print_file(history: FileHistory, slot: Slot) {
   for number in history.unfinished.keys().sorted() {
     unfinished = history.unfinished[number]
     changes = unfinished.count.with_noun("change", "changes")
-    Console.print("    {changes} to undo, from transaction {number} ({unfinished.name})")
+    out.print("    {changes} to undo, from transaction {number} ({unfinished.name})")
   }
 }
 
-fn print_table(db: Database, name: Str) {
+fn print_table(edit out: Output, db: Database, name: Str) {
   shown = db.known.tables[name]
   if db.is_open(shown) {
-    Console.print("{name}: open")
+    out.print("{name}: open")
     return
   }
 
-  Console.print("{name}: blocked")
+  out.print("{name}: blocked")
   for file in shown.first_file..shown.end_file() {
-    print_file(db.known.files[file], db.slots[file])
+    print_file(edit out, db.known.files[file], db.slots[file])
   }
 }
 
-pub fn print_status(db: Database) {
-  for name in db.known.tables.keys().sorted() { print_table(db, name) }
+pub fn print_status(edit out: Output, db: Database) {
+  for name in db.known.tables.keys().sorted() { print_table(edit out, db, name) }
 }
 
 // Says what a trim discarded, and what keeps the rest.
-pub fn print_trim(db: Database, discarded: Int) {
+pub fn print_trim(edit out: Output, db: Database, discarded: Int) {
   end = db.writer.end
-  Console.print("discarded {discarded} bytes of log, and kept {end - db.writer.segments.start()}")
+  out.print("discarded {discarded} bytes of log, and kept {end - db.writer.segments.start()}")
   for at, file in db.known.files {
     needed = end - retention.needed_from(file, end)
     if db.slots[at] is :away(_) {
-      Console.print("  {file.name} holds all of it until it's back")
+      out.print("  {file.name} holds all of it until it's back")
     } else if needed > 0 {
-      Console.print("  {file.name} holds the last {needed} until it's backed up")
+      out.print("  {file.name} holds the last {needed} until it's backed up")
     }
   }
 }

@@ -1,68 +1,67 @@
 // Runs a script against a database. The first line that's refused ends it, since the lines after
 // might otherwise commit a transaction with a part left out.
 import io
+import tasks
 import ./database { Database }
 import ./ledger { Transaction }
+import ./output { Output }
 import ./refusal { Refusal }
 import ./statement { Action, Statement }
-import ./tree { Row }
 
 pub data RefusedLine { number: Int, refusal: Refusal }
 
 type Session { db: Database, transactions: Map<Text, Transaction> = Map() }
 
-pub fn print_row(row: Row) { Console.print("{row.key} = {row.value}") }
-
-fn Session.perform(edit self, transaction: Transaction, action: Action) {
+fn Session.perform(edit self, edit out: Output, transaction: Transaction, action: Action) {
   match action {
     :set(name, key, value) => @db.set(transaction, name, key, value)
     :get(name, key) => if @db.get(transaction, name, key) is some(value) {
-      print_row(Row { key, value })
+      out.print_row(key, value)
     } else {
-      Console.print("{key} not found")
+      out.print("{key} not found")
     }
     :scan(name) => {
       var count = 0
       @db.scan(transaction, name, row => {
-        print_row(row)
+        out.print_row(row.key, row.value)
         count += 1
       })
 
-      Console.print(count.with_noun("row", "rows"))
+      out.print(count.with_noun("row", "rows"))
     }
   }
 }
 
 // Every "committed" is printed here.
-fn Session.commit(edit self, transaction: Transaction, message: Str?) {
-  claim before Console.print(_) { Database.commit(_, transaction) returned _ }
+fn Session.commit(edit self, edit out: Output, transaction: Transaction, message: Str?) {
+  claim before Output.print(_, _) { Database.commit(_, transaction) returned _ }
 
   @db.commit(transaction)
-  if message is some(line) { Console.print(line) }
+  if message is some(line) { out.print(line) }
 }
 
-fn Session.perform_alone(edit self, action: Action) {
+fn Session.perform_alone(edit self, edit out: Output, action: Action) {
   transaction = @db.begin("unnamed")
-  @perform(transaction, action) catch Refusal(refusal) {
+  @perform(edit out, transaction, action) catch Refusal(refusal) {
     @db.roll_back(transaction)
     fail refusal
   }
 
-  @commit(transaction, if action is :set(_, _, _) { "committed" } else { none })
+  @commit(edit out, transaction, if action is :set(_, _, _) { "committed" } else { none })
 }
 
 fn Session.end(edit self, name: Str) -> Transaction {
   @transactions.swap_remove(name) else fail Refusal.not_begun(name)
 }
 
-fn Session.roll_back(edit self, name: Str) {
+fn Session.roll_back(edit self, edit out: Output, name: Str) {
   transaction = @end(name)
   @db.roll_back(transaction)
-  Console.print("rolled back {name}")
+  out.print("rolled back {name}")
 }
 
 // Returns false if the script is to halt.
-fn Session.run_line(edit self, line: [u8]) -> Bool {
+fn Session.run_line(edit self, edit out: Output, line: [u8]) -> Bool {
   text = line.utf8() else fail Refusal.not_utf8
   match statement.parse(text) else fail Refusal.not_understood {
     :nothing => {}
@@ -72,42 +71,61 @@ fn Session.run_line(edit self, line: [u8]) -> Bool {
     }
     :commit(name) => {
       transaction = @end(name)
-      @commit(transaction, "committed {name}")
+      @commit(edit out, transaction, "committed {name}")
     }
-    :roll_back(name) => @roll_back(name)
+    :roll_back(name) => @roll_back(edit out, name)
     :checkpoint => @db.save_checkpoint()
     :halt => return false
-    :act(none, action) => @perform_alone(action)
+    :act(none, action) => @perform_alone(edit out, action)
     :act(some(name), action) => {
       transaction = @transactions.get(name) else fail Refusal.not_begun(name)
-      @perform(transaction, action)
+      @perform(edit out, transaction, action)
     }
   }
 
   true
 }
 
-fn Session.close(take self) {
-  for name in @transactions.keys().sorted() { @roll_back(name) }
+fn Session.close(take self, edit out: Output) {
+  for name in @transactions.keys().sorted() { @roll_back(edit out, name) }
   (take @db).close()
+}
+
+// Inside a transaction, the next line may be waiting for the answers so far to be read, or their
+// reader may be waiting for the database. So this tries both in turn, until either gets through.
+fn send_until_input(edit input: io.Reader, edit out: Output) {
+  turn = 5ms
+  while not input.buffered().has('\n') and not out.send(turn) {
+    had = input.buffered().size
+    has = tasks.limit_waits(turn, () => input.fill(had + 1)) catch io.Error {
+      reason: :busy | :canceled,
+      ..,
+    } {
+      continue
+    }
+
+    if has == had { return }  // The input has ended.
+  }
 }
 
 // Between transactions, the database is closed while the script waits for input. So a script that
 // stays connected doesn't hold up a restore, and finds each table open once its files are back.
-pub fn run(folder: Path, take input: io.Reader) {
+pub fn run(folder: Path, take input: io.Reader, edit out: Output) {
   var connected: Session? = Session { db: database.open(folder) }, number = 0
   loop {
-    if not input.buffered().has('\n')
-        and connected?.transactions.is_empty() == true
-        and connected.take() is some(idle) {
-      idle.close()
+    if not input.buffered().has('\n') {
+      if connected?.transactions.is_empty() == true and connected.take() is some(idle) {
+        idle.close(edit out)
+      }
+
+      if connected is none { out.deliver() } else { send_until_input(edit input, edit out) }
     }
 
     line = input.read_line() else break
     number += 1
     var session = connected.take() else Session { db: database.open(folder) }
-    goes_on = session.run_line(line) catch Refusal(refusal) {
-      session.close()
+    goes_on = session.run_line(edit out, line) catch Refusal(refusal) {
+      session.close(edit out)
       fail RefusedLine { number, refusal }
     }
 
@@ -121,6 +139,6 @@ pub fn run(folder: Path, take input: io.Reader) {
 
   session = take connected else return
   left_open = session.transactions.keys().min()
-  session.close()
+  session.close(edit out)
   if left_open is some(name) { fail Refusal.not_ended(name) }
 }

@@ -59,3 +59,15 @@ try a_trim nothing trim db
 code=0
 for each in $cases; do wait "$each" || code=1; done
 test $code = 0
+
+# A client in a transaction gets the whole of an answer that it's slow to read, and can then go on.
+mkfifo requests
+timeout 30 "$PROGRAM" run db < requests | {
+  printf 'begin t\nt: scan archive\n'
+  sleep 2
+  sed '/^50,000 rows$/q' > answer
+  echo 'commit t'
+  read -r reply
+  echo "$reply" >> answer
+} > requests
+{ cat rows; echo '50,000 rows'; echo 'committed t'; } | cmp - answer
