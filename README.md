@@ -147,7 +147,8 @@ No proof covers what the disk holds after a kill or a power cut. Within a run:
 - Neither a restore nor a backup replaces a file whose header, when it looked, named another
   database or file, or was ahead of the log. Reading the header is only tested, and so is sparing an
   earlier copy with another history.
-- A backup finishes a file's half-written header before it copies the file.
+- A backup finishes a file's half-written header before it copies the file, and counts a file as
+  backed up only once it has copied it. That the copy is right is checked on every backup.
 
 ## What's only tested
 

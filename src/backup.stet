@@ -4,20 +4,30 @@ part of database
 
 // Copies every file that's present, and passes on its name once the copy is checked and durable.
 pub fn Database.back_up<E>(edit self, to: Path, done: fn(Str) fails E | Refusal | io.Error) {
+  // Log is only let go of for a file whose copy is in the backup.
+  claim before Database.record(_, record) {
+    record is :backed_up(file) and Database.back_up_file(_, file, _, to) returned true
+  }
+
   if io.is_within(to, @folder) { fail Refusal.backup_inside }
   io.make_folders(to)
   @save_checkpoint()
 
-  var left_out = List<Text>()
+  var copied = List<FileNumber>(), left_out = List<Text>()
   for file in 0..@slots.size {
+    invariant every each in copied { Database.back_up_file(_, each, _, to) returned true }
+
     name = copy @known.files[file].name
-    if @back_up_file(file, name, to) { done(name) } else { left_out.push(name) }
+    if @back_up_file(file, name, to) {
+      copied.push(file)
+      done(name)
+    } else {
+      left_out.push(name)
+    }
   }
 
   // A backup that broke off may well be thrown away, so none of it counts until now.
-  for file in 0..@slots.size {
-    if @slots[file] is :present(_) { @record(:backed_up(file)) }
-  }
+  for file in copied { @record(:backed_up(file)) }
 
   // The log before this point can then be discarded to the byte.
   @writer.start_segment()
@@ -26,6 +36,7 @@ pub fn Database.back_up<E>(edit self, to: Path, done: fn(Str) fails E | Refusal 
 
 // Returns false if the file is away.
 fn Database.back_up_file(edit self, file: FileNumber, name: Str, to: Path) -> Bool {
+  claim if succeeds and result { PageFile.copy_to returned _ and io.rename returned _ }
   claim before PageFile.copy_to(source, _) {
     any PageFile.settle(settled) returned _ { settled.version == source.version }
   }
