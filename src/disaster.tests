@@ -411,3 +411,11 @@ test "the supplies open while the same restore is still copying the archive" wit
     expect restoring.wait_for_exit(1s) == 0
   })
 }
+
+test "a file can be restored to pages that are on a disk of their own" with scenarios {
+  after_disaster(() => {
+    scenarios.main_host().edit_disk((edit disk) => disk.mount("db/pages"))
+    _ = ok("restore db supplies --from saved")
+    expect ok("scan db supplies") == "gauze = 40\n"
+  })
+}
