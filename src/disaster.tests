@@ -4,6 +4,7 @@ import server/scenarios {
   check_concurrent, read_file_bytes, remove_file, run_command, start_command, wait, write_file,
 }
 import ./commands { damage, ok, reads, refused, take_file, transfer, with_tables }
+import ./main
 
 test "a backup copies every file, and one with files away says which it lacks" with scenarios {
   with_tables(() => {
@@ -415,6 +416,25 @@ test "the supplies open while the same restore is still copying the archive" wit
 test "a file can be restored to pages that are on a disk of their own" with scenarios {
   after_disaster(() => {
     scenarios.main_host().edit_disk((edit disk) => disk.mount("db/pages"))
+    _ = ok("restore db supplies --from saved")
+    expect ok("scan db supplies") == "gauze = 40\n"
+  })
+}
+
+test "every command works, whichever folders are disks of their own" with scenarios {
+  mounts = ["db", "db/log", "db/pages", "saved"].filter(_ => each(false, true))
+  scenarios.run(main.main, autostart: false, () => {
+    for folder in mounts {
+      write_file("{folder}/lost+found/#12", "left by the file system")
+      scenarios.main_host().edit_disk((edit disk) => disk.mount(folder))
+    }
+
+    for command in ["init db", "create db supplies", "run db", "backup db saved", "trim db"] {
+      _ = ok(command, "put supplies gauze 40")
+    }
+
+    damage("db/pages/supplies.0", "gauze")
+    expect run_command("scan db supplies").exit_code == 4
     _ = ok("restore db supplies --from saved")
     expect ok("scan db supplies") == "gauze = 40\n"
   })
