@@ -88,9 +88,9 @@ transaction's name can't begin with one. A key is one word, and a value is the r
   whole at some version (src/page_file.stet).
 - **Every opening recovers** the files that are present. It redoes what they lack, and undoes their
   unfinished changes. Undoing is logged, so it goes on from where a kill left it (src/database.stet).
-- **A restore** copies a file and catches it up in DB/restoring/, while other runs work. It only
-  holds the database to put the file in place and undo its unfinished changes. A table's small files
-  catch up together, and are put in place one at a time (src/restore.stet).
+- **A restore** copies a file and catches it up in DB/pages/restoring/, while other runs work. It
+  only holds the database to put the file in place and undo its unfinished changes. A table's small
+  files catch up together, and are put in place one at a time (src/restore.stet).
 
 On a four-core machine, a million rows of 115 bytes load in random order in 6 s. After a crash in a
 transaction that had changed all of them, a small table was restored and open in 0.02 s, and the

@@ -66,7 +66,7 @@ pub fn create(folder: Path) {
   if io.exists(checkpoint_path(folder))
       or not log.Segments.find(log_folder(folder), database).starts.is_empty()
       or Mark(log_folder(folder)).load() > 0
-      or not io.list_names(pages_folder(folder)).is_empty() {
+      or io.list_names(pages_folder(folder)).any(name => name != "lost+found") {
     fail Refusal.folder_in_use
   }
 

@@ -173,7 +173,7 @@ test "a restore leaves alone a file that's put in place while it's copying" with
       expect ok("scan db supplies") == "gauze = 40\n"
     }
 
-    expect read_file_bytes("db/restoring/supplies.0") is none
+    expect read_file_bytes("db/pages/restoring/supplies.0") is none
   })
 }
 
@@ -296,7 +296,7 @@ test "a restore or a backup that fills the disk gives the room back" with scenar
     scenarios.main_host().edit_disk((edit disk) => { disk.free_bytes = 10_000 })
     outcome = run_command(command)
     expect outcome.exit_code == 3 and outcome.stderr.contains("full")
-    expect read_file_bytes("db/restoring/archive.0") is none
+    expect read_file_bytes("db/pages/restoring/archive.0") is none
     expect read_file_bytes("another/supplies.0.partial") is none
   })
 }
@@ -388,7 +388,9 @@ test "a restore brings back just the files before the first that it can't" with 
     expect outcome.exit_code == 1 and outcome.stderr.contains("ward.{bad}")
     expect outcome.stdout == List.filled_by(bad, index => "restored ward.{index}\n").join("")
     for index in bad + 1..5 { expect read_file_bytes("db/pages/ward.{index}") is none }
-    for index in 0..5 { expect read_file_bytes("db/restoring/ward.{index}") is none }
+    for index in 0..5 {
+      expect read_file_bytes("db/pages/restoring/ward.{index}") is none
+    }
   })
 }
 

@@ -1,4 +1,4 @@
-// Restores page files. The slow parts, copying them and catching them up, are done in restoring/
+// Restores page files. The slow parts, copying them and catching them up, are done on drafts
 // with the database closed, so that other runs can work meanwhile. That's safe because a file
 // that's away gets no new changes, and no log is discarded. Each is then put in place by one
 // rename, and the database recovers it as it would after a crash, undoing its unfinished changes.
@@ -81,7 +81,9 @@ fn cannot_restore(name: Str, source: Str, trouble: Trouble) -> Refusal {
   :cannot_restore(name, "{source} {trouble.explain()}", is_disk_error: trouble is :failing(_))
 }
 
-fn draft_path(folder: Path, name: Str) -> Path { "{folder}/restoring/{name}" }
+// It's among the pages, since they may have their own disk, and a rename can't cross to that.
+fn drafts_folder(folder: Path) -> Path { "{folder}/pages/restoring" }
+fn draft_path(folder: Path, name: Str) -> Path { "{drafts_folder(folder)}/{name}" }
 
 // Returns none if the backup has no copy, as when the table was created after it.
 fn copy_from_backup(identity: Identity, backup: Path, draft: Path) -> PageFile? {
@@ -144,7 +146,7 @@ fn restore_batch<E>(
   done: fn(FileNumber, Outcome) fails E | Refusal | io.Error,
 ) -> Bool {
   // Two runs mustn't share a draft. These are taken in order, and never with the database open.
-  _locks = files.sorted().map(file => io.lock("{folder}/restoring/{file}.lock"))
+  _locks = files.sorted().map(file => io.lock("{drafts_folder(folder)}/{file}.lock"))
 
   plan = database.with_open(
     folder,
@@ -203,7 +205,7 @@ pub fn restore<E>(
   )
 
   files = files_named(known, names)
-  io.make_folders("{folder}/restoring")
+  io.make_folders(drafts_folder(folder))
 
   var count = 0, max_files = max_batch_files
   while count < files.size {
