@@ -7,6 +7,21 @@
   knows yet. So no log at all is discarded while any file is away.
 - **Does a remembered transaction block every table that it touched?** No. It blocks only the tables
   where it still has changes to undo, or the supply tables would wait for the archives after all.
+- **May a drill back up into the main site's backup folder?** It can, since nothing tells a drill
+  from a site that has taken over. Its copies replace those that it came from, and any from before
+  its kept log. The main site then can't restore those files, if it has trimmed. The alternative is
+  to give each site an identity, and refuse another site's folder. Until then, use one folder each.
+- **Is a second sync at each commit worth it?** Without it, a power cut together with damage to the
+  log's end drops the last commits without a word (see log/mark below). We kept the single sync.
+- **Should a log that has lost its mark open?** It does, since older databases have none, and so a
+  lost end goes unnoticed. The alternative is to refuse it until someone confirms.
+- **How long may the supplies wait for an archive?** They wait while its unfinished changes are
+  undone (5 s for a million), while a file that's copied in by hand catches up, and during a backup.
+  The alternative is a lock for each table.
+- **Should a restore check a file that's already there?** It doesn't, as that reads the whole file.
+  So one with a bad page is "already there", and its table "open", until a read or a backup finds it.
+- **Should a lost checkpoint be rebuilt?** It isn't, even if all the log is there, so the loss of
+  log/checkpoint stops the whole database.
 
 ## Rules that must always hold
 1. Once I'm told that a transaction committed, its rows survive any kill, power cut or restore.
@@ -52,10 +67,13 @@
 - A transaction is refused a row that another has changed, and can't change one that another has
   read. A scan counts as reading every row that the table has or might have.
 - Commands take turns. A script holds the database while it has a transaction open or lines ready
-  to run, and lets go while it waits for input otherwise.
+  to run, and lets go while it waits for input otherwise. So a script waits forever if it sends
+  `begin`, and only then starts another command on the database to make its next lines.
 - A command doesn't hold the database for a reader that has stalled. After a second, the rest of its
   output goes to a nameless file in DB, which needs room for it, and is delivered from there.
 - Folders that have the same log mounted take turns too, and each catches its own page files up. A
   trim only knows which files are away in the folder where it's run.
+- log/ and pages/ may each be a mounted disk. A symbolic link that leads out of DB, or out of a
+  backup's folder, is refused.
 - A table's name is 1 to 64 lower-case letters, digits and underscores. Scripts are UTF-8, and keys
   are ordered by their bytes. A value can't be empty, and the spaces around it are dropped.

@@ -158,6 +158,8 @@ Besides the jobs named above:
   histories with power cuts. It's also tried with simulated kills, power cuts and disk errors at the
   commands' file operations, and with real kills on 200,000 rows.
 - That a power cut doesn't put a file behind its backup, or behind the log that a trim kept.
+- That a stalled reader doesn't hold the database, and that a table's files share passes over the
+  log.
 - The page and frame formats, the tree, the scripts' syntax, commands that run at once, and the
   wording of the reports.
 
