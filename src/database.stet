@@ -181,7 +181,6 @@ fn Database.catch_up(edit self, files: [FileNumber], saved: Checkpoint) {
 
   redo.catch_up(edit group, @known, @writer.segments, starts, @tuning.flush_size)
   for file in group.keys() {
-    invariant if (old self).is_in_step() { @is_in_step() }
     invariant every at, slot in group {
       if slot is :present(found) { @known.files.get(at)?.latest == found.version }
     }

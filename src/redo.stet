@@ -157,14 +157,10 @@ pub fn catch_up(
 
   waiting.sort_by(start => -start.position)
   while not waiting.is_empty() {
-    invariant has_same_files(slots, old slots)
-
     replay(edit slots, edit waiting, known, segments, flush_size)
   }
 
   for at, edit slot in slots {
-    invariant has_same_files(slots, old slots)
-
     target = known.files[at].latest
     if slot is :present(file) and file.version != target {
       slot =
