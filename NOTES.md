@@ -19,7 +19,8 @@
   undone (5 s for a million), while a file that's copied in by hand catches up, and during a backup.
   The alternative is a lock for each table.
 - **Should a restore check a file that's already there?** It doesn't, as that reads the whole file.
-  So one with a bad page is "already there", and its table "open", until a read or a backup finds it.
+  So one with a bad page is "already there", and its table "open", until a read or a backup finds
+  the damage.
 - **Should a lost checkpoint be rebuilt?** It isn't, even if all the log is there, so the loss of
   log/checkpoint stops the whole database.
 

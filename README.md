@@ -59,12 +59,13 @@ reopen scan site archive                      # 2020 = chest scans
 | `trim DB` | Discards the log that no file needs, and says what holds the rest |
 
 The exit code is 1 for a refused request, 2 for a wrong command line, 3 for a failing disk or a
-damaged log, and 4 for a blocked table or a backup that lacks files. It's 141 if the output's pipe is
-closed.
+damaged log, and 4 for a blocked table or a backup that lacks files. It's 141 if the output's pipe
+is closed.
 
-Commands can be piped into each other. This copies a table in one transaction:
+Commands can be piped into each other. This copies one table's rows to another, in one transaction:
 ```sh
-reopen scan db supplies | sed -e 's/^/t: put copy /; s/ = / /; 1i begin t' -e '$a commit t' \
+reopen scan db supplies \
+  | sed -e 's/^/t: put archive /; s/ = / /; 1i begin t' -e '$a commit t' \
   | reopen run db
 ```
 

@@ -30,7 +30,8 @@ expect_lets_go() {
   cd "$folder/unread"
   { head -c 65536 /dev/zero; cat "../../$input" | "$PROGRAM" "$@"; } | {
     sleep 1
-    timeout 30 "$PROGRAM" status db > /dev/null || { echo "$folder holds the database" >&2; exit 1; }
+    timeout 30 "$PROGRAM" status db > /dev/null \
+      || { echo "$folder holds the database" >&2; exit 1; }
     tail -c +65537 | cmp - ../expected
   }
 }
