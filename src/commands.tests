@@ -61,3 +61,18 @@ pub fn damage(path: Str, text: Str) {
   contents[at] ^= 1
   write_file(path, contents)
 }
+
+// Gives another folder a copy of the log of "db", as a recovery site has.
+pub fn copy_log_to(folder: Str) {
+  for path, contents in files_in("db/log") { write_file("{folder}/log/{path}", contents) }
+}
+
+// Returns every file below a folder, by its path from there.
+pub fn files_in(folder: Str) -> Map<Text, List<u8>> {
+  var found = Map<Text, List<u8>>()
+  for path, contents in scenarios.main_host().edit_disk((edit disk) => copy disk.files) {
+    if path.strip_prefix("{folder}/") is some(name) { found[name] = contents }
+  }
+
+  found
+}

@@ -3,7 +3,7 @@ import io
 import server/scenarios {
   check_concurrent, read_file_bytes, remove_file, run_command, start_command, wait, write_file,
 }
-import ./commands { damage, ok, reads, refused, take_file, transfer, with_tables }
+import ./commands { copy_log_to, damage, ok, reads, refused, take_file, transfer, with_tables }
 import ./main
 
 test "a backup copies every file, and one with files away says which it lacks" with scenarios {
@@ -41,10 +41,7 @@ test "a good backup isn't replaced by a damaged file, or by another database's" 
 
 test "a backup's copy with changes that this log lacks is never replaced" with scenarios {
   with_tables(() => {
-    for path in ["log/checkpoint", "log/mark", "log/000000000000000000.log"] {
-      write_file("site/{path}", read_file_bytes("db/{path}") else panic("there's no {path}"))
-    }
-
+    copy_log_to("site")
     _ = ok("run db", "put supplies gauze 39")
     _ = ok("backup db saved")
     only_copy = read_file_bytes("saved/supplies.0")

@@ -1,6 +1,6 @@
 // No command may destroy a page file whose rows might exist nowhere else.
 import server/scenarios { read_file_bytes, run_command, start_command, wait, write_file }
-import ./commands { damage, ok, refused, take_file, with_tables }
+import ./commands { copy_log_to, damage, ok, refused, take_file, with_tables }
 
 fn from_another_database() -> List<u8> {
   _ = ok("init other")
@@ -10,10 +10,7 @@ fn from_another_database() -> List<u8> {
 }
 
 fn from_a_log_that_went_further() -> List<u8> {
-  for path in ["log/checkpoint", "log/mark", "log/000000000000000000.log"] {
-    write_file("site/{path}", read_file_bytes("db/{path}") else panic("there's no {path}"))
-  }
-
+  copy_log_to("site")
   _ = ok("restore site supplies")
   _ = ok("run site", "put supplies gauze irreplaceable")
   take_file("site/pages/supplies.0")
