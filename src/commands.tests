@@ -1,4 +1,6 @@
 // Helpers for the tests that run the real main on a simulated machine.
+import file_details
+import io
 import server/scenarios { CommandResult, read_file_bytes, remove_file, run_command, write_file }
 import ./main
 
@@ -65,6 +67,22 @@ pub fn damage(path: Str, text: Str) {
 // Gives another folder a copy of the log of "db", as a recovery site has.
 pub fn copy_log_to(folder: Str) {
   for path, contents in files_in("db/log") { write_file("{folder}/log/{path}", contents) }
+}
+
+// Gives the folder "db/site" page files of its own, and the very log that "db" has. Real sites
+// would mount it. A link stands in for that here, and a link can't leave the folder that it's in.
+pub fn share_log() {
+  on_the_machine(() => {
+    io.make_folders("db/site")
+    io.rename("db/log", "db/site/log")
+    file_details.make_symlink("site/log", "db/log")
+  })
+
+  _ = ok("restore db/site supplies archive")
+}
+
+pub fn on_the_machine(work: fn() fails io.Error) {
+  scenarios.main_host().run_function(() => work() catch e { panic("{e}") })
 }
 
 // Returns every file below a folder, by its path from there.

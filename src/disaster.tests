@@ -1,5 +1,3 @@
-import file_details
-import io
 import server/scenarios {
   check_concurrent, read_file_bytes, remove_file, run_command, start_command, wait, write_file,
 }
@@ -322,21 +320,9 @@ test "a restore that can't undo, or can't find the backup, doesn't report succes
   })
 }
 
-// The folder "db/site" has page files of its own, and the very log that "db" has. Real sites would
-// mount it. A link stands in for that here, and a link can't leave the folder that it's in.
 fn with_shared_log(scene: fn()) {
   with_tables(() => {
-    scenarios.main_host().run_function(() => {
-      {
-        io.make_folders("db/site")
-        io.rename("db/log", "db/site/log")
-        file_details.make_symlink("site/log", "db/log")
-      } catch e {
-        panic("{e}")
-      }
-    })
-
-    _ = ok("restore db/site supplies archive")
+    commands.share_log()
     scene()
   })
 }
