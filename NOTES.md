@@ -7,10 +7,6 @@
   knows yet. So no log at all is discarded while any file is away.
 - **Does a remembered transaction block every table that it touched?** No. It blocks only the tables
   where it still has changes to undo, or the supply tables would wait for the archives after all.
-- **May a drill back up into the main site's backup folder?** It can, since nothing tells a drill
-  from a site that has taken over. Its copies replace those that it came from, and any from before
-  its kept log. The main site then can't restore those files, if it has trimmed. The alternative is
-  to give each site an identity, and refuse another site's folder. Until then, use one folder each.
 - **Is a second sync at each commit worth it?** Without it, a power cut together with damage to the
   log's end drops the last commits without a word (see log/mark below). We kept the single sync.
 - **Should a log that has lost its mark open?** It does, since older databases have none, and so a
@@ -32,12 +28,17 @@
 5. Log that a missing file needs is never discarded.
 6. Any order of restoring the files, with any kills between, ends with the same rows.
 7. A damaged, partly copied or wrong file is reported, and never read as if it were right.
+8. No site's backup changes a backup folder that belongs to another site, even with kills, or with
+   both running at once.
 
 ## Other rules that a user would notice
 - The log is kept back to each file's latest backup, so it grows until `backup` and then `trim` are
   run. After that trim, an older backup of a file that has changed is refused.
 - A backup leaves out the files that are away, so keep the earlier backup that has them. One that
   breaks off doesn't count. Other commands wait while a backup runs.
+- A folder becomes a site's just before its first copy is made, so a backup that then breaks off or
+  lacks some files has still taken it. A folder that's nobody's is left as it is by a backup that
+  finds any copy in its way, or that has tables but none of their files.
 - A file that the backup lacks is rebuilt from the log alone, if the log goes back far enough.
 - A restore stops at the first file that it can't restore. One that's killed copies afresh the files
   that weren't in place yet. That's one large file, or up to 100 of a table's that together are no

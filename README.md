@@ -79,6 +79,21 @@ transaction's name can't begin with one. A key is one word, and a value is the r
 | `checkpoint` | Writes all changes to the page files, committed or not |
 | `halt` | Stops as a crash would, for a drill |
 
+## Sites and their backups
+
+Each database folder is a site of its own, even if its log is a copy of another's, or is the same log
+mounted. It stays that site when it's renamed or loses pages/. A backup folder belongs to the first
+site whose backup it accepts. Any other site's backup is refused, and has to use a new folder, but
+any site may restore from any folder.
+
+A site is known only by DB/site.id, which its first backup makes, and a folder's owner by the copy
+of that in FOLDER/owner.id. So there are limits:
+- A copy of the whole database folder counts as the same site, and can spoil its backups. Copy only
+  log/ for a drill, or remove site.id from the copy.
+- A site that loses site.id is a new site, and needs a new backup folder.
+- A folder with no owner.id, as older ones have, goes to whichever site backs up there first, even a
+  drill. So back the main site up to it before any drill does.
+
 ## How it works
 
 - **DB/log/** is the part that has to survive, so keep it on mirrored storage. A backup doesn't
@@ -150,6 +165,9 @@ No proof covers what the disk holds after a kill or a power cut. Within a run:
   earlier copy with another history.
 - A backup finishes a file's half-written header before it copies the file, and counts a file as
   backed up only once it has copied it. That the copy is right is checked on every backup.
+- A backup copies no file, and doesn't succeed, until it has read the folder's owner and found its
+  own site's id. Taking a folder never replaces an owner. That sites get different ids and keep
+  them, even with kills or two backups at once, is only tested.
 
 ## What's only tested
 

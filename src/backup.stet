@@ -9,8 +9,16 @@ pub fn Database.back_up<E>(edit self, to: Path, done: fn(Str) fails E | Refusal 
     record is :backed_up(file) and Database.back_up_file(_, file, _, to) returned true
   }
 
+  // Nothing is copied into a folder, or counted as backed up, until it's known to be this site's.
+  claim before Database.back_up_file(_, _, _, into) {
+    site.own_backup(old @folder, into) returned _
+  }
+
+  claim if succeeds { site.own_backup(old @folder, to) returned _ }
+
   if io.is_within(to, @folder) { fail Refusal.backup_inside }
   io.make_folders(to)
+  site.own_backup(@folder, to, () => @check_first_backup(to))
   @save_checkpoint()
 
   var copied = List<FileNumber>(), left_out = List<Text>()
@@ -32,6 +40,19 @@ pub fn Database.back_up<E>(edit self, to: Path, done: fn(Str) fails E | Refusal 
   // The log before this point can then be discarded to the byte.
   @writer.start_segment()
   if not left_out.is_empty() { fail Refusal.left_out(left_out) }
+}
+
+// A backup that's bound to be refused mustn't take a folder from the site whose copies are there.
+fn Database.check_first_backup(self, to: Path) {
+  if not @slots.is_empty() and @slots.all(slot => slot is :away(_)) {
+    fail Refusal.left_out(@known.files.map(file => copy file.name))
+  }
+
+  for file, history in @known.files {
+    if @slots[file] is :present(_) and not @may_discard(file, "{to}/{history.name}") {
+      fail Refusal.in_the_way("the backup's {history.name}")
+    }
+  }
 }
 
 // Returns false if the file is away.

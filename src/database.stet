@@ -21,6 +21,7 @@ import ./page_file { Identity, PageFile }
 import ./redo
 import ./refusal { Refusal }
 import ./retention
+import ./site
 import ./tree { Row }
 import ./version { Version }
 import ./pages

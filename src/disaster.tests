@@ -27,6 +27,9 @@ test "a good backup isn't replaced by a damaged file, or by another database's" 
 
     _ = ok("init other")
     _ = ok("create other supplies")
+    expect run_command("backup other saved")
+      == refused("that backup folder is another site's, so use a new one")
+    remove_file("saved/owner.id")  // as in an older folder
     expect run_command("backup other saved") == refused(
       "the backup's supplies.0 may hold rows that exist nowhere else, so move it away first"
     )
@@ -43,6 +46,13 @@ test "a backup's copy with changes that this log lacks is never replaced" with s
     _ = ok("run db", "put supplies gauze 39")
     _ = ok("backup db saved")
     only_copy = read_file_bytes("saved/supplies.0")
+
+    // The folder is an older one, or else the site's own.
+    remove_file("saved/owner.id")
+    if each(false, true) {
+      _ = ok("restore site archive")
+      expect run_command("backup site saved").exit_code == 4
+    }
 
     // The site's own file is behind that copy, then at the same position, and then past it.
     _ = ok("restore site supplies archive")
@@ -298,6 +308,8 @@ test "a restore or a backup that fills the disk gives the room back" with scenar
 
 test "a backup that breaks off lets go of no log" with scenarios {
   with_tables(() => {
+    _ = ok("backup db saved")
+    _ = ok("run db", transfer + "commit transfer")
     write_file("saved/archive.1", read_file_bytes("db/pages/archive.0") else [])
     outcome = run_command("backup db saved")
     expect (outcome.exit_code, outcome.stdout) == (1, "backed up supplies.0\nbacked up archive.0\n")

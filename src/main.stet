@@ -17,6 +17,9 @@ import ./session
 // Log is only discarded by the one function that asks how much has to be kept.
 claim never uses log.Writer.discard_before except [database.Database.trim_log]
 
+// Files are only copied to a backup by the one function that asks whose folder it is.
+claim never uses database.Database.back_up_file except [database.Database.back_up]
+
 // There's no way to change a row, the log or the ledger but by the functions whose claims say how.
 claim never uses page_file.PageFile.apply except [database.Database.change_row, redo.catch_up]
 claim never uses database.Database.change_row except [database.Database.set, database.Database.undo]

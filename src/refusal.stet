@@ -9,6 +9,7 @@ pub type Refusal =
   | blocked(name: Text, reasons: List<Text>)
   | locked(holder: Text)
   | backup_inside
+  | another_sites_backup
   | left_out(files: List<Text>)
   | no_such_file(name: Text)
   | needs_backup(file: Text)
@@ -29,6 +30,7 @@ pub fn Refusal.message(self) -> Text {
     :blocked(name, reasons) => "table {name} is blocked: {reasons.join("; ")}"
     :locked(holder) => "that's locked by transaction {holder}"
     :backup_inside => "a backup can't go in the database's folder"
+    :another_sites_backup => "that backup folder is another site's, so use a new one"
     :left_out(files) => "the backup lacks {files.join(", ")}"
     :no_such_file(name) => "there's no table or page file {name}"
     :needs_backup(file) => "can't restore {file}: the log alone isn't enough, and no copy was found"

@@ -94,6 +94,7 @@ test "whatever stops a first backup, only one site ever writes to the folder" wi
     start_drill()
     _ = simulate(() => run_command("backup db saved"))
     if files_in("saved").any((name, _) => name.starts_with("supplies")) {
+      scenarios.power_loss()  // A later one would drop a draft, which isn't the drill's doing.
       expect_refused("drill", "saved")
     }
 
@@ -133,5 +134,55 @@ test "two sites never both write to a folder, even if they're killed as they rac
         expect copied == contents
       }
     }
+  })
+}
+
+test "a backup that's refused counts for nothing, and any site may still restore" with scenarios {
+  with_tables(() => {
+    _ = ok("backup db saved")
+    copy_log_to("drill")
+    expect_refused("drill", "saved")
+    _ = ok("restore drill supplies archive --from saved")
+    _ = ok("run drill", "put supplies gauze 0")
+    log = files_in("drill/log")
+    expect_refused("drill", "saved")
+    expect files_in("drill/log") == log
+  })
+}
+
+test "a backup that an older folder refuses doesn't change it, or take it" with scenarios {
+  has_files = each(false, true)
+  with_tables(() => {
+    copy_log_to("drill")
+    _ = ok("run db", "put archive 2020 only at the main site")
+    make_older_backup("older")
+    before = files_in("older")
+    if has_files {
+      _ = ok("restore drill supplies archive")
+      _ = ok("run drill", "put supplies gauze 0")
+    }
+
+    expect run_command("backup drill older")
+      == if has_files {
+        refused(
+          "the backup's archive.1 may hold rows that exist nowhere else, so move it away first"
+        )
+      } else {
+        refused("the backup lacks supplies.0, archive.0, archive.1", exit_code: 4)
+      }
+
+    expect files_in("older") == before
+    _ = ok("backup db older")
+  })
+}
+
+test "a backup of no tables takes a folder, and is refused another site's" with scenarios {
+  with_tables(() => {
+    _ = ok("backup db saved")
+    _ = ok("init annex")
+    expect_refused("annex", "saved")
+    expect ok("backup annex empty") == ""
+    expect_refused("db", "empty")
+    _ = ok("backup db saved")
   })
 }

@@ -1,0 +1,57 @@
+// Each database folder is a site, and each backup folder belongs to one. Sites that come from one
+// log can't be told apart by it, nor by their page files. So a site's id is kept outside both log/
+// and pages/, which may be copied, shared or lost.
+import codec
+import io
+import ./refusal { Refusal }
+
+// The two names differ, or a backup into another database's folder could give that its id.
+fn id_path(folder: Path) -> Path { "{folder}/site.id" }
+fn owner_path(backup: Path) -> Path { "{backup}/owner.id" }
+
+// A site gets its id when it first needs one. The database has to be open.
+fn id_of(folder: Path) -> List<u8> {
+  claim if succeeds {
+    last io.read(id_path(folder), _) returned id and result == id
+  }
+
+  path = id_path(folder)
+  if not io.exists(path) { io.save_new(path, "{codec.hex(Random.bytes(16))}\n") }
+  io.sync_parent(path)  // The run that saved it may have been killed before this.
+  io.read(path)
+}
+
+// Refuses unless the backup folder is this site's. One that's nobody's becomes so for good, if
+// `check_first_backup` passes.
+pub fn own_backup(folder: Path, backup: Path, check_first_backup: fn() fails Refusal | io.Error) {
+  claim if succeeds {
+    last id_of(folder) returned id
+      and last io.read(owner_path(backup), _) returned owner
+      and owner == id
+  }
+
+  // An owner is never replaced, and nothing else is written.
+  claim never uses files except [
+    files.read,
+    id_of,
+    io.lock,
+    io.save_new,
+    io.sync_parent,
+    check_first_backup,
+  ]
+
+  id = id_of(folder)
+  path = owner_path(backup)
+
+  // The lock is on the folder itself, so that a site that's refused leaves nothing there.
+  _lock = io.lock("{backup}/")
+  if not io.exists(path) {
+    check_first_backup()
+
+    // Another machine may not see the lock, and may have got there first.
+    io.save_new(path, id) catch io.Error { reason: :exists, .. } {}
+  }
+
+  if io.read(path) != id { fail Refusal.another_sites_backup }
+  io.sync_parent(path)
+}
