@@ -11,20 +11,14 @@ set -eu
   echo 'halt'
 } | "$PROGRAM" run db
 
-started=
+mkdir site
+cp -R db/log site/log
+"$PROGRAM" restore site supplies > /dev/null
+: > progress
+"$PROGRAM" restore site archive > progress &
+restoring=$!
+started=$restoring
 trap 'kill -KILL $started 2> /dev/null || true' EXIT
-
-# Starts a restore of the archive at a new site.
-start_restore() {
-  rm -rf site
-  mkdir site
-  cp -R db/log site/log
-  "$PROGRAM" restore site supplies > /dev/null
-  : > progress
-  "$PROGRAM" restore site archive > progress &
-  restoring=$!
-  started=$restoring
-}
 
 # Pauses the restore once this many files are back, so that others have time to arrive however busy
 # this machine is.
@@ -44,22 +38,41 @@ resume() {
   kill -CONT $restoring
 }
 
-# A status says how many files were back when it got its turn.
+# Each of these commands names the files that were still away when it got its turn.
 expect_had_turn() {
-  missing=$(grep -c 'is missing' "$1" || true)
+  missing=$(grep -v 'backed up\|caught up' "$1" | grep -o 'archive\.[0-9]' | wc -l)
   if [ $((100 - missing)) -gt $allowed ]; then
     echo "$1 waited for $((100 - missing)) files, and not $allowed" >&2
     exit 1
   fi
 }
 
-start_restore
+# Any number of commands may be waiting, of any kind.
+printf 'put supplies gauze 39\nget archive 1\n' > script
 for count in 1 10 20; do
   pause_after $count
-  "$PROGRAM" status site > status &
+  waiting=
+  for command in 'status site' 'scan site archive' 'trim site' 'backup site saved' 'run site'; do
+    cat script | "$PROGRAM" $command > "of ${command%% *}" 2>&1 &
+    waiting="$waiting $!"
+  done
+
   resume
-  wait $!
-  expect_had_turn status
+  wait $waiting || true  # Some are refused, since the archive is blocked.
+  for output in 'of '*; do expect_had_turn "$output"; done
+  grep -qx committed 'of run'
 done
+
+# The restore gets its own turns, however many commands keep arriving.
+for ward in 1 2 3; do
+  until [ -e restored ]; do
+    echo "put supplies ward$ward 1" | "$PROGRAM" run site > /dev/null
+  done &
+  started="$started $!"
+done
+
 wait $restoring
+: > restored
+wait
 started=
+grep -qx 'archive: open' progress
