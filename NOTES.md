@@ -71,6 +71,8 @@
 - Commands take turns. A script holds the database while it has a transaction open or lines ready
   to run, and lets go while it waits for input otherwise. So a script waits forever if it sends
   `begin`, and only then starts another command on the database to make its next lines.
+- Between one file and the next, a restore waits for every command that was already waiting. It
+  stops waiting for one that leaves the database unused for a second, as a suspended one does.
 - A command doesn't hold the database for a reader that has stalled. After a second, the rest of its
   output goes to a nameless file in DB, which needs room for it, and is delivered from there.
 - Folders that have the same log mounted take turns too, and each catches its own page files up. A

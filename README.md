@@ -106,7 +106,8 @@ of that in FOLDER/owner.id. So there are limits:
   unfinished changes. Undoing is logged, so it goes on from where a kill left it (src/database.stet).
 - **A restore** copies a file and catches it up in DB/pages/restoring/, while other runs work. It
   only holds the database to put the file in place and undo its unfinished changes. A table's small
-  files catch up together, and are put in place one at a time (src/restore.stet).
+  files catch up together, and are put in place one at a time (src/restore.stet). Commands that
+  are waiting get their turn between one file and the next (src/turns.stet).
 
 On a four-core machine, a million rows of 115 bytes load in random order in 6 s. After a crash in a
 transaction that had changed all of them, a small table was restored and open in 0.02 s, and the
@@ -177,8 +178,8 @@ Besides the jobs named above:
   histories with power cuts. It's also tried with simulated kills, power cuts and disk errors at the
   commands' file operations, and with real kills on 200,000 rows.
 - That a power cut doesn't put a file behind its backup, or behind the log that a trim kept.
-- That a stalled reader doesn't hold the database, and that a table's files share passes over the
-  log.
+- That a stalled reader doesn't hold the database, that waiting commands get their turn between a
+  restore's files, and that a table's files share passes over the log.
 - The page and frame formats, the tree, the scripts' syntax, commands that run at once, and the
   wording of the reports.
 

@@ -23,6 +23,7 @@ import ./refusal { Refusal }
 import ./retention
 import ./site
 import ./tree { Row }
+import ./turns
 import ./version { Version }
 import ./pages
 
@@ -50,18 +51,10 @@ fn file_path(folder: Path, name: Str) -> Path { "{folder}/pages/{name}" }
 // A file in which a bad page was found is kept under this name, so that later runs know it too.
 fn damaged_path(folder: Path, name: Str) -> Path { "{folder}/pages/{name}.damaged" }
 
-// Waits for this run's turn with the log, which lasts until the result is dropped. The lock is kept
-// with the log, since other folders may share that, and is on a file, since other machines may.
-fn lock_log(folder: Path) -> io.File {
-  lock = io.open_to_write("{log_folder(folder)}/lock", durable: false)
-  lock.lock()
-  lock
-}
-
 pub fn create(folder: Path) {
   io.make_folders(log_folder(folder))
   io.make_folders(pages_folder(folder))
-  _lock = lock_log(folder)
+  _lock = turns.wait_for_turn(log_folder(folder))
 
   database = Random.bytes(8).le64(0) else panic("eight bytes were asked for")
   if io.exists(checkpoint_path(folder))
@@ -87,7 +80,7 @@ pub fn open(folder: Path, tuning: Tuning = Tuning {}) -> Database {
   claim never uses Database.record except [Database.undo]
 
   if not io.exists(checkpoint_path(folder)) { fail Refusal.no_database }
-  lock = lock_log(folder)
+  lock = turns.wait_for_turn(log_folder(folder))
   saved = checkpoint.load(checkpoint_path(folder))
   writer = log.open(log_folder(folder), saved.known.database, saved.position, tuning.segment_size)
 
@@ -129,6 +122,21 @@ pub fn with_open<T: Owned, E>(
 
   db.close()
   result
+}
+
+// Opens a database again and again, and each time lets the commands that are waiting go first.
+pub type Reopener { pub readonly folder: Path, pub readonly tuning: Tuning, queue: turns.Queue }
+
+pub fn Database.reopener(self) -> Reopener {
+  Reopener { folder: @folder, tuning: @tuning, queue: turns.Queue(log_folder(@folder)) }
+}
+
+pub fn Reopener.with_open<T: Owned, E>(
+  edit self,
+  work: fn(edit Database) -> T fails E | Refusal | io.Error,
+) -> T {
+  @queue.give_way()
+  with_open(@folder, @tuning, work)
 }
 
 pub fn Database.identity(self, name: Str) -> Identity {

@@ -6,7 +6,7 @@
 // A table's small files are prepared in batches, or each would cost a whole pass over the log.
 import io
 import ./availability { Slot, Trouble }
-import ./database { Database, Tuning }
+import ./database { Database, Reopener, Tuning }
 import ./ledger { FileNumber, Ledger }
 import ./log { Position, Segments }
 import ./page_file { Identity, PageFile }
@@ -139,34 +139,34 @@ fn place(edit db: Database, file: FileNumber, draft: Path) -> Bool {
 
 // Returns false, having restored nothing, if there are several files and one can't be prepared.
 fn restore_batch<E>(
-  folder: Path,
+  edit reopener: Reopener,
   files: [FileNumber],
   backup: Path?,
-  tuning: Tuning,
   done: fn(FileNumber, Outcome) fails E | Refusal | io.Error,
 ) -> Bool {
+  // Any other way of opening the database could keep other commands waiting for the whole batch.
+  claim never uses database.open except [Reopener.with_open]
+
+  folder = copy reopener.folder
+
   // Two runs mustn't share a draft. These are taken in order, and never with the database open.
   _locks = files.sorted().map(file => io.lock("{drafts_folder(folder)}/{file}.lock"))
 
-  plan = database.with_open(
-    folder,
-    tuning,
-    (edit db) => plan_for(db, files),
-  ) catch Refusal(refusal) {
+  plan = reopener.with_open((edit db) => plan_for(db, files)) catch Refusal(refusal) {
     if files.size > 1 { return false }
     fail refusal
   }
 
   with_drafts(folder, plan, () => {
-    outcomes = prepare(folder, plan, backup, tuning) catch e {
+    outcomes = prepare(folder, plan, backup, reopener.tuning) catch e {
       if files.size > 1 { return false }
       fail e
     }
 
     for file in files {
       draft = draft_path(folder, plan.known.files[file].name)
-      is_placed = plan.wanted.has(file)
-        and database.with_open(folder, tuning, (edit db) => place(edit db, file, draft))
+      is_placed =
+        plan.wanted.has(file) and reopener.with_open((edit db) => place(edit db, file, draft))
       done(file, if is_placed { outcomes[file] } else { :already_there })
     }
 
@@ -198,10 +198,10 @@ pub fn restore<E>(
   tuning: Tuning,
   done: fn(Str, Outcome) fails E | Refusal | io.Error,
 ) {
-  (known, log_size) = database.with_open(
+  var (known, log_size, reopener) = database.with_open(
     folder,
     tuning,
-    (edit db) => (copy db.known, db.writer.end - db.writer.segments.start()),
+    (edit db) => (copy db.known, db.writer.end - db.writer.segments.start(), db.reopener()),
   )
 
   files = files_named(known, names)
@@ -211,7 +211,7 @@ pub fn restore<E>(
   while count < files.size {
     next = files[count..].first_items(max_files)
     batch = next[..batch_size(known, next, backup, max(log_size, tuning.flush_size))]
-    if restore_batch(folder, batch, backup, tuning, (file, outcome) => {
+    if restore_batch(edit reopener, batch, backup, (file, outcome) => {
       done(known.files[file].name, outcome)
     }) {
       count += batch.size

@@ -108,12 +108,26 @@ fn send_until_input(edit input: io.Reader, edit out: Output) {
   }
 }
 
+// Takes in the start of the input if it has come, and returns true if that's all of it.
+fn read_ahead(edit input: io.Reader) -> Bool {
+  wanted = 4096
+  tasks.limit_waits(1ms, () => input.fill(wanted) < wanted) catch io.Error {
+    reason: :busy | :canceled,
+    ..,
+  } {
+    false
+  }
+}
+
 // Between transactions, the database is closed while the script waits for input. So a script that
 // stays connected doesn't hold up a restore, and finds each table open once its files are back.
 pub fn run(folder: Path, take input: io.Reader, edit out: Output) {
   var connected: Session? = Session { db: database.open(folder) }, number = 0
+
+  // A script that's ready mustn't give up the turn that it has waited for, only to ask for another.
+  has_all_input = read_ahead(edit input)
   loop {
-    if not input.buffered().has('\n') {
+    if not has_all_input and not input.buffered().has('\n') {
       if connected?.transactions.is_empty() == true and connected.take() is some(idle) {
         idle.close(edit out)
       }
