@@ -16,6 +16,16 @@ timeout 30 "$PROGRAM" scan db archive \
   | timeout 30 "$PROGRAM" run db > /dev/null
 "$PROGRAM" scan db copy | cmp - rows
 
+# The same, when the transaction has begun before the scan starts.
+"$PROGRAM" create db second_copy
+{
+  echo 'begin t'
+  sleep 1
+  timeout 30 "$PROGRAM" scan db archive | sed 's/^/t: put second_copy /; s/ = / /'
+  echo 'commit t'
+} | timeout 30 "$PROGRAM" run db > /dev/null
+"$PROGRAM" scan db second_copy | cmp - rows
+
 # Runs a command whose pipe is full, and stays unread until another command has had the database.
 # Then all the command's output has to arrive, just as it would have in a file.
 expect_lets_go() {
