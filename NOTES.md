@@ -30,6 +30,8 @@
 7. A damaged, partly copied or wrong file is reported, and never read as if it were right.
 8. No site's backup changes a backup folder that belongs to another site, even with kills, or with
    both running at once.
+9. What I'm told is committed is all there, even if other commands ran between its `begin` and its
+   first change.
 
 ## Other rules that a user would notice
 - The log is kept back to each file's latest backup, so it grows until `backup` and then `trim` are
@@ -68,9 +70,8 @@
   rolled back if it ends without ending them, and it then exits with 1.
 - A transaction is refused a row that another has changed, and can't change one that another has
   read. A scan counts as reading every row that the table has or might have.
-- Commands take turns. A script holds the database while it has a transaction open or lines ready
-  to run, and lets go while it waits for input otherwise. So a script waits forever if it sends
-  `begin`, and only then starts another command on the database to make its next lines.
+- Commands take turns. A script holds the database while it has lines ready to run. A transaction
+  that has only begun sees what others commit before its first read or change.
 - Between one file and the next, a restore waits for every command that was already waiting. It
   stops waiting for one that leaves the database unused for a second, as a suspended one does.
 - A command doesn't hold the database for a reader that has stalled. After a second, the rest of its

@@ -64,10 +64,16 @@ is closed.
 
 Commands can be piped into each other. This copies one table's rows to another, in one transaction:
 ```sh
-reopen scan db supplies \
-  | sed -e 's/^/t: put archive /; s/ = / /; 1i begin t' -e '$a commit t' \
-  | reopen run db
+{
+  echo begin t
+  reopen scan db supplies | sed 's/^/t: put archive /; s/ = / /'
+  echo commit t
+} | reopen run db
 ```
+A script that's waiting for input holds up no other command, so long as none of its running
+transactions has read or changed anything. Once one has, the script holds the database until that
+transaction ends. If its next lines then have to come from another command on the same database, both
+wait forever, and so does every other. So run such a command before the first read or change.
 
 A script has one statement on each line, and a line that begins with `#` is a comment, so a
 transaction's name can't begin with one. A key is one word, and a value is the rest of its line.
@@ -178,8 +184,10 @@ Besides the jobs named above:
   histories with power cuts. It's also tried with simulated kills, power cuts and disk errors at the
   commands' file operations, and with real kills on 200,000 rows.
 - That a power cut doesn't put a file behind its backup, or behind the log that a trim kept.
-- That a stalled reader doesn't hold the database, that waiting commands get their turn between a
-  restore's files, and that a table's files share passes over the log.
+- That neither a stalled reader nor a script that has only begun holds the database, and that such a
+  script's commits are whole when others have run in between.
+- That waiting commands get their turn between a restore's files, and that a table's files share
+  passes over the log.
 - The page and frame formats, the tree, the scripts' syntax, commands that run at once, and the
   wording of the reports.
 

@@ -30,6 +30,8 @@ pub type Locks { holders: Map<Size, Holder> = Map() }
 
 pub fn Locks.new() -> Locks { Locks {} }
 
+pub fn Locks.is_empty(self) -> Bool { @holders.is_empty() }
+
 pub spec fn Locks.holds(self, number: Size, access: Access) -> Bool {
   @holders.get(number) is some(holder) and holder.accesses.has(access)
 }

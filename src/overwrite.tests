@@ -23,7 +23,7 @@ fn in_the_way(file: Str) -> scenarios.CommandResult {
 // Returns the exit code of a script that reads the supplies after their file was replaced under it.
 fn replace_under_a_run(contents: [u8]) -> Int? {
   client = start_command("run db")
-  client.type_text("begin look\n")
+  client.type_text("begin look\nlook: get archive 2019\n")
   wait(1s)
   write_file("db/pages/supplies.0", contents)
   client.type_text("look: get supplies gauze\ncommit look\n")

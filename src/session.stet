@@ -12,6 +12,23 @@ pub data RefusedLine { number: Int, refusal: Refusal }
 
 type Session { db: Database, transactions: Map<Text, Transaction> = Map() }
 
+// Opens the database, and begins these transactions.
+fn Session.new(folder: Path, begun: [Text]) -> Session {
+  var session = Session { db: database.open(folder) }
+  for name in begun { session.transactions[name] = session.db.begin(name) }
+  session
+}
+
+// Closes the database, and returns the names of the transactions that are to be begun again. Their
+// numbers mustn't be kept, since other runs may use the same ones meanwhile.
+fn Session.let_go(take self) -> List<Text> {
+  // Only these have no changes to lose, and have seen nothing that could go out of date.
+  proved require @db.is_idle()
+
+  (take @db).close()
+  @transactions.keys()
+}
+
 fn Session.perform(edit self, edit out: Output, transaction: Transaction, action: Action) {
   match action {
     :set(name, key, value) => @db.set(transaction, name, key, value)
@@ -119,25 +136,31 @@ fn read_ahead(edit input: io.Reader) -> Bool {
   }
 }
 
-// Between transactions, the database is closed while the script waits for input. So a script that
-// stays connected doesn't hold up a restore, and finds each table open once its files are back.
+// The database is closed while the script waits for input, unless a running transaction has read or
+// changed something. So a script that stays connected doesn't hold up a restore, or the command
+// that's making its next lines, and finds each table open once its files are back.
 pub fn run(folder: Path, take input: io.Reader, edit out: Output) {
-  var connected: Session? = Session { db: database.open(folder) }, number = 0
+  var connected: Session? = Session(folder, []), number = 0
+  var begun = List<Text>()  // the transactions that were running when it last let go
 
   // A script that's ready mustn't give up the turn that it has waited for, only to ask for another.
   has_all_input = read_ahead(edit input)
   loop {
     if not has_all_input and not input.buffered().has('\n') {
-      if connected?.transactions.is_empty() == true and connected.take() is some(idle) {
-        idle.close(edit out)
+      if connected is some(held) and held.db.is_idle() and connected.take() is some(idle) {
+        begun = idle.let_go()
       }
 
-      if connected is none { out.deliver() } else { send_until_input(edit input, edit out) }
+      if connected is none and begun.is_empty() {
+        out.deliver()
+      } else {
+        send_until_input(edit input, edit out)
+      }
     }
 
     line = input.read_line() else break
     number += 1
-    var session = connected.take() else Session { db: database.open(folder) }
+    var session = connected.take() else Session(folder, begun)
     goes_on = session.run_line(edit out, line) catch Refusal(refusal) {
       session.close(edit out)
       fail RefusedLine { number, refusal }
@@ -151,7 +174,8 @@ pub fn run(folder: Path, take input: io.Reader, edit out: Output) {
     connected = session
   }
 
-  session = take connected else return
+  if connected is none and begun.is_empty() { return }
+  session = take connected else Session(folder, begun)
   left_open = session.transactions.keys().min()
   session.close(edit out)
   if left_open is some(name) { fail Refusal.not_ended(name) }

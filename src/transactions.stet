@@ -8,6 +8,9 @@ pub fn Database.begin(edit self, name: Str) -> Transaction {
   Transaction { number, name }
 }
 
+// Returns true if no running transaction has read or changed anything, as each would hold a lock.
+pub fn Database.is_idle(self) -> Bool { @locks.is_empty() }
+
 // The table is open, and this is the file where it keeps the key.
 spec fn Database.may_use(self, name: Str, file: FileNumber, key: Str) -> Bool {
   @has_open_table(name) and @known.tables.get(name) is some(named) and file == named.file_for(key)
