@@ -14,9 +14,6 @@
 - **How long may the supplies wait for an archive?** They wait while its unfinished changes are
   undone (5 s for a million), while a file that's copied in by hand catches up, and during a backup.
   The alternative is a lock for each table.
-- **Should a restore check a file that's already there?** It doesn't, as that reads the whole file.
-  So one with a bad page is "already there", and its table "open", until a read or a backup finds
-  the damage.
 - **Should a lost checkpoint be rebuilt?** It isn't, even if all the log is there, so the loss of
   log/checkpoint stops the whole database.
 
@@ -32,6 +29,8 @@
    both running at once.
 9. What I'm told is committed is all there, even if other commands ran between its `begin` and its
    first change.
+10. A restore never says "already there" of a file with a damaged page in use, and never replaces a
+    sound one.
 
 ## Other rules that a user would notice
 - The log is kept back to each file's latest backup, so it grows until `backup` and then `trim` are
@@ -52,8 +51,11 @@
   read. That goes for NAME.damaged too, and until such a one is moved, nothing else takes its name.
 - A backup doesn't replace a copy with changes that the log lacks, or one whose last change is in a
   damaged part of the log. A copy from before the log that's kept can't be checked, and is replaced.
-- A damaged page is found when it's read. Its file is then renamed to NAME.damaged, and its table is
-  blocked until it's restored.
+- A damaged page is found when it's read, or when a restore names its file, but not by `status`. The
+  file is then renamed to NAME.damaged, and its table is blocked until it's restored.
+- Bytes that no read uses, in a free page or after a page's contents, don't count as damage. Nor does
+  one of a file's two headers, which a restore mends from the other. A restore exits with 3 if it
+  can't read the pages of a file that's there, or can't open that file to write.
 - If a page file can't be read or written, or its header changes under a run, its table is blocked
   for that run, with a message on standard error. What was committed is in the log, so it stands.
 - Damage to the log after its checkpoint stops the whole database, and so does the loss of its end

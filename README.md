@@ -110,8 +110,10 @@ of that in FOLDER/owner.id. So there are limits:
   whole at some version (src/page_file.stet).
 - **Every opening recovers** the files that are present. It redoes what they lack, and undoes their
   unfinished changes. Undoing is logged, so it goes on from where a kill left it (src/database.stet).
-- **A restore** copies a file and catches it up in DB/pages/restoring/, while other runs work. It
-  only holds the database to put the file in place and undo its unfinished changes. A table's small
+- **A restore** reads each named file that's already there in full, and restores it if it's damaged.
+  Other commands only wait for that if the file is damaged, or is changed as it's read.
+- **A file that's restored** is copied and caught up in DB/pages/restoring/, while other runs work.
+  The database is only held to put it in place and undo its unfinished changes. A table's small
   files catch up together, and are put in place one at a time (src/restore.stet). Commands that
   are waiting get their turn between one file and the next (src/turns.stet).
 
@@ -167,6 +169,9 @@ No proof covers what the disk holds after a kill or a power cut. Within a run:
   limits.
 - A restore puts its copy in place only if, holding the database again, it has found the file
   missing, partly copied or damaged.
+- A restore's check only calls a file sound once a reading of it has passed, and only holds the
+  database after one has failed. That the reading covers every page in use, and that every file
+  that's called "already there" has had that check, are only tested.
 - Neither a restore nor a backup replaces a file whose header, when it looked, named another
   database or file, or was ahead of the log. Reading the header is only tested, and so is sparing an
   earlier copy with another history.

@@ -77,7 +77,7 @@ fn Database.back_up_file(edit self, file: FileNumber, name: Str, to: Path) -> Bo
   io.remove(draft)
   _ = source.copy_to(draft) catch e {
     io.remove(draft)
-    if @attempt(file, (edit found) => found.check()) is none { return false }
+    if not @passes_check(file) { return false }
 
     // The source is sound, so the fault is where the backup goes.
     match e {

@@ -134,3 +134,15 @@ test "whatever stops the restore of a damaged file, the next one finishes it" wi
     expect ok("scan db supplies") == "gauze = 40\n"
   })
 }
+
+test "a damaged file that can't be set aside stops the restore in its turn" with scenarios {
+  with_tables(() => {
+    stranger = take_file("db/pages/supplies.0")
+    write_file("db/pages/archive.1.damaged", stranger)
+    damage("db/pages/archive.1", "new scans")
+    outcome = run_command("restore db archive")
+    expect (outcome.exit_code, outcome.stdout) == (1, "archive.0 is already there\n")
+    expect outcome.stderr.contains("archive.1.damaged may hold rows that exist nowhere else")
+    expect read_file_bytes("db/pages/archive.1.damaged") == stranger
+  })
+}

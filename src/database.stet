@@ -46,7 +46,7 @@ pub type Database {
 fn log_folder(folder: Path) -> Path { "{folder}/log" }
 fn checkpoint_path(folder: Path) -> Path { "{folder}/log/checkpoint" }
 fn pages_folder(folder: Path) -> Path { "{folder}/pages" }
-fn file_path(folder: Path, name: Str) -> Path { "{folder}/pages/{name}" }
+pub fn file_path(folder: Path, name: Str) -> Path { "{folder}/pages/{name}" }
 
 // A file in which a bad page was found is kept under this name, so that later runs know it too.
 fn damaged_path(folder: Path, name: Str) -> Path { "{folder}/pages/{name}.damaged" }
@@ -213,9 +213,23 @@ fn Database.undo_all(edit self, file: FileNumber) {
 }
 
 // A file that's present may not be on the disk yet, if it was copied in by hand, or by a restore
-// that was killed just after its rename.
+// that was killed just after its rename. One of its two headers may need mending too.
 pub fn Database.make_durable(self, file: FileNumber) {
-  io.sync_all([file_path(@folder, @known.files[file].name), pages_folder(@folder), @folder])
+  path = file_path(@folder, @known.files[file].name)
+  if @slots[file] is :present(found) {
+    found.settle() catch page_file.Incomplete(_) | pages.Damaged(_) {
+      fail io.error(path, :changed)
+    }
+  }
+
+  io.sync_all([path, pages_folder(@folder), @folder])
+}
+
+// Reads the whole of a file. Any trouble is dealt with as it is for any other read.
+pub fn Database.passes_check(edit self, file: FileNumber) -> Bool {
+  claim if succeeds and result { PageFile.check returned _ }
+
+  @attempt(file, (edit found) => found.check()) is not none
 }
 
 // Returns false if what's at this path, where a copy of the file belongs, may hold rows that the

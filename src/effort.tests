@@ -1,6 +1,6 @@
 // Bringing many files back mustn't cost a pass over the log for each.
 import server/scenarios { remove_file, write_file }
-import ./commands { ok, take_file, with_tables }
+import ./commands { damage, ok, take_file, with_tables }
 
 const file_count = 10
 const log_size = 2_000_000
@@ -36,6 +36,20 @@ test "restoring a table doesn't read the log once for each of its files" with sc
     put_rows("late")
     lose_the_files()
     expect_open_after_one_pass("restore db scans")
+  })
+}
+
+test "damaged files share a pass too" with scenarios {
+  with_tables(() => {
+    _ = ok("create db scans --files {file_count}")
+    put_rows("early")
+    lengthen_the_log()
+    put_rows("late")
+    for index in 0..file_count { damage("db/pages/scans.{index}", "late") }
+
+    before = bytes_read()
+    expect scenarios.run_command("restore db scans").stdout.count("rebuilt") == file_count
+    expect bytes_read() - before < 2 * log_size
   })
 }
 

@@ -3,6 +3,8 @@
 // that's away gets no new changes, and no log is discarded. Each is then put in place by one
 // rename, and the database recovers it as it would after a crash, undoing its unfinished changes.
 //
+// A file that's already there is read in full, also with the database closed.
+//
 // A table's small files are prepared in batches, or each would cost a whole pass over the log.
 import io
 import ./availability { Slot, Trouble }
@@ -63,8 +65,41 @@ fn is_wanted(db: Database, file: FileNumber) -> Bool {
     return false
   }
 
+  check_replaceable(db, file, trouble)
+  true
+}
+
+fn check_replaceable(db: Database, file: FileNumber, trouble: Trouble) {
   if not trouble.may_replace() { fail Refusal.in_the_way(db.known.files[file].name) }
   db.check_place(file)
+}
+
+// Returns true if the file is there, and every page that it uses is whole. If it's damaged, it's
+// set aside to be restored.
+fn is_sound(edit reopener: Reopener, known: Ledger, file: FileNumber) -> Bool {
+  claim if succeeds and result { PageFile.check returned _ }
+
+  // The database is only held for a file that has failed a check without it.
+  claim before Reopener.with_open(_, _) { PageFile.check failed _ }
+
+  identity = Identity { database: known.database, name: known.files[file].name }
+  :present(found) =
+    Slot.find(database.file_path(reopener.folder, identity.name), identity) else return false
+
+  found.check() catch _ {
+    // Another run may have reused its pages meanwhile, so only a check that holds the database
+    // counts.
+    return reopener.with_open((edit db) => {
+      is_whole = db.passes_check(file)
+      if db.slots[file] is :away(trouble) {
+        if trouble is :failing(_) { fail cannot_restore(identity.name, "it", trouble) }
+        check_replaceable(db, file, trouble)
+      }
+
+      is_whole
+    })
+  }
+
   true
 }
 
@@ -137,45 +172,58 @@ fn place(edit db: Database, file: FileNumber, draft: Path) -> Bool {
   true
 }
 
-// Returns false, having restored nothing, if there are several files and one can't be prepared.
+// Returns how many of the files are done, which is fewer if one turns out to be damaged too late to
+// be prepared. Returns none, having restored nothing, if there are several and one can't be.
 fn restore_batch<E>(
   edit reopener: Reopener,
+  known: Ledger,
   files: [FileNumber],
   backup: Path?,
   done: fn(FileNumber, Outcome) fails E | Refusal | io.Error,
-) -> Bool {
+) -> Int? {
   // Any other way of opening the database could keep other commands waiting for the whole batch.
   claim never uses database.open except [Reopener.with_open]
 
   folder = copy reopener.folder
+  sound = files.filter(file => is_sound(edit reopener, known, file)) catch Refusal(refusal) {
+    if files.size > 1 { return none }
+    fail refusal
+  }
 
   // Two runs mustn't share a draft. These are taken in order, and never with the database open.
   _locks = files.sorted().map(file => io.lock("{drafts_folder(folder)}/{file}.lock"))
 
   plan = reopener.with_open((edit db) => plan_for(db, files)) catch Refusal(refusal) {
-    if files.size > 1 { return false }
+    if files.size > 1 { return none }
     fail refusal
   }
 
   with_drafts(folder, plan, () => {
     outcomes = prepare(folder, plan, backup, reopener.tuning) catch e {
-      if files.size > 1 { return false }
+      if files.size > 1 { return none }
       fail e
     }
 
-    for file in files {
-      draft = draft_path(folder, plan.known.files[file].name)
-      is_placed =
-        plan.wanted.has(file) and reopener.with_open((edit db) => place(edit db, file, draft))
-      done(file, if is_placed { outcomes[file] } else { :already_there })
+    for count, file in files {
+      draft = draft_path(folder, known.files[file].name)
+      was_away = plan.wanted.has(file)
+      if was_away and reopener.with_open((edit db) => place(edit db, file, draft)) {
+        done(file, outcomes[file])
+        continue
+      }
+
+      // A file that has turned up since the start hasn't been checked yet.
+      is_checked = sound.has(file) and not was_away
+      if not is_checked and not is_sound(edit reopener, known, file) { return count }
+      done(file, :already_there)
     }
 
-    true
+    files.size
   })
 }
 
 // Removes the drafts that are left afterward. They may have filled the disk that open tables need.
-fn with_drafts<E>(folder: Path, plan: Plan, work: fn() -> Bool fails E | io.Error) -> Bool {
+fn with_drafts<E>(folder: Path, plan: Plan, work: fn() -> Int? fails E | io.Error) -> Int? {
   result = work() catch e {
     remove_drafts(folder, plan)
     fail e
@@ -211,10 +259,10 @@ pub fn restore<E>(
   while count < files.size {
     next = files[count..].first_items(max_files)
     batch = next[..batch_size(known, next, backup, max(log_size, tuning.flush_size))]
-    if restore_batch(edit reopener, batch, backup, (file, outcome) => {
+    if restore_batch(edit reopener, known, batch, backup, (file, outcome) => {
       done(known.files[file].name, outcome)
-    }) {
-      count += batch.size
+    }) is some(done_count) {
+      count += done_count
     } else {
       // Smaller batches restore the files before the bad one, until it's alone and fails.
       max_files = batch.size / 2
