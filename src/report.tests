@@ -92,6 +92,15 @@ test "a database whose log has lost commits doesn't open" with scenarios {
   })
 }
 
+const lost_checkpoint = "the log's checkpoint is missing"
+
+test "a database that has lost its checkpoint isn't said not to exist" with scenarios {
+  with_tables(() => {
+    remove_file("db/log/checkpoint")
+    expect run_command("status db") == refused(lost_checkpoint, exit_code: 3)
+  })
+}
+
 test "a database whose log has lost its newest file doesn't open until that's back" with scenarios {
   with_tables(() => {
     // A backup starts a new segment, which the checkpoint knows nothing of.
