@@ -101,6 +101,57 @@ test "a database that has lost its checkpoint isn't said not to exist" with scen
   })
 }
 
+const opening_commands: List<Text> = [
+  "create db ward",
+  "run db",
+  "scan db supplies",
+  "status db",
+  "backup db saved",
+  "restore db supplies",
+  "trim db",
+]
+
+type Remains = whole | emptied | gone
+
+test "every command tells a lost checkpoint from no log at all, and rebuilds nothing"
+    with scenarios {
+  (segment, mark) = (each(Remains.all), each(Remains.all))
+  with_tables(() => {
+    remove_file("db/log/checkpoint")
+    for (path, remains) in [("db/log/000000000000000000.log", segment), ("db/log/mark", mark)] {
+      match remains {
+        :whole => {}
+        :emptied => write_file(path, [])
+        :gone => remove_file(path)
+      }
+    }
+
+    before = commands.files_in("db")
+    for command in opening_commands {
+      expect run_command(command)
+        == if segment is :gone and mark is :gone {
+          refused("there's no database in that folder: it has no log/checkpoint")
+        } else {
+          refused(lost_checkpoint, exit_code: 3)
+        }
+    }
+
+    expect run_command("init db") == refused("that folder already has a database, or files of one")
+    expect commands.files_in("db") == before
+  })
+}
+
+test "a checkpoint that's lost while a script is idle is reported in the same way" with scenarios {
+  with_tables(() => {
+    client = scenarios.start_command("run db")
+    client.type_text("begin order\n")
+    scenarios.wait(1s)
+    remove_file("db/log/checkpoint")
+    client.type_text("order: put supplies gauze 39\n")
+    expect (client.wait_for_exit(1s), client.stderr()) == (3, "reopen: {lost_checkpoint}\n")
+  })
+}
+
 test "a database whose log has lost its newest file doesn't open until that's back" with scenarios {
   with_tables(() => {
     // A backup starts a new segment, which the checkpoint knows nothing of.
