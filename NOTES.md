@@ -14,8 +14,6 @@
 - **How long may the supplies wait for an archive?** They wait while its unfinished changes are
   undone (5 s for a million), while a file that's copied in by hand catches up, and during a backup.
   The alternative is a lock for each table.
-- **Should a lost checkpoint be rebuilt?** It isn't, even if all the log is there, so the loss of
-  log/checkpoint stops the whole database.
 
 ## Rules that must always hold
 1. Once I'm told that a transaction committed, its rows survive any kill, power cut or restore.
@@ -62,6 +60,8 @@
   or of its newest files. Damage or a disk error before the checkpoint blocks only the files that
   read that part to undo or to catch up, and catching up reads from the start of one of the log's
   files.
+- A lost log/checkpoint isn't rebuilt. If a file of the log or the mark is there, even an empty one,
+  `init` is refused, and every other command exits with 3 and says that the checkpoint is missing.
 - A lost end is known by log/mark, which says how far the log was synced. Commits since the
   checkpoint can still be dropped without a word if the log's end is lost or damaged and:
   - the power was cut too. The mark may then be behind, though never by a whole file with a

@@ -15,10 +15,16 @@ Damaged is Shown {
   fn text(self) -> LogLine { "the log's checkpoint is damaged" }
 }
 
+pub data Missing {}
+
+Missing is Shown {
+  fn text(self) -> LogLine { "the log's checkpoint is missing" }
+}
+
 pub fn save(path: Path, saved: Checkpoint) { io.save(path, frames.wrap(bytes.encode(saved))) }
 
 pub fn load(path: Path) -> Checkpoint {
-  contents = io.read(path)
+  contents = io.read(path) catch io.Error { reason: :missing, .. } { fail Missing {} }
   frame = frames.read(contents) else fail Damaged {}
   bytes.try_decode<Checkpoint>(frame.body) else fail Damaged {}
 }

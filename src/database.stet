@@ -16,7 +16,6 @@ import ./ledger { Change, FileCount, FileNumber, Ledger, Purpose, Record, Table,
 import ./ledger { Transaction }
 import ./locks { Locks }
 import ./log { Position }
-import ./log_mark { Mark }
 import ./page_file { Identity, PageFile }
 import ./redo
 import ./refusal { Refusal }
@@ -51,16 +50,18 @@ pub fn file_path(folder: Path, name: Str) -> Path { "{folder}/pages/{name}" }
 // A file in which a bad page was found is kept under this name, so that later runs know it too.
 fn damaged_path(folder: Path, name: Str) -> Path { "{folder}/pages/{name}.damaged" }
 
+// Any one part of a log shows that there's a database, even if it can't be opened.
+fn has_log(folder: Path) -> Bool {
+  io.exists(checkpoint_path(folder)) or log.has_files(log_folder(folder))
+}
+
 pub fn create(folder: Path) {
   io.make_folders(log_folder(folder))
   io.make_folders(pages_folder(folder))
   _lock = turns.wait_for_turn(log_folder(folder))
 
   database = Random.bytes(8).le64(0) else panic("eight bytes were asked for")
-  if io.exists(checkpoint_path(folder))
-      or not log.Segments.find(log_folder(folder), database).starts.is_empty()
-      or Mark(log_folder(folder)).load() > 0
-      or io.list_names(pages_folder(folder)).any(name => name != "lost+found") {
+  if has_log(folder) or io.list_names(pages_folder(folder)).any(name => name != "lost+found") {
     fail Refusal.folder_in_use
   }
 
@@ -79,7 +80,7 @@ pub fn open(folder: Path, tuning: Tuning = Tuning {}) -> Database {
   // It gets there by undoing unfinished work, and never by committing it.
   claim never uses Database.record except [Database.undo]
 
-  if not io.exists(checkpoint_path(folder)) { fail Refusal.no_database }
+  if not has_log(folder) { fail Refusal.no_database }
   lock = turns.wait_for_turn(log_folder(folder))
   saved = checkpoint.load(checkpoint_path(folder))
   writer = log.open(log_folder(folder), saved.known.database, saved.position, tuning.segment_size)

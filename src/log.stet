@@ -28,6 +28,15 @@ fn start_in_name(name: Str) -> Position? {
   Position.of(try (try name.strip_suffix(".log")).parse_digits(10))
 }
 
+// Returns true if the folder has a segment or a mark, whatever state it's in.
+pub fn has_files(folder: Path) -> Bool {
+  names = io.list_names(folder) catch io.Error { reason: :missing | :not_folder, .. } {
+    return false
+  }
+
+  names.any(name => start_in_name(name) is not none) or Mark(folder).exists()
+}
+
 fn Segments.path(self, start: Position) -> Path { "{@folder}/{start.zero_pad(18)}.log" }
 
 // A record from another place or another database doesn't read back.

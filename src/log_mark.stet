@@ -13,6 +13,8 @@ pub type Mark { path: Path, file: io.File? = none }
 
 pub fn Mark.new(folder: Path) -> Mark { Mark { path: "{folder}/mark" } }
 
+pub fn Mark.exists(self) -> Bool { io.exists(@path) }
+
 fn encode(position: Position) -> List<u8> { frames.wrap(u64(position).le_bytes()) }
 
 fn copy_in(contents: [u8], at: Size) -> Position? {

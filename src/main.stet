@@ -138,6 +138,7 @@ fn main() -> u8 {
       io.Error(error) => complain(storage_failed_code, error.unquoted())
       log.Damaged(damage) => complain(storage_failed_code, "{damage}")
       checkpoint.Damaged(damage) => complain(storage_failed_code, "{damage}")
+      checkpoint.Missing(loss) => complain(storage_failed_code, "{loss}")
     }
   }
 
