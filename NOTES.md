@@ -1,19 +1,7 @@
 # Notes
 
 ## Open questions about the spec
-- **What survives the disaster?** The spec speaks of "a shared log". We take that to be one log for
-  all the page files, in a folder that survives or is mirrored. Any of the page files may be lost.
-- **Which log does a missing file need?** That depends on which copy of it turns up, which nobody
-  knows yet. So no log at all is discarded while any file is away.
-- **Does a remembered transaction block every table that it touched?** No. It blocks only the tables
-  where it still has changes to undo, or the supply tables would wait for the archives after all.
-- **Is a second sync at each commit worth it?** Without it, a power cut together with damage to the
-  log's end drops the last commits without a word (see log/mark below). We kept the single sync.
-- **Should a log that has lost its mark open?** It does, since older databases have none, and so a
-  lost end goes unnoticed. The alternative is to refuse it until someone confirms.
-- **How long may the supplies wait for an archive?** They wait while its unfinished changes are
-  undone (5 s for a million), while a file that's copied in by hand catches up, and during a backup.
-  The alternative is a lock for each table.
+None.
 
 ## Rules that must always hold
 1. Once I'm told that a transaction committed, its rows survive any kill, power cut or restore.
@@ -31,10 +19,15 @@
     sound one.
 
 ## Other rules that a user would notice
+- There's one log for all the page files, and it has to survive. Any of the page files may be lost.
+- No log at all is discarded while any file is away, since nobody knows which copy will turn up.
+- A remembered transaction blocks only the tables where it still has changes to undo.
+- Other commands wait while one file's unfinished changes are undone (5 s for a million), while a
+  file that's copied into pages/ by hand catches up at the next command, and while a backup runs.
 - The log is kept back to each file's latest backup, so it grows until `backup` and then `trim` are
   run. After that trim, an older backup of a file that has changed is refused.
 - A backup leaves out the files that are away, so keep the earlier backup that has them. One that
-  breaks off doesn't count. Other commands wait while a backup runs.
+  breaks off doesn't count.
 - A folder becomes a site's just before its first copy is made, so a backup that then breaks off or
   lacks some files has still taken it. A folder that's nobody's is left as it is by a backup that
   finds any copy in its way, or that has tables but none of their files.
@@ -42,8 +35,6 @@
 - A restore stops at the first file that it can't restore. One that's killed copies afresh the files
   that weren't in place yet. That's one large file, or up to 100 of a table's that together are no
   larger than the log or 32 MB.
-- A file may also be copied into pages/ by hand. It catches up at the next command, which others
-  then wait for.
 - A restore replaces only a file that's missing, partly copied or damaged. No command overwrites a
   page file from another database, or one that's ahead of the log, so long as its header can be
   read. That goes for NAME.damaged too, and until such a one is moved, nothing else takes its name.
@@ -51,9 +42,9 @@
   damaged part of the log. A copy from before the log that's kept can't be checked, and is replaced.
 - A damaged page is found when it's read, or when a restore names its file, but not by `status`. The
   file is then renamed to NAME.damaged, and its table is blocked until it's restored.
-- Bytes that no read uses, in a free page or after a page's contents, don't count as damage. Nor does
-  one of a file's two headers, which a restore mends from the other. A restore exits with 3 if it
-  can't read the pages of a file that's there, or can't open that file to write.
+- A change to bytes that no read uses, in a free page or after a page's contents, isn't damage. Nor
+  is one to just one of a file's two headers, which a restore mends from the other. A restore exits
+  with 3 if it can't read the pages of a file that's there, or can't open that file to write.
 - If a page file can't be read or written, or its header changes under a run, its table is blocked
   for that run, with a message on standard error. What was committed is in the log, so it stands.
 - Damage to the log after its checkpoint stops the whole database, and so does the loss of its end
@@ -62,6 +53,7 @@
   files.
 - A lost log/checkpoint isn't rebuilt. If a file of the log or the mark is there, even an empty one,
   `init` is refused, and every other command exits with 3 and says that the checkpoint is missing.
+- A commit syncs once, so the mark isn't synced with it. A log with no mark opens.
 - A lost end is known by log/mark, which says how far the log was synced. Commits since the
   checkpoint can still be dropped without a word if the log's end is lost or damaged and:
   - the power was cut too. The mark may then be behind, though never by a whole file with a

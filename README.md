@@ -58,9 +58,9 @@ reopen scan site archive                      # 2020 = chest scans
 | `restore DB NAME... [--from FOLDER]` | Brings back tables or files in the order given, and prints the status |
 | `trim DB` | Discards the log that no file needs, and says what holds the rest |
 
-The exit code is 1 for a refused request, 2 for a wrong command line, 3 for a failing disk or a
-damaged log, and 4 for a blocked table or a backup that lacks files. It's 141 if the output's pipe
-is closed.
+The exit code is 1 for a refused request, 2 for a wrong command line, 3 for a failing disk, a
+damaged log or a lost checkpoint, and 4 for a blocked table or a backup that lacks files. It's 141
+if the output's pipe is closed.
 
 Commands can be piped into each other. This copies one table's rows to another, in one transaction:
 ```sh
@@ -72,8 +72,8 @@ Commands can be piped into each other. This copies one table's rows to another, 
 ```
 A script that's waiting for input holds up no other command, so long as none of its running
 transactions has read or changed anything. Once one has, the script holds the database until that
-transaction ends. If its next lines then have to come from another command on the same database, both
-wait forever, and so does every other. So run such a command before the first read or change.
+transaction ends. If its next lines then have to come from another command on the same database,
+both wait forever, and so does every other. So run such a command before the first read or change.
 
 A script has one statement on each line, and a line that begins with `#` is a comment, so a
 transaction's name can't begin with one. A key is one word, and a value is the rest of its line.
@@ -87,10 +87,10 @@ transaction's name can't begin with one. A key is one word, and a value is the r
 
 ## Sites and their backups
 
-Each database folder is a site of its own, even if its log is a copy of another's, or is the same log
-mounted. It stays that site when it's renamed or loses pages/. A backup folder belongs to the first
-site whose backup it accepts. Any other site's backup is refused, and has to use a new folder, but
-any site may restore from any folder.
+Each database folder is a site of its own, even if its log is a copy of another's, or is the same
+log mounted. It stays that site when it's renamed or loses pages/. A backup folder belongs to the
+first site whose backup it accepts. Any other site's backup is refused, and has to use a new folder,
+but any site may restore from any folder.
 
 A site is known only by DB/site.id, which its first backup makes, and a folder's owner by the copy
 of that in FOLDER/owner.id. So there are limits:
@@ -99,12 +99,15 @@ of that in FOLDER/owner.id. So there are limits:
 - A site that loses site.id is a new site, and needs a new backup folder.
 - A folder with no owner.id, as older ones have, goes to whichever site backs up there first, even a
   drill. So back the main site up to it before any drill does.
+- Sites that have one log mounted share its record of what's backed up. After one has backed up and
+  trimmed, the others may have to restore from its folder.
 
 ## How it works
 
-- **DB/log/** is the part that has to survive, so keep it on mirrored storage. A backup doesn't
-  include it. It has every change with the row's earlier value, and a checkpoint that says what
-  version each file should be at and what's unfinished in it (src/log.stet, src/ledger.stet).
+- **DB/log/** is the part that has to survive, so keep it on mirrored storage. Mount that
+  storage there, since a link to it is refused. A backup doesn't include the log. It has every
+  change with the row's earlier value, and a checkpoint that says what version each file should be
+  at and what's unfinished in it (src/log.stet, src/ledger.stet).
   Its mark says how far it was synced, so that a lost end is noticed (src/log_mark.stet).
 - **DB/pages/** has the page files. Each is a copy-on-write B+ tree with checksums, and is always
   whole at some version (src/page_file.stet).
