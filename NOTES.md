@@ -11,15 +11,23 @@ None.
 5. Log that a missing file needs is never discarded.
 6. Any order of restoring the files, with any kills between, ends with the same rows.
 7. A damaged, partly copied or wrong file is reported, and never read as if it were right.
-8. No site's backup changes a backup folder that belongs to another site, even with kills, or with
-   both running at once.
+8. No site's backup or ship changes a backup folder that belongs to another site, even with kills,
+   or with both running at once.
 9. What I'm told is committed is all there, even if other commands ran between its `begin` and its
    first change.
 10. A restore never says "already there" of a file with a damaged page in use, and never replaces a
     sound one.
+11. Once a backup with every file has finished, its folder alone brings back every row committed
+    before the last backup or ship that finished there. No kill, power cut or trim changes that. But
+    where the saved log can't be continued, a backup that breaks off or lacks files may leave some
+    unrestorable from that folder.
+12. The open tables of a site made from a folder start with exactly the rows committed up to one
+    moment, the same for all of them.
+13. A trim never discards log that the latest finished backup's folder lacks.
 
 ## Other rules that a user would notice
-- There's one log for all the page files, and it has to survive. Any of the page files may be lost.
+- There's one log for all the page files, and it has to survive, or else a backup folder does. Any
+  of the page files may be lost.
 - No log at all is discarded while any file is away, since nobody knows which copy will turn up.
 - A remembered transaction blocks only the tables where it still has changes to undo.
 - Other commands wait while one file's unfinished changes are undone (5 s for a million), while a
@@ -27,10 +35,22 @@ None.
 - The log is kept back to each file's latest backup, so it grows until `backup` and then `trim` are
   run. After that trim, an older backup of a file that has changed is refused.
 - A backup leaves out the files that are away, so keep the earlier backup that has them. One that
-  breaks off doesn't count.
+  breaks off doesn't count, though it may have brought the saved log up to date. One that lacks
+  files has finished, and drops none of the saved log that it can continue.
+- A backup that lacks files saves the log that they need even if it's damaged, and says so on
+  standard error. A disk error in log that a backup has to read stops it, with 3.
+- The ships and backups to one folder take turns. One that's waiting doesn't hold the database.
+- A ship to a folder with no owner.id, or whose saved log has lost its index, says to back up there
+  first. If another part is missing or cut short, or the index is damaged, it exits with 3. It
+  doesn't read what was shipped before, so it doesn't notice other damage there.
+- A saved log has changes that DB's log lacks if it's another database's, or has any record that
+  DB's lacks, even a backup's own. If its index is lost or damaged, it can't be checked, and a
+  backup replaces it. If the log that's new is damaged, it's checked as a backup's copies are.
+- An empty shipped/ is no saved log. What an `init --from` leaves when it's killed is no database,
+  and either kind of `init` clears it away. A plain `init` keeps an old site's id.
 - A folder becomes a site's just before its first copy is made, so a backup that then breaks off or
   lacks some files has still taken it. A folder that's nobody's is left as it is by a backup that
-  finds any copy in its way, or that has tables but none of their files.
+  finds any copy or the saved log in its way, or that has tables but none of their files.
 - A file that the backup lacks is rebuilt from the log alone, if the log goes back far enough.
 - A restore stops at the first file that it can't restore. One that's killed copies afresh the files
   that weren't in place yet. That's one large file, or up to 100 of a table's that together are no
