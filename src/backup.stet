@@ -1,5 +1,5 @@
 // Backing up, and discarding the log that backups have made unnecessary. A backup is a folder of
-// page files, each whole at some version of its own.
+// page files, each whole at some version of its own, and of the log that brings them up to date.
 part of database
 
 // Copies every file that's present, and passes on its name once the copy is checked and durable.
@@ -39,7 +39,35 @@ pub fn Database.back_up<E>(edit self, to: Path, done: fn(Str) fails E | Refusal 
 
   // The log before this point can then be discarded to the byte.
   @writer.start_segment()
+  needed = @needed_in(to, copied)
+  shipped.save(to, @snapshot(), needed)
   if not left_out.is_empty() { fail Refusal.left_out(left_out) }
+}
+
+fn Database.snapshot(edit self) -> shipped.Snapshot {
+  @writer.sync()
+  shipped.Snapshot {
+    segments: @writer.segments,
+    end: @writer.end,
+    known: @known,
+    as_of: Clock.now(),
+  }
+}
+
+// Returns where the log that a backup has to save begins. A file that it left out may be restored
+// from its latest backup, wherever that is, or from an older copy that's in this folder.
+fn Database.needed_in(self, to: Path, copied: [FileNumber]) -> Position {
+  var needed = @writer.end
+  for file, history in @known.files {
+    needed = retention.needed_from(history, needed)
+    if not copied.has(file)
+        and page_file.label("{to}/{history.name}") is some(label)
+        and label.version != history.latest {
+      needed = min(needed, redo.start_for(@writer.segments, history, label.version))
+    }
+  }
+
+  needed
 }
 
 // A backup that's bound to be refused mustn't take a folder from the site whose copies are there.

@@ -20,6 +20,7 @@ import ./page_file { Identity, PageFile }
 import ./redo
 import ./refusal { Refusal }
 import ./retention
+import ./shipped
 import ./site
 import ./tree { Row }
 import ./turns

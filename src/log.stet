@@ -19,6 +19,10 @@ const max_buffer_size = 1 << 20
 // can read them while another run adds more.
 pub type Segments { folder: Path, database: u64, pub readonly starts: List<Position> }
 
+pub fn Segments.new(folder: Path, database: u64, take starts: List<Position>) -> Segments {
+  Segments { folder, database, starts }
+}
+
 pub fn Segments.find(folder: Path, database: u64) -> Segments {
   starts = io.list_names(folder).filter_map(start_in_name).sorted()
   Segments { folder, database, starts }
@@ -37,7 +41,14 @@ pub fn has_files(folder: Path) -> Bool {
   names.any(name => start_in_name(name) is not none) or Mark(folder).exists()
 }
 
-fn Segments.path(self, start: Position) -> Path { "{@folder}/{start.zero_pad(18)}.log" }
+// Removes the other segments of a log that no database has open.
+pub fn remove_segments(folder: Path, keep: [Position]) {
+  for name in io.list_names(folder) {
+    if start_in_name(name) is some(start) and not keep.has(start) { io.remove("{folder}/{name}") }
+  }
+}
+
+pub fn Segments.path(self, start: Position) -> Path { "{@folder}/{start.zero_pad(18)}.log" }
 
 // A record from another place or another database doesn't read back.
 fn Segments.salt(self, position: Position) -> u64 { @database ^ u64(position) }
@@ -49,6 +60,28 @@ pub fn Segments.start_around(self, position: Position) -> Position {
   count = @starts.partition_point(start => start <= position)
   if count == 0 { fail Damaged { position } }
   @starts[count - 1]
+}
+
+// The same, but it's the log's start if the position has been discarded.
+pub fn Segments.start_to_read(self, position: Position) -> Position {
+  @starts.last_where(start => start <= position) else @start()
+}
+
+// Returns these bytes of one segment, unchecked, or as many of them as it has.
+pub fn Segments.bytes_between(self, from: Position, end: Position) -> List<u8> {
+  start = @start_around(from)
+  var contents = List<u8>()
+  io.open(@path(start))
+    .read_with(at: from - start, max_bytes: end - from, piece => { contents.extend(piece) })
+
+  contents
+}
+
+// Returns none if the records from `from` up to `end` are all whole.
+pub fn Segments.damage_between(self, from: Position, end: Position) -> Damaged? {
+  if from == end { return none }
+  @read(from, end - 1, (_, _) => true) catch Damaged(damage) { return damage }
+  none
 }
 
 // Passes on each record from `from` through `last`, until `visit` returns false.
