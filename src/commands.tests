@@ -49,6 +49,15 @@ pub const transfer = """
 
 pub const reads: List<Text> = ["scan db supplies", "scan db archive"]
 
+pub fn rows_at(site: Str) -> List<Text> { [ok("scan {site} supplies"), ok("scan {site} archive")] }
+
+// Makes a site from this backup folder alone, and returns its rows.
+pub fn rows_from(backup: Str, site: Str = "site") -> List<Text> {
+  expect run_command("init {site} --from {backup}").exit_code == 0
+  _ = ok("restore {site} supplies archive --from {backup}")
+  rows_at(site)
+}
+
 // Removes a file, and returns what it held.
 pub fn take_file(path: Str) -> List<u8> {
   contents = read_file_bytes(path) else panic("there's no {path}")

@@ -5,7 +5,7 @@
 // 3. Undo the unfinished changes in those files. The ledger remembers the rest for a later run.
 //
 // After any failure but a Refusal, drop the database without closing it, as a crash would.
-part transactions, backup
+part creation, transactions, backup
 
 import bytes
 import io
@@ -50,24 +50,6 @@ pub fn file_path(folder: Path, name: Str) -> Path { "{folder}/pages/{name}" }
 
 // A file in which a bad page was found is kept under this name, so that later runs know it too.
 fn damaged_path(folder: Path, name: Str) -> Path { "{folder}/pages/{name}.damaged" }
-
-// Any one part of a log shows that there's a database, even if it can't be opened.
-fn has_log(folder: Path) -> Bool {
-  io.exists(checkpoint_path(folder)) or log.has_files(log_folder(folder))
-}
-
-pub fn create(folder: Path) {
-  io.make_folders(log_folder(folder))
-  io.make_folders(pages_folder(folder))
-  _lock = turns.wait_for_turn(log_folder(folder))
-
-  database = Random.bytes(8).le64(0) else panic("eight bytes were asked for")
-  if has_log(folder) or io.list_names(pages_folder(folder)).any(name => name != "lost+found") {
-    fail Refusal.folder_in_use
-  }
-
-  checkpoint.save(checkpoint_path(folder), Checkpoint { position: 0, known: Ledger(database) })
-}
 
 // Waits until no other run has the database open.
 pub fn open(folder: Path, tuning: Tuning = Tuning {}) -> Database {

@@ -28,6 +28,8 @@ pub fn Segments.find(folder: Path, database: u64) -> Segments {
   Segments { folder, database, starts }
 }
 
+pub fn segment_name(start: Position) -> Text { "{start.zero_pad(18)}.log" }
+
 fn start_in_name(name: Str) -> Position? {
   Position.of(try (try name.strip_suffix(".log")).parse_digits(10))
 }
@@ -48,7 +50,7 @@ pub fn remove_segments(folder: Path, keep: [Position]) {
   }
 }
 
-pub fn Segments.path(self, start: Position) -> Path { "{@folder}/{start.zero_pad(18)}.log" }
+pub fn Segments.path(self, start: Position) -> Path { "{@folder}/{segment_name(start)}" }
 
 // A record from another place or another database doesn't read back.
 fn Segments.salt(self, position: Position) -> u64 { @database ^ u64(position) }

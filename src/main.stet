@@ -13,6 +13,7 @@ import ./refusal { Refusal }
 import ./report
 import ./restore
 import ./session
+import ./shipped
 
 // Log is only discarded by the one function that asks how much has to be kept.
 claim never uses log.Writer.discard_before except [database.Database.trim_log]
@@ -28,16 +29,22 @@ claim never uses ledger.Ledger.apply except [database.Database.record, database.
 
 // A database that opens with only some of its files, and lets the others catch up later.
 type Command =
-  | init(db: cli.File)                             // make an empty database in the folder DB
+  | init(db: cli.File, Origin)                     // make a database in the folder DB
   | create(db: cli.File, name: TableName, Layout)  // add a table
   | run(db: cli.File, script: cli.File?)           // run a script, or standard input
   | scan(db: cli.File, name: Text)                 // print a table's rows
   | status(db: cli.File)                           // say which tables are blocked, and why
-  | backup(db: cli.File, to: cli.File)             // copy the page files to the folder TO
+  | backup(db: cli.File, to: cli.File)             // copy the page files and the log to TO
   | restore(db: cli.File, names: Names, Source)    // bring back these tables or files, in order
   | trim(db: cli.File)                             // discard the log that no file needs
 
 Command is cli.Cli
+
+data Origin {
+  from: cli.File?,  // the backup whose saved log it starts from; without one, it's empty
+}
+
+Origin is cli.Cli { from as "--from BACKUP" }
 
 data Layout {
   files: FileCount = 1,  // how many page files to spread its rows over
@@ -58,6 +65,12 @@ fn with_database<T: Owned, E>(
   database.with_open(folder, database.Tuning {}, work)
 }
 
+fn open_new_site(folder: Path, backup: Path, edit out: Output) {
+  as_of = database.create_from(folder, backup)
+  io.print_error("the log is as of {as_of}")
+  with_database(folder, (edit db) => report.print_status(edit out, db))
+}
+
 fn restore_files(folder: Path, names: [Text], backup: Path?, edit out: Output) {
   restore.restore(folder, names, backup, database.Tuning {}, (name, outcome) => {
     out.print(match outcome {
@@ -72,7 +85,7 @@ fn restore_files(folder: Path, names: [Text], backup: Path?, edit out: Output) {
 
 fn Command.folder(self) -> Path {
   match self {
-    :init(db) | :status(db) | :trim(db) => db.path()
+    :init(db, _) | :status(db) | :trim(db) => db.path()
     :run(db, _) | :scan(db, _) | :backup(db, _) => db.path()
     :create(db, _, _) | :restore(db, _, _) => db.path()
   }
@@ -83,7 +96,11 @@ fn perform(command: Command, edit out: Output) {
   claim never uses Console.print except [Output.send]
 
   match command {
-    :init(folder) => database.create(folder.path())
+    :init(folder, origin) => if origin.from is some(backup) {
+      open_new_site(folder.path(), backup.path(), edit out)
+    } else {
+      database.create(folder.path())
+    }
     :create(folder, name, layout) =>
       with_database(folder.path(), (edit db) => db.create_table(name, layout.files))
     :run(folder, script) => session.run(folder.path(), io.reader_or_stdin(script?.path()), edit out)
@@ -139,6 +156,8 @@ fn main() -> u8 {
       log.Damaged(damage) => complain(storage_failed_code, "{damage}")
       checkpoint.Damaged(damage) => complain(storage_failed_code, "{damage}")
       checkpoint.Missing(loss) => complain(storage_failed_code, "{loss}")
+      shipped.Incomplete(loss) => complain(storage_failed_code, "{loss}")
+      shipped.DamagedIndex(damage) => complain(storage_failed_code, "{damage}")
     }
   }
 

@@ -10,6 +10,7 @@ pub type Refusal =
   | locked(holder: Text)
   | backup_inside
   | another_sites_backup
+  | no_saved_log
   | left_out(files: List<Text>)
   | no_such_file(name: Text)
   | needs_backup(file: Text)
@@ -31,6 +32,7 @@ pub fn Refusal.message(self) -> Text {
     :locked(holder) => "that's locked by transaction {holder}"
     :backup_inside => "a backup can't go in the database's folder"
     :another_sites_backup => "that backup folder is another site's, so use a new one"
+    :no_saved_log => "that folder has no saved log"
     :left_out(files) => "the backup lacks {files.join(", ")}"
     :no_such_file(name) => "there's no table or page file {name}"
     :needs_backup(file) => "can't restore {file}: the log alone isn't enough, and no copy was found"

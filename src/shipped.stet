@@ -14,6 +14,19 @@ Index is Bytes { is_saved = true }
 // The same of a database's own log. That much is synced, so it can be read while others add more.
 pub data Snapshot { segments: Segments, end: Position, known: Ledger, as_of: Moment }
 
+// This file of the saved log isn't all there, as while the folder is being copied.
+pub data Incomplete { name: Text }
+
+Incomplete is Shown {
+  fn text(self) -> LogLine { "the saved log's {@name} is missing or cut short" }
+}
+
+pub data DamagedIndex {}
+
+DamagedIndex is Shown {
+  fn text(self) -> LogLine { "the saved log's index is damaged or cut short" }
+}
+
 // The part of the log that one segment holds.
 data Span { start: Position, end: Position }
 
@@ -32,6 +45,37 @@ fn Snapshot.index(self, take starts: List<Position>) -> Index {
 
 fn folder_in(backup: Path) -> Path { "{backup}/shipped" }
 fn index_path(folder: Path) -> Path { "{folder}/index" }
+
+// Returns true if any part of a saved log is there.
+pub fn exists(backup: Path) -> Bool {
+  log.has_files(folder_in(backup)) or io.exists(index_path(folder_in(backup)))
+}
+
+pub fn load(backup: Path) -> Index {
+  contents = io.read(index_path(folder_in(backup))) catch io.Error { reason: :missing, .. } {
+    fail Incomplete { name: "index" }
+  }
+
+  frame = frames.read(contents) else fail DamagedIndex {}
+  bytes.try_decode<Index>(frame.body) else fail DamagedIndex {}
+}
+
+fn Span.incomplete(self) -> Incomplete { Incomplete { name: log.segment_name(@start) } }
+
+// A segment's file may go on past its span, with what a later ship has added.
+fn read_span(saved: Segments, span: Span) -> List<u8> {
+  file = io.open(saved.path(span.start)) catch io.Error { reason: :missing, .. } {
+    fail span.incomplete()
+  }
+
+  file.read_exact(0, span.end - span.start) else fail span.incomplete()
+}
+
+// Copies the segments to a database's log folder. Any damage in them is left for their readers.
+pub fn copy_out(backup: Path, index: Index, to: Path) {
+  (saved, copies) = (index.segments(folder_in(backup)), index.segments(to))
+  for span in index.spans() { io.save(copies.path(span.start), read_span(saved, span)) }
+}
 
 fn save_index(folder: Path, index: Index) {
   io.save(index_path(folder), frames.wrap(bytes.encode(index)))

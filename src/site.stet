@@ -21,6 +21,9 @@ fn id_of(folder: Path) -> List<u8> {
   io.read(path)
 }
 
+// Makes the folder a new site.
+pub fn forget_id(folder: Path) { io.remove(id_path(folder)) }
+
 // Refuses unless the backup folder is this site's. One that's nobody's becomes so for good, if
 // `check_first_backup` passes.
 pub fn own_backup(folder: Path, backup: Path, check_first_backup: fn() fails Refusal | io.Error) {
