@@ -18,7 +18,9 @@ pub fn Database.back_up<E>(edit self, to: Path, done: fn(Str) fails E | Refusal 
 
   if io.is_within(to, @folder) { fail Refusal.backup_inside }
   io.make_folders(to)
+  @writer.sync()
   site.own_backup(@folder, to, () => @check_first_backup(to))
+  _ = @saved_log_in(to)
   @save_checkpoint()
 
   var copied = List<FileNumber>(), left_out = List<Text>()
@@ -44,8 +46,10 @@ pub fn Database.back_up<E>(edit self, to: Path, done: fn(Str) fails E | Refusal 
   if not left_out.is_empty() { fail Refusal.left_out(left_out) }
 }
 
-fn Database.snapshot(edit self) -> shipped.Snapshot {
-  @writer.sync()
+fn Database.snapshot(self) -> shipped.Snapshot {
+  // Otherwise a power cut could leave the saved log ahead of the database's.
+  require @writer.synced_end == @writer.end
+
   shipped.Snapshot {
     segments: @writer.segments,
     end: @writer.end,
@@ -81,6 +85,34 @@ fn Database.check_first_backup(self, to: Path) {
       fail Refusal.in_the_way("the backup's {history.name}")
     }
   }
+
+  _ = @saved_log_in(to)
+}
+
+// What a backup finds in shipped/. One that's `cut_off` can't be continued.
+type SavedLog = unknown | cut_off(shipped.Index) | current(shipped.Index)
+
+// Refuses if the saved log has changes that this one lacks.
+fn Database.saved_log_in(self, to: Path) -> SavedLog {
+  saved = shipped.load(to) catch shipped.Incomplete(_) | shipped.DamagedIndex(_) { return :unknown }
+  standing = lineage.compare(saved, @snapshot()) catch log.Damaged(_) {
+    @standing_despite_damage(saved)
+  }
+
+  match standing {
+    :leads_on => :current(saved)
+    :gap => :cut_off(saved)
+    :fork => fail Refusal.saved_log_differs
+  }
+}
+
+// A backup is how a database gets past damage to its log, so that mustn't stop one.
+fn Database.standing_despite_damage(self, saved: shipped.Index) -> lineage.Standing {
+  for file, seen in saved.known.files {
+    if not @may_have_been_at(file, seen.latest) { return :fork }
+  }
+
+  :gap
 }
 
 // Returns false if the file is away.

@@ -14,6 +14,7 @@ import ./availability { Slot }
 import ./checkpoint { Checkpoint }
 import ./ledger { Change, FileCount, FileNumber, Ledger, Purpose, Record, Table, TableName }
 import ./ledger { Transaction }
+import ./lineage
 import ./locks { Locks }
 import ./log { Position }
 import ./page_file { Identity, PageFile }

@@ -49,6 +49,7 @@ test "a backup's copy with changes that this log lacks is never replaced" with s
 
     // The folder is an older one, or else the site's own.
     remove_file("saved/owner.id")
+    for name, _ in commands.files_in("saved/shipped") { remove_file("saved/shipped/{name}") }
     if each(false, true) {
       _ = ok("restore site archive")
       expect run_command("backup site saved").exit_code == 4

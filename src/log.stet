@@ -95,13 +95,14 @@ pub fn Segments.read<E>(
 ) {
   var position = from
   while position <= last {
-    start = @start_around(position)
+    (start, first) = (@start_around(position), position)
     file = io.open(@path(start))
-    contents = file.read_exact(0, file.size()) else fail Damaged { position }
-    if position >= start + contents.size { fail Damaged { position } }
+    end = start + file.size()
+    if first >= end { fail Damaged { position } }
+    contents = file.read_exact(first - start, end - first) else fail Damaged { position }
 
-    while position <= last and position < start + contents.size {
-      frame = frames.read(contents[position - start..], @salt(position))
+    while position <= last and position < end {
+      frame = frames.read(contents[position - first..], @salt(position))
         else fail Damaged { position }
       if not visit(position, frame.body) { return }
       position += frame.size

@@ -5,6 +5,7 @@ import system
 import ./checkpoint
 import ./database
 import ./ledger { FileCount, TableName }
+import ./lineage
 import ./log
 import ./output { Output }
 import ./page_file
@@ -25,7 +26,12 @@ claim never uses database.Database.back_up_file except [database.Database.back_u
 claim never uses page_file.PageFile.apply except [database.Database.change_row, redo.catch_up]
 claim never uses database.Database.change_row except [database.Database.set, database.Database.undo]
 claim never uses log.Writer.add except [database.Database.record]
-claim never uses ledger.Ledger.apply except [database.Database.record, database.open]
+
+claim never uses ledger.Ledger.apply except [
+  database.Database.record,
+  database.open,
+  lineage.compare,  // This only works on a copy of a saved log's ledger.
+]
 
 // A database that opens with only some of its files, and lets the others catch up later.
 type Command =

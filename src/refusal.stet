@@ -11,6 +11,7 @@ pub type Refusal =
   | backup_inside
   | another_sites_backup
   | no_saved_log
+  | saved_log_differs
   | left_out(files: List<Text>)
   | no_such_file(name: Text)
   | needs_backup(file: Text)
@@ -33,6 +34,8 @@ pub fn Refusal.message(self) -> Text {
     :backup_inside => "a backup can't go in the database's folder"
     :another_sites_backup => "that backup folder is another site's, so use a new one"
     :no_saved_log => "that folder has no saved log"
+    :saved_log_differs => "that folder's saved log has changes that this log lacks, and may hold "
+      + "rows that exist nowhere else, so use a new folder"
     :left_out(files) => "the backup lacks {files.join(", ")}"
     :no_such_file(name) => "there's no table or page file {name}"
     :needs_backup(file) => "can't restore {file}: the log alone isn't enough, and no copy was found"

@@ -52,10 +52,11 @@ pub fn exists(backup: Path) -> Bool {
 }
 
 pub fn load(backup: Path) -> Index {
-  contents = io.read(index_path(folder_in(backup))) catch io.Error { reason: :missing, .. } {
+  file = io.open(index_path(folder_in(backup))) catch io.Error { reason: :missing, .. } {
     fail Incomplete { name: "index" }
   }
 
+  contents = file.read_all()
   frame = frames.read(contents) else fail DamagedIndex {}
   bytes.try_decode<Index>(frame.body) else fail DamagedIndex {}
 }
