@@ -20,8 +20,15 @@ pub fn Database.back_up<E>(edit self, to: Path, done: fn(Str) fails E | Refusal 
   io.make_folders(to)
   @writer.sync()
   site.own_backup(@folder, to, () => @check_first_backup(to))
-  _ = @saved_log_in(to)
+  found = @saved_log_in(to)
   @save_checkpoint()
+
+  // The log goes first, or a backup that broke off would leave copies that are ahead of it.
+  earlier: shipped.Index? = match take found {
+    :unknown => none
+    :cut_off(saved) => saved
+    :current(saved) => shipped.extend(to, saved, @snapshot())
+  }
 
   var copied = List<FileNumber>(), left_out = List<Text>()
   for file in 0..@slots.size {
@@ -41,8 +48,12 @@ pub fn Database.back_up<E>(edit self, to: Path, done: fn(Str) fails E | Refusal 
 
   // The log before this point can then be discarded to the byte.
   @writer.start_segment()
-  needed = @needed_in(to, copied)
-  shipped.save(to, @snapshot(), needed)
+  shipped.save(
+    to,
+    @snapshot(),
+    @needed_in(to, copied),
+    if left_out.is_empty() { none } else { earlier },
+  )
   if not left_out.is_empty() { fail Refusal.left_out(left_out) }
 }
 
@@ -99,11 +110,9 @@ fn Database.saved_log_in(self, to: Path) -> SavedLog {
     @standing_despite_damage(saved)
   }
 
-  match standing {
-    :leads_on => :current(saved)
-    :gap => :cut_off(saved)
-    :fork => fail Refusal.saved_log_differs
-  }
+  if standing is :fork { fail Refusal.saved_log_differs }
+  shipped.check_complete(to, saved) catch shipped.Incomplete(_) { return :cut_off(saved) }
+  if standing is :leads_on { :current(saved) } else { :cut_off(saved) }
 }
 
 // A backup is how a database gets past damage to its log, so that mustn't stop one.

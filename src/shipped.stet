@@ -82,44 +82,129 @@ fn save_index(folder: Path, index: Index) {
   io.save(index_path(folder), frames.wrap(bytes.encode(index)))
 }
 
-// Copies a span as it is. What's lost of it becomes damage of the same size, which then blocks only
-// the files that it would have blocked in the database.
-fn copy_span(live: Segments, span: Span, to: Segments) {
-  var contents = live.bytes_between(span.start, span.end)
-  contents.grow_to(span.end - span.start, 0)
-  io.save(to.path(span.start), contents)
+fn has_all_of(saved: Segments, span: Span) -> Bool {
+  io.stat(saved.path(span.start)) is some(found) and found.size >= span.end - span.start
 }
 
-fn save_in(folder: Path, live: Snapshot, index: Index) {
+// This goes by the files' sizes, and reads none of them.
+pub fn check_complete(backup: Path, index: Index) {
+  saved = index.segments(folder_in(backup))
+  for span in index.spans() {
+    if not has_all_of(saved, span) { fail span.incomplete() }
+  }
+}
+
+// Copies a span from `from` on, as it is. What's lost of it becomes damage of the same size, which
+// then blocks only the files that it would have blocked in the database.
+fn copy_span(live: Segments, span: Span, from: Position, to: Segments) {
+  var contents = live.bytes_between(from, span.end)
+  contents.grow_to(span.end - from, 0)
+  if from == span.start { return io.save(to.path(span.start), contents) }
+
+  // What an earlier try left here may have failed to sync, and writing over it wouldn't mend that.
+  file = io.open_to_write(to.path(span.start), create: false)
+  file.resize(from - span.start)
+  file.write_at(from - span.start, contents)
+  file.sync()
+}
+
+// Adds the log that's new, which has to lead on from the saved log. Returns the new index.
+pub fn extend(backup: Path, earlier: Index, live: Snapshot) -> Index {
+  last = earlier.starts.last() else panic("a saved log has a segment")
+  added = live.segments.starts.filter(start => start >= earlier.end and start > last)
+  index = live.index(earlier.starts + added)
+  saved = index.segments(folder_in(backup))
+  {
+    for span in index.spans().last_items(added.size + 1) {
+      from = max(span.start, earlier.end)
+      if from < span.end or span.start > last { copy_span(live.segments, span, from, saved) }
+    }
+
+    if saved.damage_between(earlier.end, index.end) is some(damage) { fail damage }
+  } catch e {
+    take_back(saved, Span { start: last, end: earlier.end }, added) catch _ {}
+    fail e
+  }
+
+  save_index(folder_in(backup), index)
+  index
+}
+
+// Leaves the saved log's files as they were before a failure. No index counts what this removes.
+fn take_back(saved: Segments, last: Span, added: [Position]) {
+  for start in added { io.remove(saved.path(start)) }
+  file = io.open_to_write(saved.path(last.start), create: false)
+  if file.size() > last.end - last.start { file.resize(last.end - last.start) }
+}
+
+// Returns how much of a span the earlier saved log has, going by its file's size.
+fn part_saved(saved: Segments, earlier: Index?, span: Span) -> Span? {
+  had = try (try earlier).spans().first_where(each => each.start == span.start)
+  shared = Span { start: span.start, end: min(had.end, span.end) }
+  if has_all_of(saved, shared) { shared } else { none }
+}
+
+// What the database has discarded is only kept back as far as the first hole.
+fn starts_to_keep(
+  folder: Path,
+  live: Snapshot,
+  needed: Position,
+  earlier: Index?,
+) -> List<Position> {
+  had = earlier?.starts else []
+  first = live.segments.start_to_read(min(needed, had.first() else needed))
+  all = live.index(
+    Set.of(had + live.segments.starts.filter(start => start >= first)).keys().sorted()
+  )
+  var starts = List<Position>()
+  for span in all.spans() {
+    starts.push(span.start)
+    if span.start < first and part_saved(all.segments(folder), earlier, span) != span {
+      starts.clear()
+    }
+  }
+
+  starts
+}
+
+// Copies whatever of a span the folder lacks, or has damaged.
+fn mend(saved: Segments, earlier: Index?, span: Span, live: Segments) {
+  var from = span.start
+  if part_saved(saved, earlier, span) is some(had)
+      and saved.damage_between(had.start, had.end) is none {
+    if had == span { return }
+    from = had.end
+  }
+
+  copy_span(live, span, from, saved)
+  damage = saved.damage_between(from, span.end) else return
+  if live.damage_between(from, span.end) is none { fail io.error(saved.path(span.start), :changed) }
+  io.print_error("{damage}")
+}
+
+fn save_in(folder: Path, live: Snapshot, index: Index, earlier: Index?) {
   saved = index.segments(folder)
   for span in index.spans() {
-    copy_span(live.segments, span, saved)
-    if saved.damage_between(span.start, span.end) is some(damage) {
-      if live.segments.damage_between(span.start, span.end) is none {
-        fail io.error(saved.path(span.start), :changed)
-      }
-
-      io.print_error("{damage}")
-    }
+    if span.start >= live.segments.start() { mend(saved, earlier, span, live.segments) }
   }
 
   save_index(folder, index)
 }
 
-// Saves the log from `needed` on, as far as the database has it, and drops the rest.
-pub fn save(backup: Path, live: Snapshot, needed: Position) {
-  first = live.segments.start_to_read(needed)
-  index = live.index(live.segments.starts.filter(start => start >= first))
+// Saves the log from `needed` on, as far as the database has it. It keeps what leads up to that in
+// the saved log that `earlier` describes, and drops the rest.
+pub fn save(backup: Path, live: Snapshot, needed: Position, earlier: Index?) {
+  folder = folder_in(backup)
+  index = live.index(starts_to_keep(folder, live, needed, earlier))
 
   // A folder's first saved log appears all at once, so that it's never taken for one with a hole.
-  folder = folder_in(backup)
-  if not io.exists(folder) {
+  if io.exists(folder) {
+    save_in(folder, live, index, earlier)
+  } else {
     draft: Path = "{backup}/shipped.partial"
     io.make_folders(draft)
-    save_in(draft, live, index)
+    save_in(draft, live, index, none)
     io.rename(draft, folder)
-  } else {
-    save_in(folder, live, index)
   }
 
   log.remove_segments(folder, keep: index.starts)

@@ -1,6 +1,6 @@
 // What a backup saves of the log.
-import server/scenarios { remove_file, run_command }
-import ./commands { damage, files_in, ok, with_tables }
+import server/scenarios { remove_file, run_command, write_file }
+import ./commands { damage, files_in, ok, rows_at, rows_from, take_file, transfer, with_tables }
 
 fn segments_in(folder: Str) -> List<(Text, List<u8>)> {
   files_in(folder)
@@ -41,5 +41,123 @@ test "it saves that log even if it's damaged, and says so" with scenarios {
     }
 
     expect segments_in("saved/shipped") == segments_in("db/log")
+  })
+}
+
+// Both of the archive's files have changed since the folder's backup.
+fn with_newer_scans(scene: fn()) {
+  with_tables(() => {
+    _ = ok("backup db saved")
+    _ = ok("run db", "put archive 2019 rescanned\nput archive 2020 newer scans")
+    scene()
+  })
+}
+
+const first_rows: List<Text> = ["gauze = 40\n", "2019 = old scans\n2020 = new scans\n"]
+const newer_rows: List<Text> = ["gauze = 40\n", "2019 = rescanned\n2020 = newer scans\n"]
+
+fn back_up_without_archive_1() {
+  if scenarios.read_file_bytes("db/pages/archive.1") is not none {
+    remove_file("db/pages/archive.1")
+  }
+
+  outcome = run_command("backup db saved")
+  expect (outcome.exit_code, outcome.stderr) == (4, "reopen: the backup lacks archive.1\n")
+}
+
+test "whatever stops a backup, the folder alone has the rows of one moment" with scenarios {
+  lacks_a_file = each(false, true)
+  with_newer_scans(() => {
+    _ = ok("run db", transfer + "checkpoint\nhalt")
+    if lacks_a_file { remove_file("db/pages/archive.1") }
+    outcome = simulate(() => run_command("backup db saved"))
+    scenarios.power_loss()
+    rows = rows_from("saved")
+    expect rows == newer_rows or (rows == first_rows and outcome.stdout == "")
+  })
+}
+
+type Harm = absent | lost_index | damaged_index | lost_segment | cut_short | garbled
+
+fn do_harm(harm: Harm) {
+  oldest = "saved/shipped/{segments_in("saved/shipped")[0].0}"
+  match harm {
+    :absent => for name, _ in files_in("saved/shipped") { remove_file("saved/shipped/{name}") }
+    :lost_index => remove_file("saved/shipped/index")
+    :damaged_index => damage("saved/shipped/index", "supplies")
+    :lost_segment => remove_file(oldest)
+    :cut_short => write_file(oldest, take_file(oldest)[..20])
+    :garbled => damage(oldest, "newer scans")
+  }
+}
+
+test "a backup mends the saved log, if it has every file or the log that they need" with scenarios {
+  (harm, has_every_file) = (each(Harm.all), each(false, true))
+  with_newer_scans(() => {
+    back_up_without_archive_1()
+    do_harm(harm)
+    if has_every_file {
+      _ = ok("restore db archive --from saved")
+      _ = ok("backup db other")
+      _ = ok("trim db")
+      _ = ok("backup db saved")
+    } else {
+      back_up_without_archive_1()
+    }
+
+    expect rows_from("saved") == newer_rows
+  })
+}
+
+test "a backup that lacks a file keeps the log for its copy here, which a trim has discarded"
+    with scenarios {
+  with_newer_scans(() => {
+    archive_1 = take_file("db/pages/archive.1")
+    back_up_without_archive_1()
+    write_file("db/pages/archive.1", archive_1)
+
+    // A trim keeps what the latest backup needs, and this one is of archive.1 alone.
+    others = ["supplies.0", "archive.0"].map(name => (copy name, take_file("db/pages/{name}")))
+    expect run_command("backup db other").exit_code == 4
+    for (name, contents) in others { write_file("db/pages/{name}", contents) }
+    back_up_without_archive_1()
+    write_file("db/pages/archive.1", archive_1)
+    expect ok("trim db").ends_with("and kept 0\n")
+
+    back_up_without_archive_1()
+    expect rows_from("saved") == newer_rows
+  })
+}
+
+test "it keeps the saved copy of log that the database has lost" with scenarios {
+  with_newer_scans(() => {
+    for _ in 0..2 { back_up_without_archive_1() }
+    remove_file("db/log/{segments_in("saved/shipped")[0].0}")
+    back_up_without_archive_1()
+    expect rows_from("saved") == newer_rows
+  })
+}
+
+test "it saves the log for an older folder's copy, which isn't the latest" with scenarios {
+  with_newer_scans(() => {
+    for name, _ in files_in("saved/shipped") { remove_file("saved/shipped/{name}") }
+    _ = ok("backup db other")
+    back_up_without_archive_1()
+    expect rows_from("saved") == newer_rows
+  })
+}
+
+test "past a gap, it leaves the old copy unrestorable, and the others sound" with scenarios {
+  with_newer_scans(() => {
+    _ = ok("backup db other")
+    _ = ok("trim db")
+    back_up_without_archive_1()
+    expect segments_in("saved/shipped") == segments_in("db/log")
+
+    expect run_command("init site --from saved").exit_code == 0
+    expect run_command("restore site supplies archive --from saved").stderr
+      == "reopen: can't restore archive.1: the copy is older than the log that's kept\n"
+    _ = ok("restore site archive --from other")
+    expect rows_at("site") == newer_rows
   })
 }
