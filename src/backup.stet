@@ -3,7 +3,32 @@
 part of database
 
 // Copies every file that's present, and passes on its name once the copy is checked and durable.
-pub fn Database.back_up<E>(edit self, to: Path, done: fn(Str) fails E | Refusal | io.Error) {
+pub fn back_up<E>(
+  folder: Path,
+  to: Path,
+  tuning: Tuning,
+  done: fn(Str) fails E | Refusal | io.Error,
+) {
+  loop {
+    turn = site.wait_if_owner(folder, to)
+    with_open(
+      folder,
+      tuning,
+      (edit db) => db.back_up(to, turn is not none, done),
+    ) catch site.Busy(_) {
+      continue  // The folder has only just become this site's, and another command is using it.
+    }
+
+    return
+  }
+}
+
+fn Database.back_up<E>(
+  edit self,
+  to: Path,
+  has_turn: Bool,
+  done: fn(Str) fails E | Refusal | io.Error,
+) {
   // Log is only let go of for a file whose copy is in the backup.
   claim before Database.record(_, record) {
     record is :backed_up(file) and Database.back_up_file(_, file, _, to) returned true
@@ -20,6 +45,7 @@ pub fn Database.back_up<E>(edit self, to: Path, done: fn(Str) fails E | Refusal 
   io.make_folders(to)
   @writer.sync()
   site.own_backup(@folder, to, () => @check_first_backup(to))
+  _turn = if has_turn { none } else { some(site.turn_without_waiting(to)) }
   found = @saved_log_in(to)
   @save_checkpoint()
 

@@ -5,7 +5,7 @@
 // 3. Undo the unfinished changes in those files. The ledger remembers the rest for a later run.
 //
 // After any failure but a Refusal, drop the database without closing it, as a crash would.
-part creation, transactions, backup
+part creation, transactions, backup, shipping
 
 import bytes
 import io

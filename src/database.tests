@@ -124,8 +124,8 @@ test "nobody sees or overwrites a change until it's committed" {
   expect db.get(bo, "stock", "gauze") == "ann's"
 }
 
-fn back_up(to: Path) {
-  with_open("db", Tuning {}, (edit db) => db.back_up(to, _ => {}))
+fn back_up_to(to: Path) {
+  back_up("db", to, Tuning {}, _ => {})
 }
 
 // Commits a value that's then only in the log.
@@ -147,16 +147,16 @@ test "a power cut doesn't put a file behind its backup" {
   with_tables().close()
   commit_and_halt("later")
   catch_up_with_fault()
-  back_up("saved")
+  back_up_to("saved")
   Disk.restart(0)
   expect page_file.open("db/pages/stock.0").version == page_file.open("saved/stock.0").version
 }
 
 test "a power cut doesn't put a file behind the log that a trim kept" {
   with_tables().close()
-  back_up("monday")
+  back_up_to("monday")
   commit_and_halt("later")
-  back_up("tuesday")
+  back_up_to("tuesday")
   io.copy_file("monday/stock.0", "db/pages/stock.0")
   catch_up_with_fault()
   expect with_open("db", Tuning {}, (edit db) => db.trim_log()) > 0

@@ -9,12 +9,14 @@ fn fall_back_to(mirror: Map<Text, List<u8>>) {
   for name, contents in mirror { write_file("db/{name}", contents) }
 }
 
-fn expect_refused() {
+fn expect_refused(tried: [Str] = ["ship", "backup"]) {
   before = files_in("saved")
-  expect run_command("backup db saved") == refused(
-    "that folder's saved log has changes that this log lacks, and may hold "
-      + "rows that exist nowhere else, so use a new folder"
-  )
+  for command in tried {
+    expect run_command("{command} db saved") == refused(
+      "that folder's saved log has changes that this log lacks, and may hold "
+        + "rows that exist nowhere else, so use a new folder"
+    )
+  }
 
   expect files_in("saved") == before
 }
@@ -63,7 +65,7 @@ test "it's refused too once the same file has changed again" with scenarios {
 
     // Damage to the log that's new doesn't hide it.
     damage_the_log("long")
-    expect_refused()
+    expect_refused(["backup"])
   })
 }
 
@@ -112,7 +114,7 @@ test "a folder that's nobody's isn't taken if its saved log is refused" with sce
     _ = ok("backup db saved")
     remove_file("saved/owner.id")
     fall_back_to(mirror)
-    expect_refused()
+    expect_refused(["backup"])
   })
 }
 

@@ -41,6 +41,7 @@ type Command =
   | scan(db: cli.File, name: Text)                 // print a table's rows
   | status(db: cli.File)                           // say which tables are blocked, and why
   | backup(db: cli.File, to: cli.File)             // copy the page files and the log to TO
+  | ship(db: cli.File, to: cli.File)               // bring the log that's in TO up to date
   | restore(db: cli.File, names: Names, Source)    // bring back these tables or files, in order
   | trim(db: cli.File)                             // discard the log that no file needs
 
@@ -92,7 +93,7 @@ fn restore_files(folder: Path, names: [Text], backup: Path?, edit out: Output) {
 fn Command.folder(self) -> Path {
   match self {
     :init(db, _) | :status(db) | :trim(db) => db.path()
-    :run(db, _) | :scan(db, _) | :backup(db, _) => db.path()
+    :run(db, _) | :scan(db, _) | :backup(db, _) | :ship(db, _) => db.path()
     :create(db, _, _) | :restore(db, _, _) => db.path()
   }
 }
@@ -115,9 +116,13 @@ fn perform(command: Command, edit out: Output) {
       db.scan(transaction, name, row => out.print_row(row.key, row.value))
     })
     :status(folder) => with_database(folder.path(), (edit db) => report.print_status(edit out, db))
-    :backup(folder, to) => with_database(folder.path(), (edit db) => {
-      db.back_up(to.path(), name => out.print("backed up {name}"))
+    :backup(folder, to) => database.back_up(folder.path(), to.path(), database.Tuning {}, name => {
+      out.print("backed up {name}")
     })
+    :ship(folder, to) => {
+      database.ship(folder.path(), to.path(), database.Tuning {})
+      out.print("shipped the log")
+    }
     :restore(folder, names, source) =>
       restore_files(folder.path(), names, source.from?.path(), edit out)
     :trim(folder) => with_database(folder.path(), (edit db) => {

@@ -114,11 +114,7 @@ fn Model.restore_some(edit self) {
 }
 
 fn back_up() {
-  database.with_open(
-    "db",
-    tuning,
-    (edit db) => db.back_up("saved", _ => {}),
-  ) catch Refusal.left_out(_) {}
+  database.back_up("db", "saved", tuning, _ => {}) catch Refusal.left_out(_) {}
 }
 
 fn trim() {

@@ -11,6 +11,8 @@ pub type Refusal =
   | backup_inside
   | another_sites_backup
   | no_saved_log
+  | nothing_to_ship_to
+  | saved_log_behind
   | saved_log_differs
   | left_out(files: List<Text>)
   | no_such_file(name: Text)
@@ -34,6 +36,8 @@ pub fn Refusal.message(self) -> Text {
     :backup_inside => "a backup can't go in the database's folder"
     :another_sites_backup => "that backup folder is another site's, so use a new one"
     :no_saved_log => "that folder has no saved log"
+    :nothing_to_ship_to => "no backup has saved a log in that folder, so back up there first"
+    :saved_log_behind => "a trim has discarded log that the folder lacks, so back up there first"
     :saved_log_differs => "that folder's saved log has changes that this log lacks, and may hold "
       + "rows that exist nowhere else, so use a new folder"
     :left_out(files) => "the backup lacks {files.join(", ")}"

@@ -107,6 +107,7 @@ const opening_commands: List<Text> = [
   "scan db supplies",
   "status db",
   "backup db saved",
+  "ship db saved",
   "restore db supplies",
   "trim db",
 ]

@@ -58,3 +58,30 @@ pub fn own_backup(folder: Path, backup: Path, check_first_backup: fn() fails Ref
   if io.read(path) != id { fail Refusal.another_sites_backup }
   io.sync_parent(path)
 }
+
+// Refuses unless the backup folder is already this site's.
+pub fn check_owner(folder: Path, backup: Path) {
+  if not io.exists(owner_path(backup)) { fail Refusal.nothing_to_ship_to }
+  if not io.exists(id_path(folder)) { fail Refusal.another_sites_backup }
+  if io.read(owner_path(backup)) != io.read(id_path(folder)) { fail Refusal.another_sites_backup }
+}
+
+// A site's ships and backups take turns with a folder, by a lock on its owner.id. A turn lasts
+// until it's dropped. Nobody waits for one with the database open, or all would wait for a ship.
+fn turn_file(backup: Path) -> io.File { io.open_to_write(owner_path(backup), create: false) }
+
+// Returns none, without waiting, if the folder isn't this site's.
+pub fn wait_if_owner(folder: Path, backup: Path) -> io.File? {
+  check_owner(folder, backup) catch Refusal(_) { return none }
+  turn = turn_file(backup)
+  turn.lock()
+  turn
+}
+
+pub data Busy {}
+
+pub fn turn_without_waiting(backup: Path) -> io.File {
+  turn = turn_file(backup)
+  turn.lock(wait: 0s) catch io.Error { reason: :busy, .. } { fail Busy {} }
+  turn
+}

@@ -1,0 +1,213 @@
+import server/scenarios { remove_file, run_command, start_command, wait, write_file }
+import ./commands { damage, damage_the_log, files_in, ok, refused, rows_at, rows_from, take_file }
+import ./commands { transfer, with_tables }
+import ./main
+
+test "a site made from a folder has what was shipped, and nothing unfinished" with scenarios {
+  scenarios.run(main.main, autostart: false, () => {
+    expect ok("init db") == "" and ok("create db supplies") == ""
+    expect ok("backup db saved") == "backed up supplies.0\n"
+    script = "put supplies gauze 40\nbegin t\nt: put supplies gauze 0\nt: put supplies tape 7\n"
+    expect ok("run db", script + "checkpoint\nhalt\n") == "committed\n"
+    expect ok("ship db saved") == "shipped the log\n"
+
+    made = run_command("init site --from saved")
+    expect made.exit_code == 0 and made.stderr.contains("as of")
+    expect made.stdout == "supplies: blocked\n  supplies.0 is missing: restore it\n"
+    expect ok("restore site supplies --from saved") == "restored supplies.0\nsupplies: open\n"
+    expect ok("scan site supplies") == "gauze = 40\n"
+  })
+}
+
+fn with_backup(scene: fn()) {
+  with_tables(() => {
+    _ = ok("backup db saved")
+    _ = ok("run db", "put supplies gauze 39")
+    scene()
+  })
+}
+
+const archive_rows = "2019 = old scans\n2020 = new scans\n"
+
+test "a ship has new tables, works with every file away, and is no backup" with scenarios {
+  with_backup(() => {
+    _ = ok("create db ward")
+    _ = ok("run db", "put ward beds 12\n" + transfer + "checkpoint\nhalt")
+    for name, _ in files_in("db/pages") { remove_file("db/pages/{name}") }
+    (before, log) =
+      (files_in("saved"), files_in("db/log").filter((name, _) => name.ends_with(".log")))
+    _ = ok("ship db saved")
+    expect files_in("saved").all((name, now) => name.starts_with("shipped/") or before[name] == now)
+    expect files_in("db/log").filter((name, _) => name.ends_with(".log")) == log
+
+    expect rows_from("saved") == ["gauze = 39\n", archive_rows]
+    expect ok("restore site ward --from saved").starts_with("rebuilt ward.0 from the log alone\n")
+    expect ok("scan site ward") == "beds = 12\n"
+  })
+}
+
+test "the saved log is as of the latest ship, even if nothing was new" with scenarios {
+  with_backup(() => {
+    for hour in [10, 11] {
+      wait(1h)
+      expect ok("ship db saved") == "shipped the log\n"
+      wait(10m)
+      expect run_command("init site{hour} --from saved").stderr
+        .starts_with("the log is as of 2027-03-01T{hour}:{hour - 10}0:0")
+    }
+  })
+}
+
+fn expect_failure(command: Str, message: Str, exit_code: Int = 1) {
+  before = files_in("saved")
+  expect run_command(command) == refused(message, exit_code)
+  expect files_in("saved") == before
+}
+
+const no_backup = "no backup has saved a log in that folder, so back up there first"
+const behind = "a trim has discarded log that the folder lacks, so back up there first"
+
+test "a ship is refused another site's folder" with scenarios {
+  with_backup(() => {
+    commands.copy_log_to("drill")
+    expect run_command("init site --from saved").exit_code == 0
+    _ = ok("init annex")
+    _ = ok("backup annex other")
+    commands.share_log()
+    for site in ["drill", "site", "annex", "db/site"] {
+      expect_failure("ship {site} saved", "that backup folder is another site's, so use a new one")
+    }
+  })
+}
+
+test "a ship needs a backup first" with scenarios {
+  lost = each("", "shipped/", "shipped/index", "owner.id")
+  with_backup(() => {
+    for name, _ in files_in("saved") {
+      if name.starts_with(lost) { remove_file("saved/{name}") }
+    }
+
+    for folder in ["saved", "nowhere", "db/site.id"] {
+      expect_failure("ship db {folder}", no_backup)
+    }
+
+    _ = ok("backup db saved")
+    _ = ok("ship db saved")
+  })
+}
+
+test "a trim cuts off an earlier backup's folder, but not the latest's" with scenarios {
+  with_backup(() => {
+    _ = ok("trim db")
+    _ = ok("ship db saved")
+    _ = ok("backup db other")
+    _ = ok("ship db saved")
+    _ = ok("run db", "put supplies gauze 38")
+    _ = ok("backup db other")
+    _ = ok("trim db")
+    expect_failure("ship db saved", behind)
+    _ = ok("ship db other")
+    expect rows_from("saved") == ["gauze = 39\n", archive_rows]
+
+    _ = ok("backup db saved")
+    _ = ok("ship db saved")
+    expect rows_from("saved", site: "later") == rows_at("db")
+  })
+}
+
+test "damage stops a ship only if it's in the log that's new" with scenarios {
+  with_backup(() => {
+    _ = ok("run db", "put supplies tape shipped")
+    _ = ok("ship db saved")
+    damage_the_log("shipped")
+    _ = ok("run db", "put supplies swabs some")
+    _ = ok("ship db saved")
+    expect rows_from("saved") == rows_at("db")
+
+    _ = ok("run db", "put supplies saline unsent")
+    damage_the_log("unsent")
+    before = files_in("saved")
+    outcome = run_command("ship db saved")
+    expect (outcome.exit_code, outcome.stdout) == (3, "") and files_in("saved") == before
+  })
+}
+
+test "a ship doesn't build on a saved log that couldn't be used" with scenarios {
+  with_backup(() => {
+    _ = ok("ship db saved")
+    name = files_in("saved/shipped").keys().sorted()[0]
+    write_file("saved/shipped/{name}", take_file("saved/shipped/{name}")[..20])
+    expect_failure("ship db saved", "the saved log's {name} is missing or cut short", exit_code: 3)
+    damage("saved/shipped/index", "supplies")
+    expect_failure("ship db saved", "the saved log's index is damaged or cut short", exit_code: 3)
+  })
+}
+
+// The log that's new ends one segment, fills another and begins a third.
+fn with_new_segments(scene: fn()) {
+  with_backup(() => {
+    _ = ok("ship db saved")
+    for count in [38, 37] {
+      _ = ok("run db", "put supplies gauze {count}\nput supplies manual {"x".repeat(5000)}")
+      _ = ok("run db", "delete supplies manual")
+      _ = ok("backup db other")
+    }
+
+    scene()
+  })
+}
+
+test "whatever stops a ship, the folder has all that was reported" with scenarios {
+  ships_again = each(false, true)
+  with_new_segments(() => {
+    var outcome = simulate(() => run_command("ship db saved"))
+    if ships_again { outcome = run_command("ship db saved") }
+    scenarios.power_loss()
+    rows = rows_from("saved")
+    expect rows == ["gauze = 37\n", archive_rows]
+      or (rows == ["gauze = 39\n", archive_rows] and outcome.stdout == "" and not ships_again)
+  })
+}
+
+test "a ship can run beside any other command" with scenarios {
+  other = each("run db", "trim db", "ship db saved", "backup db saved", "backup db other")
+  with_new_segments(
+    () => scenarios.check_concurrent(
+      "ship db saved",
+      other,
+      reads: ["init site --from saved", "restore site supplies --from saved", "scan site supplies"],
+      second_input: "put supplies gauze 36",
+    )
+  )
+}
+
+test "nothing waits for a ship that's copying, but a backup to the same folder" with scenarios {
+  with_new_segments(() => {
+    scenarios.set_disk_fault(:stalled("saved/shipped"))
+    shipping = start_command("ship db saved")
+    expect shipping.wait_for_exit(1s) is none
+    backing_up = start_command("backup db saved")
+    expect backing_up.wait_for_exit(1s) is none
+    for command in ["run db", "backup db other", "ship db other"] {
+      _ = ok(command, "put supplies gauze 36")
+    }
+
+    scenarios.set_disk_fault(:ok)
+    expect (shipping.wait_for_exit(1s), backing_up.wait_for_exit(1s)) == (0, 0)
+    expect rows_from("saved") == ["gauze = 36\n", archive_rows]
+  })
+}
+
+test "a ship that a trim overtakes leaves the folder as it was" with scenarios {
+  with_new_segments(() => {
+    before = files_in("saved")
+    scenarios.set_disk_fault(:slow(10s))
+    shipping = start_command("ship db saved")
+    scenarios.wait_for(1m, () => files_in("saved") != before)
+    scenarios.set_disk_fault(:ok)
+
+    expect ok("trim db").ends_with("and kept 0\n")
+    expect (shipping.wait_for_exit(1m), shipping.stderr()) == (1, "reopen: {behind}\n")
+    expect files_in("saved") == before
+  })
+}
