@@ -47,6 +47,10 @@ fn Database.back_up<E>(
   site.own_backup(@folder, to, () => @check_first_backup(to))
   _turn = if has_turn { none } else { some(site.turn_without_waiting(to)) }
   found = @saved_log_in(to)
+
+  // The folder has to have this backup's own records, so they're logged before it has finished.
+  // They mustn't let go of any log until then.
+  @held_from = retention.needed_by_all(@known.files, @held_from else @writer.end)
   @save_checkpoint()
 
   // The log goes first, or a backup that broke off would leave copies that are ahead of it.
@@ -80,6 +84,8 @@ fn Database.back_up<E>(
     @needed_in(to, copied),
     if left_out.is_empty() { none } else { earlier },
   )
+  @held_from = @writer.end
+  @save_checkpoint()
   if not left_out.is_empty() { fail Refusal.left_out(left_out) }
 }
 
@@ -91,6 +97,7 @@ fn Database.snapshot(self) -> shipped.Snapshot {
     segments: @writer.segments,
     end: @writer.end,
     known: @known,
+    held_from: @held_from,
     as_of: Clock.now(),
   }
 }
@@ -98,9 +105,8 @@ fn Database.snapshot(self) -> shipped.Snapshot {
 // Returns where the log that a backup has to save begins. A file that it left out may be restored
 // from its latest backup, wherever that is, or from an older copy that's in this folder.
 fn Database.needed_in(self, to: Path, copied: [FileNumber]) -> Position {
-  var needed = @writer.end
+  var needed = retention.needed_by_all(@known.files, @writer.end)
   for file, history in @known.files {
-    needed = retention.needed_from(history, needed)
     if not copied.has(file)
         and page_file.label("{to}/{history.name}") is some(label)
         and label.version != history.latest {
@@ -197,6 +203,11 @@ pub fn Database.trim_log(edit self) -> Int {
       and every _, unfinished in file.unfinished { @writer.segments.start() <= unfinished.first }
   }
 
+  // Nor does it pass the end of the log that the latest finished backup saved.
+  claim if old @held_from is some(held) {
+    @writer.segments.start() == old @writer.segments.start() or @writer.segments.start() <= held
+  }
+
   claim before log.Writer.discard_before(_, position) {
     last checkpoint.save(_, saved) returned _ and position <= saved.position
   }
@@ -208,6 +219,7 @@ pub fn Database.trim_log(edit self) -> Int {
   for file in 0..@slots.size { _ = @attempt(file, (edit found) => found.settle()) }
 
   start = @writer.segments.start()
-  @writer.discard_before(retention.keep_from(@known.files, @slots, @checkpointed))
+  limit = min(@checkpointed, @held_from else @checkpointed)
+  @writer.discard_before(retention.keep_from(@known.files, @slots, limit))
   @writer.segments.start() - start
 }

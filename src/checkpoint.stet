@@ -6,7 +6,8 @@ import ./ledger { Ledger }
 import ./log { Position }
 
 // `known` is what the log before `position` adds up to. All of that log is on the disk.
-pub data Checkpoint { position: Position, known: Ledger }
+// `held_from` is how far the latest finished backup has let the log be discarded.
+pub data Checkpoint { position: Position, known: Ledger, held_from: Position? = none }
 Checkpoint is Bytes { is_saved = true }
 
 pub data Damaged {}

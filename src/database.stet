@@ -38,6 +38,7 @@ pub type Database {
   pub readonly writer: log.Writer,
   tuning: Tuning,
   checkpointed: Position,
+  pub readonly held_from: Position?,  // no trim passes this, until another backup has finished
   running: Set<Size> = Set(),
   locks: Locks = Locks(),
   next_transaction: Size,
@@ -84,6 +85,7 @@ pub fn open(folder: Path, tuning: Tuning = Tuning {}) -> Database {
     writer,
     tuning,
     checkpointed: saved.position,
+    held_from: saved.held_from,
     next_transaction,
     lock,
   }
@@ -337,7 +339,12 @@ pub fn Database.save_checkpoint(edit self) {
     _ = @attempt(file, (edit found) => found.flush())
   }
 
-  checkpoint.save(checkpoint_path(@folder), Checkpoint { position: @writer.end, known: @known })
+  checkpoint.save(checkpoint_path(@folder), Checkpoint {
+    position: @writer.end,
+    known: @known,
+    held_from: @held_from,
+  })
+
   @checkpointed = @writer.end
 }
 

@@ -197,3 +197,16 @@ test "a file that loses an unsynced header during a trim isn't set aside as dama
   db = open("db")
   expect db.gauze("stock") == "later"
 }
+
+test "a trim keeps the log that the latest backup's folder lacks, even if it's only new tables" {
+  tuning = Tuning { segment_size: 1 }
+  with_tables().close()
+  back_up_to("saved")
+  with_open("db", tuning, (edit db) => {
+    for name in ["ward", "beds"] { db.create_table(name, 1) }
+    _ = db.trim_log()
+  })
+
+  ship("db", "saved", tuning)
+  expect shipped.load("saved").known.tables.size == 4
+}

@@ -59,7 +59,10 @@ fn is_inside_a_record(segments: Segments, position: Position) -> Bool {
 // ledger and the new records add up to the database's ledger, the two logs have the same changes.
 pub fn compare(saved: Index, live: Snapshot) -> Standing {
   if not may_lead_on(saved, live) { return :fork }
-  if saved.end < live.segments.start() { return :gap }
+
+  // If no trim could have discarded what comes next, then its absence is damage.
+  is_held = live.held_from is some(held) and held <= saved.end
+  if saved.end < live.segments.start() and not is_held { return :gap }
 
   var known = copy saved.known, has_followed = true
   if saved.end < live.end {

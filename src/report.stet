@@ -57,4 +57,10 @@ pub fn print_trim(edit out: Output, db: Database, discarded: Int) {
       out.print("  {file.name} holds the last {needed} until it's backed up")
     }
   }
+
+  if db.writer.segments.starts.get(1) is some(next)
+      and next <= retention.keep_from(db.known.files, db.slots, end)
+      and db.held_from is some(held) {
+    out.print("  the last {end - held} are held until another backup has finished")
+  }
 }

@@ -16,6 +16,18 @@ pub fn needed_from(file: FileHistory, limit: Position) -> Position {
   earliest
 }
 
+pub fn needed_by_all(files: [FileHistory], limit: Position) -> Position {
+  claim result <= limit
+  claim every file in files {
+    (if file.first_since_backup is some(first) { result <= first })
+      and every _, unfinished in file.unfinished { result <= unfinished.first }
+  }
+
+  var earliest = limit
+  for file in files { earliest = needed_from(file, earliest) }
+  earliest
+}
+
 // Returns the position before which the log may be discarded. While a file is away that's 0, since
 // nobody knows how old a copy of it will turn up.
 pub fn keep_from(files: [FileHistory], slots: [Slot], checkpointed: Position) -> Position {
@@ -35,7 +47,5 @@ pub fn keep_from(files: [FileHistory], slots: [Slot], checkpointed: Position) ->
   claim result <= checkpointed
 
   if slots.any(slot => slot is :away(_)) { return 0 }
-  var earliest = checkpointed
-  for file in files { earliest = needed_from(file, earliest) }
-  earliest
+  needed_by_all(files, checkpointed)
 }

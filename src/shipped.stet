@@ -12,7 +12,13 @@ pub data Index { starts: List<Position>, end: Position, known: Ledger, as_of: Mo
 Index is Bytes { is_saved = true }
 
 // The same of a database's own log. That much is synced, so it can be read while others add more.
-pub data Snapshot { segments: Segments, end: Position, known: Ledger, as_of: Moment }
+pub data Snapshot {
+  segments: Segments,
+  end: Position,
+  known: Ledger,
+  held_from: Position?,
+  as_of: Moment,
+}
 
 // This file of the saved log isn't all there, as while the folder is being copied.
 pub data Incomplete { name: Text }

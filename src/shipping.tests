@@ -211,3 +211,51 @@ test "a ship that a trim overtakes leaves the folder as it was" with scenarios {
     expect files_in("saved") == before
   })
 }
+
+test "a backup that breaks off, and a trim, don't cut off the latest finished one" with scenarios {
+  to = each("saved", "other")
+  with_backup(() => {
+    outcome = simulate(() => run_command("backup db {to}"))
+    scenarios.power_loss()
+    _ = ok("run db", "put supplies gauze 38")
+    _ = ok("trim db")
+
+    // One that's stopped at its very last step may have finished, but not if its folder failed.
+    has_finished = outcome.exit_code == 0 or run_command("ship db saved").exit_code != 0
+    expect not (has_finished and outcome.stderr.starts_with("reopen: {to}"))
+    latest = if has_finished { to } else { "saved" }
+    _ = ok("ship db {latest}")
+
+    // A disk error may have made it leave out a file, whose earlier backup is then needed.
+    for name, contents in files_in("saved") {
+      if outcome.exit_code == 4 and not files_in(latest).has(name) and not name.contains("/") {
+        write_file("{latest}/{name}", contents)
+      }
+    }
+
+    expect rows_from(latest) == ["gauze = 38\n", archive_rows]
+  })
+}
+
+test "a backup that can't save the log lets go of none, and a trim says so" with scenarios {
+  with_tables(() => {
+    write_file("saved/shipped.partial", "not a folder")
+    expect run_command("backup db saved").exit_code == 3
+    trimmed = ok("trim db")
+    expect trimmed.starts_with("discarded 0 bytes")
+    expect trimmed.ends_with(" are held until another backup has finished\n")
+
+    _ = ok("backup db other")
+    expect ok("trim db").ends_with("and kept 0\n")
+  })
+}
+
+test "log that's lost from the start of what a trim kept is damage, and no gap" with scenarios {
+  with_backup(() => {
+    _ = ok("trim db")
+    oldest = files_in("saved/shipped").keys().sorted()[0]
+    _ = ok("run db", "put supplies manual {"x".repeat(4 << 20)}")
+    remove_file("db/log/{oldest}")
+    expect run_command("ship db saved").exit_code == 3
+  })
+}
