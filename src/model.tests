@@ -4,10 +4,12 @@
 import io
 import random
 import system { FakeDisk }
+import tasks
 import ./database { Database, Tuning }
 import ./ledger { Transaction }
 import ./refusal { Refusal }
 import ./restore
+import ./shipped
 
 with Fs, Disk, FileInfo, FileControl = FakeDisk.new()
 
@@ -22,8 +24,8 @@ type Model { committed: Rows = Map(), missing: Set<Text> = Set(), rng: random.Rn
 
 fn Model.is_open(self, name: Str) -> Bool { not @missing.any(file => file.starts_with(name)) }
 
-fn Model.expect_same(self) {
-  var db = database.open("db", tuning)
+fn Model.expect_same(self, site: Path = "db") {
+  var db = database.open(site, tuning)
   look = db.begin("look")
   for name in tables {
     var rows = List<(Text, Text)>()
@@ -121,14 +123,18 @@ fn trim() {
   _ = database.with_open("db", tuning, (edit db) => db.trim_log())
 }
 
-test "any history leaves exactly the committed rows" (seed: u64) {
-  set_time_limit(120s)
+fn create_tables() {
   database.create("db")
   io.make_folders("saved")
   database.with_open("db", tuning, (edit db) => {
     db.create_table("supplies", 1)
     db.create_table("archive", 3)
   })
+}
+
+test "any history leaves exactly the committed rows" (seed: u64) {
+  set_time_limit(120s)
+  create_tables()
 
   var model = Model { rng: random.new(seed) }
   for _ in 0..40 {
@@ -151,4 +157,107 @@ test "any history leaves exactly the committed rows" (seed: u64) {
     model.restore_some()
     model.expect_same()
   }
+}
+
+// What a backup folder should give. `moments` has the rows at each time that its log may be as of,
+// which is several if a power cut has stopped a ship or a backup.
+data Folder {
+  path: Path,
+  moments: List<(Moment, Rows)> = [],
+  has_log: Bool = false,
+  is_enough: Bool = false,  // it has to bring back every file
+  can_go_on: Bool = false,  // a ship has to work
+  is_latest: Bool = false,  // a trim can't change that
+}
+
+// Returns true if the work finished.
+fn Model.write_to<E>(edit self, edit folder: Folder, work: fn() fails E) -> Bool {
+  _ = tasks.sleep(1h)
+  now = (Clock.now(), copy @committed)
+  var has_finished = false
+  @with_power_cut(() => {
+    work()
+    has_finished = true
+  })
+
+  if has_finished { folder.moments.clear() }
+  folder.moments.push(now)
+  has_finished
+}
+
+fn Model.back_up_to(edit self, edit folder: Folder, edit other: Folder) {
+  path = copy folder.path
+  var lacks_files = false
+  has_finished = @write_to(edit folder, () => {
+    database.back_up("db", path, tuning, _ => {}) catch Refusal.left_out(_) { lacks_files = true }
+  })
+
+  folder.is_enough = (has_finished and not lacks_files) or (folder.is_enough and folder.can_go_on)
+  other.is_latest = false
+
+  // A backup that has no files doesn't take a new folder.
+  if has_finished and shipped.exists(path) {
+    (folder.has_log, folder.can_go_on, folder.is_latest) = (true, true, true)
+  }
+}
+
+fn Model.ship_to(edit self, edit folder: Folder) {
+  path = copy folder.path
+  _ = @write_to(edit folder, () => database.ship("db", path, tuning)) catch Refusal(refusal) {
+    expect not folder.can_go_on and refusal is :saved_log_behind | :nothing_to_ship_to
+    false
+  }
+}
+
+// Restores each file that can be, and returns the rest.
+fn restore_from(site: Path, backup: Path) -> Set<Text> {
+  Set.of(files.filter(name => {
+    restore.restore(site, [copy name], backup, tuning, (_, _) => {}) catch Refusal(_) {
+      return true
+    }
+
+    false
+  }))
+}
+
+fn Model.drill(self, folder: Folder) {
+  if not folder.has_log { return }
+  io.remove_tree("site")
+  as_of = database.create_from("site", folder.path)
+  (_, committed) = folder.moments.last_where(((time, _)) => time <= as_of)
+    else panic("the saved log is older than the last that was reported")
+
+  missing = restore_from("site", folder.path)
+  expect missing.is_empty() or not folder.is_enough
+  Model { committed, missing, rng: @rng }.expect_same("site")
+}
+
+test "after any history, a folder alone gives the rows of the time that it says" (seed: u64) {
+  set_time_limit(120s)
+  create_tables()
+  io.make_folders("spare")
+  Disk.garbles_torn_writes = true
+
+  var model = Model { rng: random.new(seed) }
+  var folder = Folder { path: "saved" }, other = Folder { path: "spare" }
+  for _ in 0..40 {
+    if model.rng.below(4) == 0 { swap(edit folder, edit other) }
+    match model.rng.below(12) {
+      0..=2 => model.work()
+      3 | 4 => {
+        _ = restore_from("db", folder.path)
+        model.missing = restore_from("db", other.path)
+        expect model.missing.is_empty()
+      }
+      5 | 6 => model.back_up_to(edit folder, edit other)
+      7 | 8 => model.ship_to(edit folder)
+      9 => {
+        model.with_power_cut(trim)
+        (folder.can_go_on, other.can_go_on) = (folder.is_latest, other.is_latest)
+      }
+      else => model.drill(folder)
+    }
+  }
+
+  for each in [folder, other] { model.drill(each) }
 }
