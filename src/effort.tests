@@ -86,3 +86,20 @@ test "files share a pass however they come back, and wherever each left off" wit
     expect ok("scan db scans") == rows
   })
 }
+
+fn bytes_written() -> Int { Disk.write_at.calls.sum(call => call.args.data.size) }
+
+test "a ship's work doesn't grow with what was shipped before" with scenarios {
+  with_tables(() => {
+    _ = ok("backup db saved")
+    _ = ok("run db", "put archive 2021 {"x".repeat(log_size)}")
+    start = bytes_read() + bytes_written()
+    _ = ok("ship db saved")
+    expect bytes_read() + bytes_written() - start > 2 * log_size
+
+    _ = ok("run db", "put supplies gauze 39")
+    before = bytes_read() + bytes_written()
+    _ = ok("ship db saved")
+    expect bytes_read() + bytes_written() - before < log_size / 50
+  })
+}
