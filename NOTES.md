@@ -37,8 +37,9 @@ None.
 - A backup leaves out the files that are away, so keep the earlier backup that has them. One that
   breaks off doesn't count, though it may have brought the saved log up to date. One that lacks
   files has finished, and drops none of the saved log that it can continue.
-- A backup that lacks files saves the log that they need even if it's damaged, and says so on
-  standard error. A disk error in log that a backup has to read stops it, with 3.
+- A backup that lacks files saves all the log that's kept, so that any of their earlier backups can
+  be used. It saves damaged log too, and says so on standard error. A disk error in log that a
+  backup has to read stops it, with 3.
 - The ships and backups to one folder take turns. One that's waiting doesn't hold the database.
 - A ship to a folder with no owner.id, or whose saved log has lost its index, says to back up there
   first. If another part is missing or cut short, or the index is damaged, it exits with 3. It

@@ -78,12 +78,12 @@ fn Database.back_up<E>(
 
   // The log before this point can then be discarded to the byte.
   @writer.start_segment()
-  shipped.save(
-    to,
-    @snapshot(),
-    @needed_in(to, copied),
-    if left_out.is_empty() { none } else { earlier },
-  )
+  if left_out.is_empty() {
+    shipped.start_afresh(to, @snapshot())
+  } else {
+    shipped.save_all(to, @snapshot(), earlier)
+  }
+
   @held_from = @writer.end
   @save_checkpoint()
   if not left_out.is_empty() { fail Refusal.left_out(left_out) }
@@ -100,21 +100,6 @@ fn Database.snapshot(self) -> shipped.Snapshot {
     held_from: @held_from,
     as_of: Clock.now(),
   }
-}
-
-// Returns where the log that a backup has to save begins. A file that it left out may be restored
-// from its latest backup, wherever that is, or from an older copy that's in this folder.
-fn Database.needed_in(self, to: Path, copied: [FileNumber]) -> Position {
-  var needed = retention.needed_by_all(@known.files, @writer.end)
-  for file, history in @known.files {
-    if not copied.has(file)
-        and page_file.label("{to}/{history.name}") is some(label)
-        and label.version != history.latest {
-      needed = min(needed, redo.start_for(@writer.segments, history, label.version))
-    }
-  }
-
-  needed
 }
 
 // A backup that's bound to be refused mustn't take a folder from the site whose copies are there.

@@ -76,6 +76,7 @@ test "it's a new site, even in the folder of one that has lost everything else" 
 fn with_long_saved_log(scene: fn()) {
   with_tables(() => {
     _ = ok("backup db monday")
+    _ = ok("trim db")
     _ = ok("run db", "put archive 2020 newer scans\n" + transfer + "checkpoint\nhalt")
     remove_file("db/pages/archive.1")
     for _ in 0..2 { expect run_command("backup db tuesday").exit_code == 4 }

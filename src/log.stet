@@ -64,11 +64,6 @@ pub fn Segments.start_around(self, position: Position) -> Position {
   @starts[count - 1]
 }
 
-// The same, but it's the log's start if the position has been discarded.
-pub fn Segments.start_to_read(self, position: Position) -> Position {
-  @starts.last_where(start => start <= position) else @start()
-}
-
 // Returns these bytes of one segment, unchecked, or as many of them as it has.
 pub fn Segments.bytes_between(self, from: Position, end: Position) -> List<u8> {
   start = @start_around(from)

@@ -18,7 +18,7 @@ pub fn start_for(segments: Segments, history: FileHistory, current: Version) -> 
     current.position
   }
 
-  segments.start_to_read(next_change)
+  segments.starts.last_where(start => start <= next_change) else segments.start()
 }
 
 // Says why the log doesn't lead on from this version.

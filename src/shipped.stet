@@ -151,21 +151,13 @@ fn part_saved(saved: Segments, earlier: Index?, span: Span) -> Span? {
 }
 
 // What the database has discarded is only kept back as far as the first hole.
-fn starts_to_keep(
-  folder: Path,
-  live: Snapshot,
-  needed: Position,
-  earlier: Index?,
-) -> List<Position> {
-  had = earlier?.starts else []
-  first = live.segments.start_to_read(min(needed, had.first() else needed))
-  all = live.index(
-    Set.of(had + live.segments.starts.filter(start => start >= first)).keys().sorted()
-  )
+fn starts_to_keep(folder: Path, live: Snapshot, earlier: Index?) -> List<Position> {
+  both = live.index(Set.of((earlier?.starts else []) + live.segments.starts).keys().sorted())
   var starts = List<Position>()
-  for span in all.spans() {
+  for span in both.spans() {
     starts.push(span.start)
-    if span.start < first and part_saved(all.segments(folder), earlier, span) != span {
+    if span.start < live.segments.start()
+        and part_saved(both.segments(folder), earlier, span) != span {
       starts.clear()
     }
   }
@@ -197,11 +189,8 @@ fn save_in(folder: Path, live: Snapshot, index: Index, earlier: Index?) {
   save_index(folder, index)
 }
 
-// Saves the log from `needed` on, as far as the database has it. It keeps what leads up to that in
-// the saved log that `earlier` describes, and drops the rest.
-pub fn save(backup: Path, live: Snapshot, needed: Position, earlier: Index?) {
+fn replace_with(backup: Path, live: Snapshot, index: Index, earlier: Index?) {
   folder = folder_in(backup)
-  index = live.index(starts_to_keep(folder, live, needed, earlier))
 
   // A folder's first saved log appears all at once, so that it's never taken for one with a hole.
   if io.exists(folder) {
@@ -214,4 +203,15 @@ pub fn save(backup: Path, live: Snapshot, needed: Position, earlier: Index?) {
   }
 
   log.remove_segments(folder, keep: index.starts)
+}
+
+// For a backup of every file. Its copies need none of the log so far, so that's dropped.
+pub fn start_afresh(backup: Path, live: Snapshot) {
+  replace_with(backup, live, live.index([live.end]), none)
+}
+
+// For a backup that lacks files. Nobody knows how old a copy of those will turn up, so this saves
+// all the log that the database has, and keeps what leads up to it in the `earlier` saved log.
+pub fn save_all(backup: Path, live: Snapshot, earlier: Index?) {
+  replace_with(backup, live, live.index(starts_to_keep(folder_in(backup), live, earlier)), earlier)
 }

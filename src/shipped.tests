@@ -20,13 +20,19 @@ test "a backup of every file saves none of the log that its copies don't need" w
   })
 }
 
-test "a backup that lacks a file saves the log that its earlier backup needs" with scenarios {
+test "a backup that lacks a file saves the log for any of its earlier backups" with scenarios {
+  from = each("--from monday", "--from tuesday", "")
   with_tables(() => {
     _ = ok("backup db monday")
     _ = ok("run db", "put archive 2020 newer scans")
+    _ = ok("backup db tuesday")
     remove_file("db/pages/archive.1")
-    expect run_command("backup db tuesday").exit_code == 4
-    expect segments_in("tuesday/shipped") == segments_in("db/log")[1..]
+    expect run_command("backup db wednesday").exit_code == 4
+    expect segments_in("wednesday/shipped") == segments_in("db/log")
+
+    expect run_command("init site --from wednesday").exit_code == 0
+    _ = ok("restore site archive {from}".trim())
+    expect ok("scan site archive") == "2019 = old scans\n2020 = newer scans\n"
   })
 }
 
@@ -48,6 +54,7 @@ test "it saves that log even if it's damaged, and says so" with scenarios {
 fn with_newer_scans(scene: fn()) {
   with_tables(() => {
     _ = ok("backup db saved")
+    _ = ok("trim db")
     _ = ok("run db", "put archive 2019 rescanned\nput archive 2020 newer scans")
     scene()
   })
