@@ -1,4 +1,6 @@
 // A site that's made from a backup folder alone.
+import file_details
+import system
 import server/scenarios {
   CommandResult, read_file_bytes, remove_file, run_command, start_command, wait, write_file,
 }
@@ -35,6 +37,18 @@ test "a site is made from the saved log before any page file has arrived" with s
     expect rows_at("site") == rows_at("db")
     _ = ok("run site", "put supplies gauze 39\nhalt")
     expect ok("scan site supplies") == "gauze = 39\n"
+  })
+}
+
+test "the folder may be read-only" with scenarios {
+  with_tables(() => {
+    _ = ok("backup db saved")
+    for name in files_in("saved").keys() + ["shipped", ""] {
+      commands.on_the_machine(() => file_details.chmod(system.any_path("saved/{name}"), 0x16d))
+    }
+
+    expect run_command("ship db saved").exit_code == 3
+    expect rows_from("saved") == rows_at("db")
   })
 }
 

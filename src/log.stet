@@ -1,5 +1,6 @@
 // The log that all the page files share. A record's position is its offset in bytes from the very
 // first record. The log is stored in segments, each in a file that's named for its first position.
+import file_changes
 import io
 import ./frames
 import ./log_mark { Mark }
@@ -43,8 +44,9 @@ pub fn has_files(folder: Path) -> Bool {
   names.any(name => start_in_name(name) is not none) or Mark(folder).exists()
 }
 
-// Removes the other segments of a log that no database has open.
+// Removes the other segments of a log that no database has open, and any that were half saved.
 pub fn remove_segments(folder: Path, keep: [Position]) {
+  _ = file_changes.remove_temps(folder)
   for name in io.list_names(folder) {
     if start_in_name(name) is some(start) and not keep.has(start) { io.remove("{folder}/{name}") }
   }

@@ -259,3 +259,12 @@ test "log that's lost from the start of what a trim kept is damage, and no gap" 
     expect run_command("ship db saved").exit_code == 3
   })
 }
+
+test "a backup of every file clears away what a killed ship left" with scenarios {
+  with_new_segments(() => {
+    _ = simulate(only: [:crash], () => run_command("ship db saved"))
+    _ = ok("trim db")
+    _ = ok("backup db saved")
+    expect files_in("saved/shipped").size == 2
+  })
+}
