@@ -23,6 +23,10 @@ pub fn back_up<E>(
   }
 }
 
+spec fn may_write_log(folder: Path, backup: Path) -> Bool {
+  site.own_backup(folder, backup) returned _ and Database.saved_log_in(_, backup) returned _
+}
+
 fn Database.back_up<E>(
   edit self,
   to: Path,
@@ -40,6 +44,21 @@ fn Database.back_up<E>(
   }
 
   claim if succeeds { site.own_backup(old @folder, to) returned _ }
+
+  // Nor is its saved log touched until then, or until that has been compared with this one.
+  claim before shipped.extend(into, _, _) { may_write_log(old @folder, into) }
+  claim before shipped.save_all(into, _, _) { may_write_log(old @folder, into) }
+  claim before shipped.start_afresh(into, _) { may_write_log(old @folder, into) }
+
+  // The saved log is only dropped by a backup that has copied every file.
+  claim before shipped.start_afresh(_, _) {
+    every file in 0..(old @slots).size { Database.back_up_file(_, file, _, to) returned true }
+  }
+
+  // A backup that succeeds has saved the log, and a trim is then held to where that ends.
+  claim if succeeds {
+    last shipped.start_afresh(to, live) returned _ and @held_from == live.end
+  }
 
   if io.is_within(to, @folder) { fail Refusal.backup_inside }
   io.make_folders(to)

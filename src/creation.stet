@@ -40,6 +40,16 @@ pub fn create(folder: Path) {
 
 // Makes a new site that has no page files yet, and returns the time that its log is as of.
 pub fn create_from(folder: Path, backup: Path) -> Moment {
+  // It only becomes a database once it has all of the saved log, and has lost any old site's id.
+  claim before io.rename(_, _, _) {
+    take_unused(folder) returned _
+      and site.forget_id(folder) returned _
+      and last shipped.copy_out(backup, index, _) returned _
+      and last checkpoint.save(_, saved) returned _
+      and saved.position == index.end
+      and identical(saved.known, index.known)
+  }
+
   if not shipped.exists(backup) { fail Refusal.no_saved_log }
   _lock = take_unused(folder)
   loop {

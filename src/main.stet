@@ -22,6 +22,11 @@ claim never uses log.Writer.discard_before except [database.Database.trim_log]
 // Files are only copied to a backup by the one function that asks whose folder it is.
 claim never uses database.Database.back_up_file except [database.Database.back_up]
 
+// The same goes for a saved log.
+claim never uses shipped.extend except [database.Database.back_up, database.ship]
+claim never uses shipped.save_all except [database.Database.back_up]
+claim never uses shipped.start_afresh except [database.Database.back_up]
+
 // There's no way to change a row, the log or the ledger but by the functions whose claims say how.
 claim never uses page_file.PageFile.apply except [database.Database.change_row, redo.catch_up]
 claim never uses database.Database.change_row except [database.Database.set, database.Database.undo]

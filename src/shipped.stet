@@ -54,10 +54,14 @@ fn index_path(folder: Path) -> Path { "{folder}/index" }
 
 // Returns true if any part of a saved log is there.
 pub fn exists(backup: Path) -> Bool {
+  claim never uses files except [files.read]
+
   log.has_files(folder_in(backup)) or io.exists(index_path(folder_in(backup)))
 }
 
 pub fn load(backup: Path) -> Index {
+  claim never uses files except [files.read]
+
   file = io.open(index_path(folder_in(backup))) catch io.Error { reason: :missing, .. } {
     fail Incomplete { name: "index" }
   }
@@ -71,6 +75,9 @@ fn Span.incomplete(self) -> Incomplete { Incomplete { name: log.segment_name(@st
 
 // A segment's file may go on past its span, with what a later ship has added.
 fn read_span(saved: Segments, span: Span) -> List<u8> {
+  claim if succeeds { result.size == span.end - span.start }
+  claim never uses files except [files.read]
+
   file = io.open(saved.path(span.start)) catch io.Error { reason: :missing, .. } {
     fail span.incomplete()
   }
@@ -116,6 +123,16 @@ fn copy_span(live: Segments, span: Span, from: Position, to: Segments) {
 
 // Adds the log that's new, which has to lead on from the saved log. Returns the new index.
 pub fn extend(backup: Path, earlier: Index, live: Snapshot) -> Index {
+  // The index only counts the new log once all of that has been read back whole.
+  claim if succeeds { save_index(_, result) returned _ }
+  claim before save_index(_, saved) {
+    saved.end == live.end
+      and saved.as_of == live.as_of
+      and identical(saved.known, live.known)
+      and saved.starts.first_items(earlier.starts.size) == earlier.starts
+      and last Segments.damage_between(_, earlier.end, live.end) returned none
+  }
+
   last = earlier.starts.last() else panic("a saved log has a segment")
   added = live.segments.starts.filter(start => start >= earlier.end and start > last)
   index = live.index(earlier.starts + added)
@@ -190,6 +207,11 @@ fn save_in(folder: Path, live: Snapshot, index: Index, earlier: Index?) {
 }
 
 fn replace_with(backup: Path, live: Snapshot, index: Index, earlier: Index?) {
+  // No segment is dropped until an index that does without it has been saved.
+  claim before log.remove_segments(_, keep) {
+    save_index(_, index) returned _ and keep == index.starts
+  }
+
   folder = folder_in(backup)
 
   // A folder's first saved log appears all at once, so that it's never taken for one with a hole.

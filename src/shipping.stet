@@ -2,11 +2,19 @@
 part of database
 
 pub fn ship(folder: Path, to: Path, tuning: Tuning) {
+  // It only adds to this site's own folder, and only log that leads on from what's saved there.
+  claim before shipped.extend(into, saved, live) {
+    last site.check_owner(folder, into) returned _
+      and last shipped.load(into) returned loaded
+      and identical(loaded, saved)
+      and last lineage.compare(saved, live) returned :leads_on
+  }
+
+  claim if succeeds { shipped.extend(to, _, _) returned _ }
+  claim never uses files except [files.read, site.wait_if_owner, take_snapshot, shipped.extend]
+
   turn = site.wait_if_owner(folder, to)
-  live = with_open(folder, tuning, (edit db) => {
-    db.writer.sync()
-    db.snapshot()
-  })
+  live = take_snapshot(folder, tuning)
 
   // The folder's first backup may have come, or this site have gone, while this was waiting.
   site.check_owner(folder, to)
@@ -19,6 +27,13 @@ pub fn ship(folder: Path, to: Path, tuning: Tuning) {
     if error.reason is :missing and start > saved.end { fail Refusal.saved_log_behind }
     fail error
   }
+}
+
+fn take_snapshot(folder: Path, tuning: Tuning) -> shipped.Snapshot {
+  with_open(folder, tuning, (edit db) => {
+    db.writer.sync()
+    db.snapshot()
+  })
 }
 
 fn add_new_log(to: Path, saved: shipped.Index, live: shipped.Snapshot) {

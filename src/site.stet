@@ -61,6 +61,12 @@ pub fn own_backup(folder: Path, backup: Path, check_first_backup: fn() fails Ref
 
 // Refuses unless the backup folder is already this site's.
 pub fn check_owner(folder: Path, backup: Path) {
+  claim if succeeds {
+    last io.read(owner_path(backup), _) returned owner
+      and last io.read(id_path(folder), _) returned id
+      and owner == id
+  }
+
   if not io.exists(owner_path(backup)) { fail Refusal.nothing_to_ship_to }
   if not io.exists(id_path(folder)) { fail Refusal.another_sites_backup }
   if io.read(owner_path(backup)) != io.read(id_path(folder)) { fail Refusal.another_sites_backup }
