@@ -40,10 +40,12 @@ None.
 - A backup that lacks files saves all the log that's kept, so that any of their earlier backups can
   be used. It saves damaged log too, and says so on standard error. A disk error in log that a
   backup has to read stops it, with 3.
-- The ships and backups to one folder take turns. One that's waiting doesn't hold the database.
+- A ship or a backup that's waiting for its turn with a folder doesn't hold the database.
+- A trim keeps what the latest finished backup's folder lacks even if no file needs it, and then
+  says so. That takes a backup that broke off at its end, or 4 MB of log with only new tables.
 - A ship to a folder with no owner.id, or whose saved log has lost its index, says to back up there
   first. If another part is missing or cut short, or the index is damaged, it exits with 3. It
-  doesn't read what was shipped before, so it doesn't notice other damage there.
+  only looks at the sizes of what was shipped before, so it misses other damage there.
 - A saved log has changes that DB's log lacks if it's another database's, or has any record that
   DB's lacks, even a backup's own. If its index is lost or damaged, it can't be checked, and a
   backup replaces it. If the log that's new is damaged, it's checked as a backup's copies are.

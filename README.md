@@ -24,9 +24,11 @@ transfer: delete archive 2020
 halt
 END
 
-# The recovery site has only the backup and the log.
-mkdir site
-cp -R db/log site/log
+# Run this every minute, to keep the folder current.
+reopen ship db saved
+
+# The recovery site has only that folder, and can start once saved/shipped/ has arrived.
+reopen init site --from saved                 # the log is as of 2027-01-09T10:04:57.565888Z
 reopen restore site supplies archive.0 --from saved
 ```
 That last command prints:
@@ -36,7 +38,6 @@ restored archive.0
 archive: blocked
   archive.0 has caught up
   archive.1 is missing: restore it
-    1 change to undo, from transaction 3 (transfer)
 supplies: open
 ```
 ```sh
@@ -50,17 +51,19 @@ reopen scan site archive                      # 2020 = chest scans
 | Command | What it does |
 |-|-|
 | `init DB` | Makes an empty database in the folder DB |
+| `init DB --from FOLDER` | Makes a new site from a backup's saved log, with every file missing, and prints the status |
 | `create DB TABLE [--files N]` | Adds a table, in 1 to 1,000 page files named TABLE.0, TABLE.1 and so on |
 | `run DB [SCRIPT]` | Runs a script, or standard input |
 | `scan DB TABLE` | Prints a table's rows, in order of their keys |
 | `status DB` | Says which tables are blocked, by which files and transactions |
-| `backup DB FOLDER` | Copies the page files, and checks the copies |
+| `backup DB FOLDER` | Copies the page files, checks the copies, and saves the log in FOLDER/shipped/ |
+| `ship DB FOLDER` | Brings that saved log up to date, and copies no page file |
 | `restore DB NAME... [--from FOLDER]` | Brings back tables or files in the order given, and prints the status |
 | `trim DB` | Discards the log that no file needs, and says what holds the rest |
 
 The exit code is 1 for a refused request, 2 for a wrong command line, 3 for a failing disk, a
-damaged log or a lost checkpoint, and 4 for a blocked table or a backup that lacks files. It's 141
-if the output's pipe is closed.
+damaged log, a lost checkpoint or an incomplete saved log, and 4 for a blocked table or a backup
+that lacks files. It's 141 if the output's pipe is closed.
 
 Commands can be piped into each other. This copies one table's rows to another, in one transaction:
 ```sh
@@ -85,17 +88,46 @@ transaction's name can't begin with one. A key is one word, and a value is the r
 | `checkpoint` | Writes all changes to the page files, committed or not |
 | `halt` | Stops as a crash would, for a drill |
 
+## A backup folder is enough by itself
+
+Once a backup with every file has finished, its folder alone brings back every row that was
+committed before the last backup or ship that finished there. `init --from` says on standard error
+what time that was, in UTC, and `restore` undoes what was unfinished then.
+
+- **A backup with every file** replaces the saved log, whatever state it's in, and drops what its
+  copies don't need. One that lacks files saves the log for their earlier backups too.
+- **A ship** copies only the log that's new. Other commands go on meanwhile, except that ships and
+  backups to one folder take turns. It isn't a backup, so it lets go of no log, and the saved log
+  grows until the next backup.
+- **A ship says to back up there first** if no backup has saved a log in the folder, or if a trim
+  has discarded log that the folder lacks. That can happen after a backup to another folder, so ship
+  to the latest backup's.
+- **Both are refused** if the saved log has changes that the database's lacks, as when log/ has been
+  put back from a mirror that fell behind. Keep that folder, and back up to a new one.
+- **`init --from`** only reads the folder, which may be taking a ship or a backup. If part of
+  shipped/ hasn't arrived, or its index is damaged, it exits with 3 and can be run again. Other
+  damage blocks only the files that need that part.
+
+There are two limits:
+- The saved log can't be continued if it's absent or damaged, or if the log that comes next has been
+  trimmed or damaged. Then a backup that breaks off or lacks files may leave some files
+  unrestorable from that folder, until a backup with every file finishes there. To keep what such a
+  folder has, back up to a new one.
+- A later backup's copies may be ahead of a site that has already been made, and its restore then
+  refuses them. So while the main site is still backing up, drill from a copy of the folder, or
+  make the site again.
+
 ## Sites and their backups
 
 Each database folder is a site of its own, even if its log is a copy of another's, or is the same
 log mounted. It stays that site when it's renamed or loses pages/. A backup folder belongs to the
-first site whose backup it accepts. Any other site's backup is refused, and has to use a new folder,
-but any site may restore from any folder.
+first site whose backup it accepts. Any other site's backup or ship is refused, and it has to use a
+new folder, but any site may restore from any folder. `init --from` always makes a new site.
 
 A site is known only by DB/site.id, which its first backup makes, and a folder's owner by the copy
 of that in FOLDER/owner.id. So there are limits:
-- A copy of the whole database folder counts as the same site, and can spoil its backups. Copy only
-  log/ for a drill, or remove site.id from the copy.
+- A copy of the whole database folder counts as the same site, and can spoil its backups. Use
+  `init --from` for a drill, or remove site.id from the copy.
 - A site that loses site.id is a new site, and needs a new backup folder.
 - A folder with no owner.id, as older ones have, goes to whichever site backs up there first, even a
   drill. So back the main site up to it before any drill does.
@@ -104,11 +136,14 @@ of that in FOLDER/owner.id. So there are limits:
 
 ## How it works
 
-- **DB/log/** is the part that has to survive, so keep it on mirrored storage. Mount that
-  storage there, since a link to it is refused. A backup doesn't include the log. It has every
-  change with the row's earlier value, and a checkpoint that says what version each file should be
-  at and what's unfinished in it (src/log.stet, src/ledger.stet).
+- **DB/log/** has the only copy of what's been committed since the last ship, so keep it on mirrored
+  storage. Mount that storage there, since a link to it is refused. It has every change with the
+  row's earlier value, and a checkpoint that says what version each file should be at and what's
+  unfinished in it (src/log.stet, src/ledger.stet).
   Its mark says how far it was synced, so that a lost end is noticed (src/log_mark.stet).
+- **FOLDER/shipped/** has copies of the log's files, and an index that's saved last and says how
+  much of them counts (src/shipped.stet). A backup brings it up to date before it replaces any copy.
+  New log is only added once it's seen to lead on from what's there (src/lineage.stet).
 - **DB/pages/** has the page files. Each is a copy-on-write B+ tree with checksums, and is always
   whole at some version (src/page_file.stet).
 - **Every opening recovers** the files that are present. It redoes what they lack, and undoes their
@@ -122,7 +157,8 @@ of that in FOLDER/owner.id. So there are limits:
 
 On a four-core machine, a million rows of 115 bytes load in random order in 6 s. After a crash in a
 transaction that had changed all of them, a small table was restored and open in 0.02 s, and the
-large one in 6 s more. No command took over 140 MB.
+large one in 6 s more. No command took over 140 MB. The 310 MB of log for two million rows shipped in
+1.4 s, while a put took 0.02 s, and made a new site in 1 s. The next ship took 0.02 s.
 
 ## What's proved
 
@@ -167,6 +203,9 @@ No proof covers what the disk holds after a kill or a power cut. Within a run:
 - A trim never moves the log's start past a file's first change since its backup, the first
   unfinished change of any transaction, or the checkpoint that it has just saved. It doesn't advance
   it at all while it finds a file away. That it does free the rest is only tested.
+- A backup with every file records where its saved log ends, and a trim doesn't pass what's
+  recorded. That this outlasts the run, and holds for a backup that lacks files or breaks off, is
+  only tested.
 - A log that ends before its checkpoint or its mark doesn't open, and a sync moves the mark only
   after the log's file is synced. That the mark keeps up is only tested, and NOTES.md has its
   limits.
@@ -184,6 +223,19 @@ No proof covers what the disk holds after a kill or a power cut. Within a run:
   own site's id. Taking a folder never replaces an owner. That sites get different ids and keep
   them, even with kills or two backups at once, is only tested.
 
+**The saved log**
+- A ship writes to a folder only after it has read the folder's owner and found its own site's id,
+  and has compared the saved log with its own and found that it leads on. A backup writes a saved
+  log only after it has checked the owner and looked at what's there. That the comparison gives the
+  right answer is only tested.
+- A ship only succeeds once it has saved an index for all of the log that it saw, with the files
+  that were listed before. That the new log reads back whole is checked first, on every ship.
+- Only a backup that has copied every file starts the saved log afresh, and a backup removes its old
+  files only after the new index is saved. That one which lacks files keeps enough is only tested.
+- `init --from` puts its checkpoint in place only once it has found DB unused, copied the saved log
+  and removed any old site's id. That checkpoint has the position and the contents that the index
+  gave. That it leaves FOLDER unchanged is only tested.
+
 ## What's only tested
 
 Besides the jobs named above:
@@ -191,6 +243,11 @@ Besides the jobs named above:
   and that any order of restoring ends the same. It's compared with a plain model over random
   histories with power cuts. It's also tried with simulated kills, power cuts and disk errors at the
   commands' file operations, and with real kills on 200,000 rows.
+- That a folder alone gives the rows of the time that it says, for all tables alike, and that a trim
+  doesn't cut off the latest backup's. It's compared with the model over random histories of two
+  folders, and tried with simulated faults in each command, with commands at once, and with real
+  kills.
+- That a ship holds up no other command, and that its work doesn't grow with what it shipped before.
 - That a power cut doesn't put a file behind its backup, or behind the log that a trim kept.
 - That neither a stalled reader nor a script that has only begun holds the database, and that such a
   script's commits are whole when others have run in between.
@@ -201,6 +258,7 @@ Besides the jobs named above:
 
 ## What's checked at run time
 
-- The checksums of pages, log records, the checkpoint and the mark, as they're read.
+- The checksums of pages, log records, the checkpoint, the mark and a saved log's index, as they're
+  read.
 - The digest of a file's history, at each change that's redone.
 - That each record that an undo reads is of its own file and transaction. If not, the run panics.
