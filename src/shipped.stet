@@ -199,8 +199,17 @@ fn mend(saved: Segments, earlier: Index?, span: Span, live: Segments) {
 
 fn save_in(folder: Path, live: Snapshot, index: Index, earlier: Index?) {
   saved = index.segments(folder)
+  added = index.starts.filter(start => not io.exists(saved.path(start)))
   for span in index.spans() {
-    if span.start >= live.segments.start() { mend(saved, earlier, span, live.segments) }
+    if span.start < live.segments.start() { continue }
+    mend(saved, earlier, span, live.segments) catch e {
+      // These may have filled the disk.
+      for start in added {
+        io.remove(saved.path(start)) catch _ {}
+      }
+
+      fail e
+    }
   }
 
   save_index(folder, index)

@@ -168,3 +168,20 @@ test "past a gap, it leaves the old copy unrestorable, and the others sound" wit
     expect rows_at("site") == newer_rows
   })
 }
+
+test "a ship or a backup whose log fills the disk gives the room back" with scenarios {
+  command = each("ship db saved", "backup db saved", "backup db new")
+  with_newer_scans(() => {
+    for _ in 0..3 {
+      _ = ok("run db", "put archive 2020 {"x".repeat(100_000)}\nput archive 2020 small")
+      _ = ok("backup db other")
+    }
+
+    remove_file("db/pages/archive.1")
+    before = files_in("saved/shipped")
+    scenarios.main_host().edit_disk((edit disk) => { disk.free_bytes = 500_000 })
+    outcome = run_command(command)
+    expect outcome.exit_code == 3 and outcome.stderr.contains("full")
+    expect files_in("saved/shipped") == before and files_in("new/shipped.partial").is_empty()
+  })
+}
