@@ -157,8 +157,8 @@ of that in FOLDER/owner.id. So there are limits:
 
 On a four-core machine, a million rows of 115 bytes load in random order in 6 s. After a crash in a
 transaction that had changed all of them, a small table was restored and open in 0.02 s, and the
-large one in 6 s more. No command took over 140 MB. The 310 MB of log for two million rows shipped in
-1.4 s, while a put took 0.02 s, and made a new site in 1 s. The next ship took 0.02 s.
+large one in 6 s more. No command took over 140 MB. The 310 MB of log for two million rows was
+shipped in 1.4 s, while a put took 0.02 s, and made a new site in 1 s. The next ship took 0.02 s.
 
 ## What's proved
 

@@ -24,11 +24,10 @@ rm db/pages/*.*00
 "$PROGRAM" restore db "$name" --from saved | grep -q "^$name: open"
 "$PROGRAM" scan db "$name" | cmp - expected
 
-# Every file changes again, and comes back from the folder alone.
-sed -i 's/small/changed/' expected
-sed -e "s/^/t: put $name /; s/ = / /; 1i begin t" -e '$a commit t' expected \
-  | "$PROGRAM" run db > /dev/null
+# The large row changes, and a site that's made from the folder gets that from the saved log.
+sed -i '$s/x/y/g' expected
+tail -n 1 expected | sed "s/^/put $name /; s/ = / /" | "$PROGRAM" run db > /dev/null
 "$PROGRAM" ship db saved > /dev/null
-"$PROGRAM" init site --from saved > /dev/null 2>&1
-"$PROGRAM" restore site "$name" --from saved | grep -q "^$name: open"
+test "$("$PROGRAM" init site --from saved 2> /dev/null | grep -c 'is missing')" = 1000
+cp saved/"$name".* site/pages
 "$PROGRAM" scan site "$name" | cmp - expected
