@@ -92,7 +92,9 @@ pub fn copy_out(backup: Path, index: Index, to: Path) {
 }
 
 fn save_index(folder: Path, index: Index) {
-  io.save(index_path(folder), frames.wrap(bytes.encode(index)))
+  (path, contents) = (index_path(folder), frames.wrap(bytes.encode(index)))
+  io.save(path, contents)
+  if io.open(path).read_all() != contents { fail io.error(path, :changed) }
 }
 
 fn has_all_of(saved: Segments, span: Span) -> Bool {
