@@ -1,7 +1,10 @@
 # Notes
 
 ## Open questions about the spec
-None.
+- Should a backup with names be refused where the saved log can't be continued, and that strands the
+  folder's copy of a file that wasn't named? I took it for a backup that lacks files, which rule 11
+  allows for. So it succeeds, and names such copies on standard error. Refusing would stop the
+  hourly backups to a folder that once had every file, after a Sunday's backup elsewhere and a trim.
 
 ## Rules that must always hold
 1. Once I'm told that a transaction committed, its rows survive any kill, power cut or restore.
@@ -24,6 +27,10 @@ None.
 12. The open tables of a site made from a folder start with exactly the rows committed up to one
     moment, the same for all of them.
 13. A trim never discards log that the latest finished backup's folder lacks.
+14. A backup with names never writes, replaces or removes the folder's copy of a file that wasn't
+    named.
+15. Beyond the recovery that any command does, a backup with names reads no rows of a page file that
+    wasn't named.
 
 ## Other rules that a user would notice
 - There's one log for all the page files, and it has to survive, or else a backup folder does. Any
@@ -40,6 +47,8 @@ None.
 - A backup that lacks files saves all the log that's kept, so that any of their earlier backups can
   be used. It saves damaged log too, and says so on standard error. A disk error in log that a
   backup has to read stops it, with 3.
+- A backup with names saves the log as one that lacks files does, even when it exits with 0. If it
+  has copied every file that the database has, it's a backup with every file.
 - A ship or a backup that's waiting for its turn with a folder doesn't hold the database.
 - A trim keeps what the latest finished backup's folder lacks even if no file needs it, and then
   says so. That takes a backup that broke off at its end, or 4 MB of log with only new tables.
@@ -53,7 +62,8 @@ None.
   and either kind of `init` clears it away. A plain `init` keeps an old site's id.
 - A folder becomes a site's just before its first copy is made, so a backup that then breaks off or
   lacks some files has still taken it. A folder that's nobody's is left as it is by a backup that
-  finds any copy or the saved log in its way, or that has tables but none of their files.
+  finds any copy or the saved log in its way, or that has files to copy but finds them all away. The
+  copy of a file that wasn't named is never in its way.
 - A file that the backup lacks is rebuilt from the log alone, if the log goes back far enough.
 - A restore stops at the first file that it can't restore. One that's killed copies afresh the files
   that weren't in place yet. That's one large file, or up to 100 of a table's that together are no
