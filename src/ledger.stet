@@ -4,6 +4,7 @@
 import bytes { Bytes }
 import crc
 import ./log { Position }
+import ./refusal { Refusal }
 import ./version { Version }
 
 // A table's name is part of its files' names, so it has to suit any file system.
@@ -98,6 +99,21 @@ pub type Ledger {
 pub Ledger is Bytes { is_saved = true }
 
 pub fn Ledger.new(database: u64) -> Ledger { Ledger { database } }
+
+// Returns the files that these names stand for. A table's name stands for all of its files.
+pub fn Ledger.files_named(self, names: [Text]) -> List<FileNumber> {
+  var files = List<FileNumber>()
+  for name in names {
+    if @tables.get(name) is some(named) {
+      for file in named.first_file..named.end_file() { files.push_unique(file) }
+    } else {
+      file = @files.find_where(each => each.name == name) else fail Refusal.no_such_file(name)
+      files.push_unique(file)
+    }
+  }
+
+  files
+}
 
 // `now` is what's remembered of a file once it has had this change, if `was` is from before.
 pub spec fn has_taken_in(

@@ -23,6 +23,15 @@ test "tables get files of their own" {
   expect ledger.next_transaction == 3
 }
 
+test "names stand for files in the order given, and for each file once" {
+  ledger = busy_ledger()
+  expect ledger.files_named(["archive", "stock"]) == [2, 0, 1]
+  expect ledger.files_named(["stock.1", "archive.0", "stock", "archive"]) == [1, 2, 0]
+
+  wrong = each("ward", "", "stock.", "stock.2", "stock.01", "Stock")
+  expect ledger.files_named(["stock", wrong, "beds"]) fails Refusal.no_such_file(wrong)
+}
+
 test "a commit finishes its own changes in every file" {
   var ledger = busy_ledger()
   ledger.apply(60, :committed(1))

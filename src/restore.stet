@@ -21,21 +21,6 @@ pub type Outcome = already_there | from_backup | from_log
 // Each file in a batch holds a lock open.
 const max_batch_files = 100
 
-// Returns the files that these names stand for. A table's name stands for all of its files.
-fn files_named(known: Ledger, names: [Text]) -> List<FileNumber> {
-  var files = List<FileNumber>()
-  for name in names {
-    if known.tables.get(name) is some(named) {
-      for file in named.first_file..named.end_file() { files.push_unique(file) }
-    } else {
-      file = known.files.find_where(each => each.name == name) else fail Refusal.no_such_file(name)
-      files.push_unique(file)
-    }
-  }
-
-  files
-}
-
 // Returns how many of these files, from the first, make a batch. They're of one table, so that it
 // doesn't wait for another's. A kill wastes their copying, so that's kept to about `max_bytes`.
 fn batch_size(known: Ledger, files: [FileNumber], backup: Path?, max_bytes: Size) -> Int {
@@ -252,7 +237,7 @@ pub fn restore<E>(
     (edit db) => (copy db.known, db.writer.end - db.writer.segments.start(), db.reopener()),
   )
 
-  files = files_named(known, names)
+  files = known.files_named(names)
   io.make_folders(drafts_folder(folder))
 
   var count = 0, max_files = max_batch_files
