@@ -56,7 +56,7 @@ reopen scan site archive                      # 2020 = chest scans
 | `run DB [SCRIPT]` | Runs a script, or standard input |
 | `scan DB TABLE` | Prints a table's rows, in order of their keys |
 | `status DB` | Says which tables are blocked, by which files and transactions |
-| `backup DB FOLDER` | Copies the page files, checks the copies, and saves the log in FOLDER/shipped/ |
+| `backup DB FOLDER [NAME...]` | Copies these tables or files in the order given, or else every file, checks the copies, and saves the log in FOLDER/shipped/ |
 | `ship DB FOLDER` | Brings that saved log up to date, and copies no page file |
 | `restore DB NAME... [--from FOLDER]` | Brings back tables or files in the order given, and prints the status |
 | `trim DB` | Discards the log that no file needs, and says what holds the rest |

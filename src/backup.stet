@@ -2,10 +2,12 @@
 // page files, each whole at some version of its own, and of the log that brings them up to date.
 part of database
 
-// Copies every file that's present, and passes on its name once the copy is checked and durable.
+// Copies these tables or files in order, or every file if there are no names. It passes on each
+// file's name once the copy is checked and durable, and leaves out those that are away.
 pub fn back_up<E>(
   folder: Path,
   to: Path,
+  names: [Text],
   tuning: Tuning,
   done: fn(Str) fails E | Refusal | io.Error,
 ) {
@@ -14,7 +16,7 @@ pub fn back_up<E>(
     with_open(
       folder,
       tuning,
-      (edit db) => db.back_up(to, turn is not none, done),
+      (edit db) => db.back_up(to, names, turn is not none, done),
     ) catch site.Busy(_) {
       continue  // The folder has only just become this site's, and another command is using it.
     }
@@ -30,6 +32,7 @@ spec fn may_write_log(folder: Path, backup: Path) -> Bool {
 fn Database.back_up<E>(
   edit self,
   to: Path,
+  names: [Text],
   has_turn: Bool,
   done: fn(Str) fails E | Refusal | io.Error,
 ) {
@@ -57,13 +60,18 @@ fn Database.back_up<E>(
 
   // A backup that succeeds has saved the log, and a trim is then held to where that ends.
   claim if succeeds {
-    last shipped.start_afresh(to, live) returned _ and @held_from == live.end
+    (last shipped.start_afresh(to, live) returned _ and @held_from == live.end)
+      or (not names.is_empty()
+        and last shipped.save_all(to, whole, _) returned _
+        and @held_from == whole.end)
   }
 
+  every_file: List<FileNumber> = List.filled_by(@slots.size, file => file)
+  wanted = if names.is_empty() { copy every_file } else { @known.files_named(names) }
   if io.is_within(to, @folder) { fail Refusal.backup_inside }
   io.make_folders(to)
   @writer.sync()
-  site.own_backup(@folder, to, () => @check_first_backup(to))
+  site.own_backup(@folder, to, () => @check_first_backup(to, wanted))
   _turn = if has_turn { none } else { some(site.turn_without_waiting(to)) }
   found = @saved_log_in(to)
 
@@ -79,13 +87,13 @@ fn Database.back_up<E>(
     :current(saved) => shipped.extend(to, saved, @snapshot())
   }
 
-  var copied = List<FileNumber>(), left_out = List<Text>()
-  for file in 0..@slots.size {
+  var copied = Set<FileNumber>(), left_out = List<Text>()
+  for file in wanted {
     invariant every each in copied { Database.back_up_file(_, each, _, to) returned true }
 
     name = copy @known.files[file].name
     if @back_up_file(file, name, to) {
-      copied.push(file)
+      copied.add(file)
       done(name)
     } else {
       left_out.push(name)
@@ -97,7 +105,7 @@ fn Database.back_up<E>(
 
   // The log before this point can then be discarded to the byte.
   @writer.start_segment()
-  if left_out.is_empty() {
+  if every_file.all(file => copied.has(file)) {
     shipped.start_afresh(to, @snapshot())
   } else {
     shipped.save_all(to, @snapshot(), earlier)
@@ -122,14 +130,15 @@ fn Database.snapshot(self) -> shipped.Snapshot {
 }
 
 // A backup that's bound to be refused mustn't take a folder from the site whose copies are there.
-fn Database.check_first_backup(self, to: Path) {
-  if not @slots.is_empty() and @slots.all(slot => slot is :away(_)) {
-    fail Refusal.left_out(@known.files.map(file => copy file.name))
+fn Database.check_first_backup(self, to: Path, wanted: [FileNumber]) {
+  if not wanted.is_empty() and wanted.all(file => @slots[file] is :away(_)) {
+    fail Refusal.left_out(wanted.map(file => copy @known.files[file].name))
   }
 
-  for file, history in @known.files {
-    if @slots[file] is :present(_) and not @may_discard(file, "{to}/{history.name}") {
-      fail Refusal.in_the_way("the backup's {history.name}")
+  for file in wanted {
+    name = @known.files[file].name
+    if @slots[file] is :present(_) and not @may_discard(file, "{to}/{name}") {
+      fail Refusal.in_the_way("the backup's {name}")
     }
   }
 

@@ -125,7 +125,7 @@ test "nobody sees or overwrites a change until it's committed" {
 }
 
 fn back_up_to(to: Path) {
-  back_up("db", to, Tuning {}, _ => {})
+  back_up("db", to, [], Tuning {}, _ => {})
 }
 
 // Commits a value that's then only in the log.

@@ -40,15 +40,15 @@ claim never uses ledger.Ledger.apply except [
 
 // A database that opens with only some of its files, and lets the others catch up later.
 type Command =
-  | init(db: cli.File, Origin)                     // make a database in the folder DB
+  | init(db: cli.File, Origin)  // make a database in the folder DB
   | create(db: cli.File, name: TableName, Layout)  // add a table
-  | run(db: cli.File, script: cli.File?)           // run a script, or standard input
-  | scan(db: cli.File, name: Text)                 // print a table's rows
-  | status(db: cli.File)                           // say which tables are blocked, and why
-  | backup(db: cli.File, to: cli.File)             // copy the page files and the log to TO
-  | ship(db: cli.File, to: cli.File)               // bring the log that's in TO up to date
-  | restore(db: cli.File, names: Names, Source)    // bring back these tables or files, in order
-  | trim(db: cli.File)                             // discard the log that no file needs
+  | run(db: cli.File, script: cli.File?)  // run a script, or standard input
+  | scan(db: cli.File, name: Text)  // print a table's rows
+  | status(db: cli.File)  // say which tables are blocked, and why
+  | backup(db: cli.File, to: cli.File, names: List<Text>)  // copy NAMES, or all, and the log to TO
+  | ship(db: cli.File, to: cli.File)  // bring the log that's in TO up to date
+  | restore(db: cli.File, names: Names, Source)  // bring back these tables or files, in order
+  | trim(db: cli.File)  // discard the log that no file needs
 
 Command is cli.Cli
 
@@ -98,7 +98,7 @@ fn restore_files(folder: Path, names: [Text], backup: Path?, edit out: Output) {
 fn Command.folder(self) -> Path {
   match self {
     :init(db, _) | :status(db) | :trim(db) => db.path()
-    :run(db, _) | :scan(db, _) | :backup(db, _) | :ship(db, _) => db.path()
+    :run(db, _) | :scan(db, _) | :backup(db, _, _) | :ship(db, _) => db.path()
     :create(db, _, _) | :restore(db, _, _) => db.path()
   }
 }
@@ -121,9 +121,13 @@ fn perform(command: Command, edit out: Output) {
       db.scan(transaction, name, row => out.print_row(row.key, row.value))
     })
     :status(folder) => with_database(folder.path(), (edit db) => report.print_status(edit out, db))
-    :backup(folder, to) => database.back_up(folder.path(), to.path(), database.Tuning {}, name => {
-      out.print("backed up {name}")
-    })
+    :backup(folder, to, names) => database.back_up(
+      folder.path(),
+      to.path(),
+      names,
+      database.Tuning {},
+      name => { out.print("backed up {name}") },
+    )
     :ship(folder, to) => {
       database.ship(folder.path(), to.path(), database.Tuning {})
       out.print("shipped the log")

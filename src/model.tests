@@ -116,7 +116,7 @@ fn Model.restore_some(edit self) {
 }
 
 fn back_up() {
-  database.back_up("db", "saved", tuning, _ => {}) catch Refusal.left_out(_) {}
+  database.back_up("db", "saved", [], tuning, _ => {}) catch Refusal.left_out(_) {}
 }
 
 fn trim() {
@@ -189,7 +189,9 @@ fn Model.back_up_to(edit self, edit folder: Folder, edit other: Folder) {
   path = copy folder.path
   var lacks_files = false
   has_finished = @write_to(edit folder, () => {
-    database.back_up("db", path, tuning, _ => {}) catch Refusal.left_out(_) { lacks_files = true }
+    database.back_up("db", path, [], tuning, _ => {}) catch Refusal.left_out(_) {
+      lacks_files = true
+    }
   })
 
   folder.is_enough = (has_finished and not lacks_files) or (folder.is_enough and folder.can_go_on)

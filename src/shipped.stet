@@ -243,8 +243,9 @@ pub fn start_afresh(backup: Path, live: Snapshot) {
   replace_with(backup, live, live.index([live.end]), none)
 }
 
-// For a backup that lacks files. Nobody knows how old a copy of those will turn up, so this saves
-// all the log that the database has, and keeps what leads up to it in the `earlier` saved log.
+// For a backup that lacks files, whether they're away or weren't named. Nobody knows how old a copy
+// of those will turn up, so this saves all the log that the database has, and keeps what leads up
+// to it in the `earlier` saved log.
 pub fn save_all(backup: Path, live: Snapshot, earlier: Index?) {
   replace_with(backup, live, live.index(starts_to_keep(folder_in(backup), live, earlier)), earlier)
 }
