@@ -47,8 +47,9 @@
 - A backup that lacks files saves all the log that's kept, so that any of their earlier backups can
   be used. It saves damaged log too, and says so on standard error. A disk error in log that a
   backup has to read stops it, with 3.
-- A backup with names saves the log as one that lacks files does, even when it exits with 0. If it
-  has copied every file that the database has, it's a backup with every file.
+- A backup with names is a backup with every file if it has copied all that the database has.
+  Otherwise it saves the log as one that lacks files does, except that if it has every named file
+  and can continue the saved log, it adds no log from before that one's start.
 - A ship or a backup that's waiting for its turn with a folder doesn't hold the database.
 - A trim keeps what the latest finished backup's folder lacks even if no file needs it, and then
   says so. That takes a backup that broke off at its end, or 4 MB of log with only new tables.

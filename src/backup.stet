@@ -81,6 +81,7 @@ fn Database.back_up<E>(
   @save_checkpoint()
 
   // The log goes first, or a backup that broke off would leave copies that are ahead of it.
+  continued_from = if found is :current(saved) { saved.starts.first() } else { none }
   earlier: shipped.Index? = match take found {
     :unknown => none
     :cut_off(saved) => saved
@@ -107,6 +108,10 @@ fn Database.back_up<E>(
   @writer.start_segment()
   if every_file.all(file => copied.has(file)) {
     shipped.start_afresh(to, @snapshot())
+  } else if left_out.is_empty() and continued_from is some(start) {
+    // This goes back far enough for the files that weren't named. The log before it may be as large
+    // as they are.
+    shipped.save_all(to, @snapshot(), earlier, from: start)
   } else {
     shipped.save_all(to, @snapshot(), earlier)
   }

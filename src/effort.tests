@@ -103,3 +103,19 @@ test "a ship's work doesn't grow with what was shipped before" with scenarios {
     expect bytes_read() + bytes_written() - before < log_size / 50
   })
 }
+
+test "a backup of the supplies doesn't work through the archive, or the log that loaded it"
+    with scenarios {
+  (folder, trims) = each(("sunday", false), ("sunday", true), ("hourly", true))
+  with_tables(() => {
+    _ = ok("run db", "put archive 2021 {"x".repeat(log_size)}")
+    _ = ok("backup db sunday")
+    if trims { _ = ok("trim db") }
+    for hour in 0..2 {
+      _ = ok("run db", "put supplies gauze {hour}")
+      before = bytes_read() + bytes_written()
+      _ = ok("backup db {folder} supplies")
+      expect bytes_read() + bytes_written() - before < log_size / 10
+    }
+  })
+}

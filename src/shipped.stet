@@ -245,7 +245,8 @@ pub fn start_afresh(backup: Path, live: Snapshot) {
 
 // For a backup that lacks files, whether they're away or weren't named. Nobody knows how old a copy
 // of those will turn up, so this saves all the log that the database has, and keeps what leads up
-// to it in the `earlier` saved log.
-pub fn save_all(backup: Path, live: Snapshot, earlier: Index?) {
-  replace_with(backup, live, live.index(starts_to_keep(folder_in(backup), live, earlier)), earlier)
+// to it in the `earlier` saved log. Segments that start before `from` are left out.
+pub fn save_all(backup: Path, live: Snapshot, earlier: Index?, from: Position = 0) {
+  starts = starts_to_keep(folder_in(backup), live, earlier).filter(start => start >= from)
+  replace_with(backup, live, live.index(starts), earlier)
 }

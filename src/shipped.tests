@@ -116,6 +116,25 @@ test "a backup mends the saved log, if it has every file or the log that they ne
   })
 }
 
+test "so does a backup with names" with scenarios {
+  harm = each(Harm.all)
+  with_newer_scans(() => {
+    _ = ok("backup db saved supplies")
+    do_harm(harm)
+    _ = ok("backup db saved supplies")
+    expect rows_from("saved") == newer_rows
+  })
+}
+
+test "a backup that lacks a named file saves the log for its backups elsewhere" with scenarios {
+  with_newer_scans(() => {
+    _ = ok("backup db other")
+    remove_file("db/pages/archive.1")
+    expect run_command("backup db other archive").exit_code == 4
+    expect segments_in("other/shipped") == segments_in("db/log")
+  })
+}
+
 test "a backup that lacks a file keeps the log for its copy here, which a trim has discarded"
     with scenarios {
   with_newer_scans(() => {
