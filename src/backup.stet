@@ -113,12 +113,29 @@ fn Database.back_up<E>(
     // as they are.
     shipped.save_all(to, @snapshot(), earlier, from: start)
   } else {
+    if continued_from is none { @warn_of_old_copies(to, wanted) }
     shipped.save_all(to, @snapshot(), earlier)
   }
 
   @held_from = @writer.end
   @save_checkpoint()
   if not left_out.is_empty() { fail Refusal.left_out(left_out) }
+}
+
+// Names the folder's other copies that the kept log may not reach. A backup with names can succeed
+// without them, so nothing else would say that the folder is no longer enough by itself.
+fn Database.warn_of_old_copies(self, to: Path, wanted: [FileNumber]) {
+  for file, history in @known.files {
+    if wanted.has(file) { continue }
+
+    // A copy that can't be read mustn't stop a backup that doesn't need it.
+    label = page_file.label("{to}/{history.name}") catch io.Error(_) { continue }
+    if label is some(old_copy)
+        and old_copy.version != history.backed_up
+        and old_copy.version.position < @writer.segments.start() {
+      io.print_error("the backup's {history.name} may be too old to restore, so back it up again")
+    }
+  }
 }
 
 fn Database.snapshot(self) -> shipped.Snapshot {

@@ -129,6 +129,46 @@ test "an hourly folder opens a site, and its log brings Sunday's copies up to da
   })
 }
 
+test "past a gap in the saved log, it names the copies that are left too old" with scenarios {
+  with_tables(() => {
+    _ = ok("backup db hourly")
+    _ = ok("run db", "put supplies gauze 39\nput archive 2020 newer scans")
+    _ = ok("backup db sunday")
+    _ = ok("trim db")
+    expect run_command("backup db hourly supplies") == scenarios.CommandResult {
+      exit_code: 0,
+      stdout: "backed up supplies.0\n",
+      stderr: "the backup's archive.1 may be too old to restore, so back it up again\n",
+    }
+
+    _ = ok("ship db hourly")
+    expect run_command("init drill --from hourly").exit_code == 0
+    _ = ok("restore drill supplies archive.0 --from hourly")
+    expect run_command("restore drill archive.1 --from hourly").exit_code == 1
+    _ = ok("restore drill archive.1 --from sunday")
+    expect rows_at("drill") == rows_at("db")
+
+    _ = ok("backup db hourly archive.1")
+    expect rows_from("hourly") == rows_at("db")
+  })
+}
+
+test "each Sunday's backup and trim leave the hourly folder working" with scenarios {
+  with_tables(() => {
+    for week in 0..3 {
+      for command in ["backup db hourly supplies", "run db", "backup db sunday", "trim db"] {
+        _ = ok(command, "put supplies gauze {week}\nput archive 2021 week {week}")
+      }
+    }
+
+    _ = ok("backup db hourly supplies")
+    expect run_command("init site --from hourly").exit_code == 0
+    _ = ok("restore site supplies --from hourly")
+    _ = ok("restore site archive --from sunday")
+    expect rows_at("site") == rows_at("db")
+  })
+}
+
 test "only the files that were copied count as backed up" with scenarios {
   on_monday(() => {
     _ = ok("backup db hourly archive.1 supplies")
