@@ -2,7 +2,7 @@
 import io
 import server/scenarios { remove_file, run_command, write_file }
 import ./commands { copy_log_to, damage, files_in, ok, on_the_machine, refused, rows_at }
-import ./commands { rows_from, take_file, with_tables }
+import ./commands { rows_from, transfer, with_tables }
 import ./main
 
 test "a backup copies the named files in order, and lacks only those that are away" with scenarios {
@@ -205,4 +205,36 @@ test "a damaged page is only found in a file that's named" with scenarios {
 
     expect rows_from("sunday") == newer_rows
   })
+}
+
+test "whatever stops it, the other copies stay, and the folder has one moment" with scenarios {
+  on_monday(() => {
+    _ = ok("run db", transfer + "checkpoint\nhalt")
+    before = archive_copies()
+    outcome = simulate(() => run_command("backup db sunday supplies"))
+    scenarios.power_loss()
+    _ = ok("trim db")
+
+    expect archive_copies() == before
+    rows = rows_from("sunday")
+    expect rows == newer_rows
+      or (rows == ["gauze = 40\n", "2019 = old scans\n2020 = new scans\n"] and outcome.stdout == "")
+  })
+}
+
+test "a backup with names can run beside any other command" with scenarios {
+  other = each("run db", "trim db", "ship db sunday", "backup db sunday archive.1")
+  on_monday(
+    () => scenarios.check_concurrent(
+      "backup db sunday supplies",
+      other,
+      reads: [
+        "init site --from sunday",
+        "restore site supplies archive --from sunday",
+        "scan site supplies",
+        "scan site archive",
+      ],
+      second_input: "put supplies gauze 36",
+    )
+  )
 }

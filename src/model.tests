@@ -115,8 +115,29 @@ fn Model.restore_some(edit self) {
   @missing.retain(name => not Fs.files.has("db/pages/{name}"))
 }
 
-fn back_up() {
-  database.back_up("db", "saved", [], tuning, _ => {}) catch Refusal.left_out(_) {}
+// Half of the backups have no names. The others have any, in any order, and maybe twice.
+fn Model.choose_names(edit self) -> List<Text> {
+  if @rng.below(2) == 0 { return [] }
+  choices = tables + files
+  List.filled_by(1 + @rng.below(3), _ => copy choices[@rng.below(choices.size)])
+}
+
+fn is_named(file: Str, names: [Text]) -> Bool {
+  names.is_empty() or names.any(name => file == name or file.starts_with("{name}."))
+}
+
+fn other_copies(folder: Path, names: [Text]) -> List<List<u8>?> {
+  files.filter(file => not is_named(file, names)).map(file => copy Fs.files.get("{folder}/{file}"))
+}
+
+fn Model.back_up(edit self) {
+  names = @choose_names()
+  before = other_copies("saved", names)
+  @with_power_cut(() => {
+    database.back_up("db", "saved", names, tuning, _ => {}) catch Refusal.left_out(_) {}
+  })
+
+  expect other_copies("saved", names) == before
 }
 
 fn trim() {
@@ -142,7 +163,7 @@ test "any history leaves exactly the committed rows" (seed: u64) {
       0..=3 => model.work()
       4 => model.lose_a_file()
       5..=8 => model.restore_some()
-      9 => model.with_power_cut(back_up)
+      9 => model.back_up()
       10 => model.with_power_cut(trim)
       11 => model.with_power_cut(() => database.open("db", tuning).close())
       else => model.expect_same()
@@ -186,14 +207,16 @@ fn Model.write_to<E>(edit self, edit folder: Folder, work: fn() fails E) -> Bool
 }
 
 fn Model.back_up_to(edit self, edit folder: Folder, edit other: Folder) {
-  path = copy folder.path
-  var lacks_files = false
+  (path, names) = (copy folder.path, @choose_names())
+  before = other_copies(path, names)
+  var lacks_files = not files.all(file => is_named(file, names))
   has_finished = @write_to(edit folder, () => {
-    database.back_up("db", path, [], tuning, _ => {}) catch Refusal.left_out(_) {
+    database.back_up("db", path, names, tuning, _ => {}) catch Refusal.left_out(_) {
       lacks_files = true
     }
   })
 
+  expect other_copies(path, names) == before
   folder.is_enough = (has_finished and not lacks_files) or (folder.is_enough and folder.can_go_on)
   other.is_latest = false
 
