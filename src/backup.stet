@@ -41,6 +41,24 @@ fn Database.back_up<E>(
     record is :backed_up(file) and Database.back_up_file(_, file, _, to) returned true
   }
 
+  // With names, no other file is copied, or has its rows read but to save what recovery changed.
+  claim before Database.back_up_file(_, file, name, _) {
+    (old @known).files.get(file)?.name == name
+      and (names.is_empty() or any given in names { (old @known).stands_for(given, file) })
+  }
+
+  claim never uses pages.read except [Database.back_up_file, Database.save_checkpoint]
+  claim never uses PageFile.copy_to except [Database.back_up_file]
+
+  // A wrong name stops it before it makes the folder.
+  claim before io.make_folders(_) { names.is_empty() or Ledger.files_named(_, names) returned _ }
+
+  // It only succeeds once it has copied every file that was asked for.
+  claim if succeeds and not names.is_empty() {
+    last Ledger.files_named(_, names) returned named
+      and every file in named { Database.back_up_file(_, file, _, to) returned true }
+  }
+
   // Nothing is copied into a folder, or counted as backed up, until it's known to be this site's.
   claim before Database.back_up_file(_, _, _, into) {
     site.own_backup(old @folder, into) returned _
@@ -89,8 +107,11 @@ fn Database.back_up<E>(
   }
 
   var copied = Set<FileNumber>(), left_out = List<Text>()
-  for file in wanted {
+  for at, file in wanted {
     invariant every each in copied { Database.back_up_file(_, each, _, to) returned true }
+    invariant if left_out.is_empty() {
+      every each in wanted[..at] { copied.has(each) }
+    }
 
     name = copy @known.files[file].name
     if @back_up_file(file, name, to) {
@@ -129,7 +150,7 @@ fn Database.warn_of_old_copies(self, to: Path, wanted: [FileNumber]) {
     if wanted.has(file) { continue }
 
     // A copy that can't be read mustn't stop a backup that doesn't need it.
-    label = page_file.label("{to}/{history.name}") catch io.Error(_) { continue }
+    label = page_file.label(copy_of(to, history.name)) catch io.Error(_) { continue }
     if label is some(old_copy)
         and old_copy.version != history.backed_up
         and old_copy.version.position < @writer.segments.start() {
@@ -159,7 +180,7 @@ fn Database.check_first_backup(self, to: Path, wanted: [FileNumber]) {
 
   for file in wanted {
     name = @known.files[file].name
-    if @slots[file] is :present(_) and not @may_discard(file, "{to}/{name}") {
+    if @slots[file] is :present(_) and not @may_discard(file, copy_of(to, name)) {
       fail Refusal.in_the_way("the backup's {name}")
     }
   }
@@ -191,6 +212,9 @@ fn Database.standing_despite_damage(self, saved: shipped.Index) -> lineage.Stand
   :gap
 }
 
+fn copy_of(backup: Path, name: Str) -> Path { "{backup}/{name}" }
+fn draft_of(backup: Path, name: Str) -> Path { "{backup}/{name}.partial" }
+
 // Returns false if the file is away.
 fn Database.back_up_file(edit self, file: FileNumber, name: Str, to: Path) -> Bool {
   claim if succeeds and result { PageFile.copy_to returned _ and io.rename returned _ }
@@ -202,14 +226,29 @@ fn Database.back_up_file(edit self, file: FileNumber, name: Str, to: Path) -> Bo
     last Database.may_discard(_, file, replaced) returned true
   }
 
+  // It writes, replaces and removes no other file's copy.
+  claim never uses files except [
+    files.read,
+    PageFile.settle,
+    PageFile.copy_to,
+    io.remove,
+    io.rename,
+  ]
+  claim before PageFile.copy_to(_, path) { identical(path, draft_of(to, name)) }
+  claim before io.remove(path, _) { identical(path, draft_of(to, name)) }
+  claim before io.rename(from, replaced, _) {
+    (identical(from, draft_of(to, name)) and identical(replaced, copy_of(to, name)))
+      or identical(replaced, damaged_path(old @folder, (old @known).files[file].name))
+  }
+
   // The file itself mustn't fall back to a version before its backup's.
   _ = @attempt(file, (edit found) => found.settle())
   :present(source) = @slots[file] else return false
 
-  target: Path = "{to}/{name}"
+  target = copy_of(to, name)
   if not @may_discard(file, target) { fail Refusal.in_the_way("the backup's {name}") }
 
-  draft: Path = "{to}/{name}.partial"
+  draft = draft_of(to, name)
   io.remove(draft)
   _ = source.copy_to(draft) catch e {
     io.remove(draft)

@@ -100,8 +100,46 @@ pub Ledger is Bytes { is_saved = true }
 
 pub fn Ledger.new(database: u64) -> Ledger { Ledger { database } }
 
+pub spec fn Ledger.stands_for(self, name: Str, file: Int) -> Bool {
+  if @tables.get(name) is some(named) {
+    named.first_file <= file < named.first_file + named.file_count
+  } else {
+    @files.get(file) is some(history) and history.name == name
+  }
+}
+
+// These files have the whole of the table, or the one file, that has this name.
+spec fn Ledger.is_among(self, name: Str, files: [FileNumber]) -> Bool {
+  if @tables.has(name) {
+    every file: FileNumber {
+      if @stands_for(name, file) { files.has(file) }
+    }
+  } else {
+    any file in files { @stands_for(name, file) }
+  }
+}
+
 // Returns the files that these names stand for. A table's name stands for all of its files.
 pub fn Ledger.files_named(self, names: [Text]) -> List<FileNumber> {
+  claim succeeds == every name in names {
+    @tables.has(name) or any file in @files { file.name == name }
+  }
+
+  // It has all that's named and nothing else, and has no file twice.
+  claim if succeeds {
+    every name in names { @is_among(name, result) }
+  }
+
+  claim if succeeds {
+    every file in result {
+      any name in names { @stands_for(name, file) }
+    }
+  }
+
+  claim if succeeds {
+    every at, file in result { not result[..at].has(file) }
+  }
+
   var files = List<FileNumber>()
   for name in names {
     if @tables.get(name) is some(named) {
