@@ -63,7 +63,7 @@ reopen scan site archive                      # 2020 = chest scans
 
 The exit code is 1 for a refused request, 2 for a wrong command line, 3 for a failing disk, a
 damaged log, a lost checkpoint or an incomplete saved log, and 4 for a blocked table or a backup
-that lacks files. It's 141 if the output's pipe is closed.
+that lacks files it was asked for. It's 141 if the output's pipe is closed.
 
 Commands can be piped into each other. This copies one table's rows to another, in one transaction:
 ```sh
@@ -88,6 +88,28 @@ transaction's name can't begin with one. A key is one word, and a value is the r
 | `checkpoint` | Writes all changes to the page files, committed or not |
 | `halt` | Stops as a crash would, for a drill |
 
+## Backing up only some tables
+
+```sh
+reopen backup db saved && reopen trim db   # each Sunday
+reopen backup db saved supplies            # each hour
+```
+`backup` takes tables or page files, as `restore` does. It copies just those, each once, and a
+table's files go in order of their numbers. It leaves the folder's other copies alone, and saves
+their log, so the folder above stays enough by itself. Only the files that it copied count as backed
+up for `trim`.
+
+It exits with 0 if it has copied every file that was named, whatever else is away, and with 4 if it
+has left out a named file that's away. A name that's no table or file is refused before the folder
+is made or changed.
+
+The hourly backups can have a folder of their own. A site that's made from it then restores the
+other tables from Sunday's. That folder gets all the log that's kept, so trim after Sunday's backup.
+
+With two million rows in the archive, a backup of every file took 0.6 s, and one of the supplies
+0.01 s. With the archive's 330 MB of log untrimmed, one to a folder of its own took 0.75 s the first
+time, and 0.12 s after that.
+
 ## A backup folder is enough by itself
 
 Once a backup with every file has finished, its folder alone brings back every row that was
@@ -95,7 +117,8 @@ committed before the last backup or ship that finished there. `init --from` says
 what time that was, in UTC, and `restore` undoes what was unfinished then.
 
 - **A backup with every file** replaces the saved log, whatever state it's in, and drops what its
-  copies don't need. One that lacks files saves the log for their earlier backups too.
+  copies don't need. One that lacks files, because they're away or weren't named, saves the log for
+  their earlier backups too.
 - **A ship** copies only the log that's new. Other commands go on meanwhile, except that ships and
   backups to one folder take turns. It isn't a backup, so it lets go of no log, and the saved log
   grows until the next backup.
@@ -112,7 +135,8 @@ There are two limits:
 - The saved log can't be continued if it's absent or damaged, or if the log that comes next has been
   trimmed or damaged. Then a backup that breaks off or lacks files may leave some files
   unrestorable from that folder, until a backup with every file finishes there. To keep what such a
-  folder has, back up to a new one.
+  folder has, back up to a new one. A backup with names still succeeds there, and says on standard
+  error which of the other copies may now be too old.
 - A later backup's copies may be ahead of a site that has already been made, and its restore then
   refuses them. So while the main site is still backing up, drill from a copy of the folder, or
   make the site again.
@@ -203,9 +227,9 @@ No proof covers what the disk holds after a kill or a power cut. Within a run:
 - A trim never moves the log's start past a file's first change since its backup, the first
   unfinished change of any transaction, or the checkpoint that it has just saved. It doesn't advance
   it at all while it finds a file away. That it does free the rest is only tested.
-- A backup with every file records where its saved log ends, and a trim doesn't pass what's
-  recorded. That this outlasts the run, and holds for a backup that lacks files or breaks off, is
-  only tested.
+- A backup that succeeds records where its saved log ends, and a trim doesn't pass what's recorded.
+  That this outlasts the run, and holds for a backup that exits with 4 or breaks off, is only
+  tested.
 - A log that ends before its checkpoint or its mark doesn't open, and a sync moves the mark only
   after the log's file is synced. That the mark keeps up is only tested, and NOTES.md has its
   limits.
@@ -222,6 +246,17 @@ No proof covers what the disk holds after a kill or a power cut. Within a run:
 - A backup copies no file, and doesn't succeed, until it has read the folder's owner and found its
   own site's id. Taking a folder never replaces an owner. That sites get different ids and keep
   them, even with kills or two backups at once, is only tested.
+
+**A backup with names**
+- Names are accepted exactly when each is a table or a file, and a backup doesn't make its folder
+  until then. They stand for all the files named and no others, each once. Their order is only
+  tested.
+- It copies only named files, and only succeeds once it has copied them all. That it does succeed
+  when other files are away is only tested.
+- Copying a file writes, replaces or removes no other file's copy. That taking the folder and saving
+  the log touch no copy is only tested.
+- Once the database has opened, it reads rows only to copy a named file or to save a checkpoint.
+  That the checkpoint reads none but for recovery's changes is only tested.
 
 **The saved log**
 - A ship writes to a folder only after it has read the folder's owner and found its own site's id,
