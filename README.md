@@ -106,9 +106,9 @@ is made or changed.
 The hourly backups can have a folder of their own. A site that's made from it then restores the
 other tables from Sunday's. That folder gets all the log that's kept, so trim after Sunday's backup.
 
-With two million rows in the archive, a backup of every file took 0.6 s, and one of the supplies
-0.01 s. With the archive's 330 MB of log untrimmed, one to a folder of its own took 0.75 s the first
-time, and 0.12 s after that.
+With two million rows in the archive, a backup of every file took about 1 s, and one of the supplies
+0.01 s. With the archive's 330 MB of log untrimmed, one to a folder of its own took about 1 s the
+first time, and under 0.2 s after that.
 
 ## A backup folder is enough by itself
 
