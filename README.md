@@ -171,7 +171,8 @@ of that in FOLDER/owner.id. So there are limits:
 - **DB/pages/** has the page files. Each is a copy-on-write B+ tree with checksums, and is always
   whole at some version (src/page_file.stet).
 - **Every opening recovers** the files that are present. It redoes what they lack, and undoes their
-  unfinished changes. Undoing is logged, so it goes on from where a kill left it (src/database.stet).
+  unfinished changes. Undoing is logged, so it goes on from where a kill left it
+  (src/database.stet).
 - **A restore** reads each named file that's already there in full, and restores it if it's damaged.
   Other commands only wait for that if the file is damaged, or is changed as it's read.
 - **A file that's restored** is copied and caught up in DB/pages/restoring/, while other runs work.
@@ -186,63 +187,68 @@ shipped in 1.4 s, while a put took 0.02 s, and made a new site in 1 s. The next 
 
 ## What's proved
 
-No proof covers what the disk holds after a kill or a power cut. Within a run:
+A file is *away* if it's missing or can't be used, and its *version* says how far through the log it
+has come. Three things are only tested, for all the rules below:
+- What the disk holds after a kill or a power cut. The proofs are about one run.
+- That work which is allowed gets done: a sound file isn't counted as away, a free row can be
+  locked, a trim frees what it may, and a backup with names succeeds while other files are away.
+- That each file has a path of its own, and that reading or writing one file touches no other.
 
 **Opening a table**
 - A table counts as open exactly when each of its own files is present, is at the version that's
   recorded for it, and has no unfinished changes but those of running transactions.
-- Once the database has opened, each file either meets that test or is counted as away. That a sound
-  file isn't counted as away is only tested.
+- Once the database has opened, each file either meets that test or is counted as away.
 - A `get`, `put`, `delete` or `scan` reaches rows only if the table that it names is open, and only
   in that table's files. The first three use the file where the key belongs. That a scan gives every
   row, in order, is only tested.
-- Each takes its lock first. None is granted on a row that another transaction has locked to change,
-  or to change a row that another has locked to read or scan. That locks are held until the
-  transaction ends, and that a free row is granted, are only tested.
+- Each of them takes a lock first. It can't use a row that another transaction has locked to change,
+  or change one that another has locked to read or scan. That locks are held until the transaction
+  ends is only tested.
 
 **What's remembered**
-- Each log record has an exact effect on what's remembered: a file's latest version, its first
-  change since its backup, and the first, the latest and the count of each transaction's unfinished
-  changes in it. Those are forgotten only at the commit, or at an undo in that same file that's
-  marked as the last. Saving all this and reading it back between runs is only tested.
+- Each log record updates exactly what's remembered of a file, even one that's away: its latest
+  version, its first change since its backup, and each transaction's unfinished changes in it.
+  Saving this and reading it back between runs is only tested.
+- A transaction's unfinished changes in a file are forgotten only when it commits, or when the log
+  says that the last of them has been undone.
 
 **Redo, undo and commit**
 - A change is logged just as it's made to the file, with the value that was read from the row and a
   link to its transaction's change before. A log record decodes to what was encoded.
 - Redoing a record changes just its row, to just its value, and does nothing to a file that's at or
   past it. After catching up, a file is at its recorded version, or is away. That it was given each
-  of its own records, and no others, is checked by its digest.
+  of its own records, and no others, is checked each time, by a checksum of its history.
 - Each step of an undo takes the transaction's latest change that's left in the file, puts back the
-  earlier value, and is logged. A rollback leaves nothing unfinished in any file that's present.
+  earlier value, and is logged. A rollback undoes its transaction in every file that's present.
 - Any mix of such changes, undos and commits leaves a row with its last committed value, once no
-  unfinished change to it is left. No change to undo comes before the one that's remembered as
-  first. This is proved of those steps (src/undo_proof.stet), and not of the program as a whole. It
-  takes as given that the files and the log give back what was put in them, that positions grow, and
-  that two transactions never have unfinished changes to one row.
+  unfinished change to it is left, and an undo needs no log that a trim may discard. This is proved
+  of those steps (src/undo_proof.stet), and not of the program as a whole. It takes as given that
+  the files and the log give back what was put in them, that the log only grows at its end, and that
+  two transactions never have unfinished changes to one row.
 - A script prints `committed` only after the commit has returned. By then nothing of the transaction
   is left to undo, and the log is synced to its end. A checkpoint syncs the log before it writes to
   a page file.
 
 **Keeping the log and the files**
-- A trim never moves the log's start past a file's first change since its backup, the first
-  unfinished change of any transaction, or the checkpoint that it has just saved. It doesn't advance
-  it at all while it finds a file away. That it does free the rest is only tested.
+- A trim keeps every change since a file last counted as backed up, every unfinished change, and the
+  log after the checkpoint. It discards nothing while it finds a file away.
+- A file only counts as backed up once it has been copied, and the copy's checksums are checked each
+  time. It isn't proved that the backup then finished: one that broke off at its very end can come
+  to count (see REVIEWS.md), so run it again before you throw its folder away.
 - A backup that succeeds records where its saved log ends, and a trim doesn't pass what's recorded.
   That this outlasts the run, and holds for a backup that exits with 4 or breaks off, is only
   tested.
 - A log that ends before its checkpoint or its mark doesn't open, and a sync moves the mark only
-  after the log's file is synced. That the mark keeps up is only tested, and NOTES.md has its
-  limits.
+  after the log is on the disk. That the mark keeps up is only tested, and NOTES.md has its limits.
 - A restore puts its copy in place only if, holding the database again, it has found the file
   missing, partly copied or damaged.
-- A restore's check only calls a file sound once a reading of it has passed, and only holds the
-  database after one has failed. That the reading covers every page in use, and that every file
-  that's called "already there" has had that check, are only tested.
+- A restore's check only calls a file sound after reading it without a fault, and only holds the
+  database if that reading fails. That it reads every page in use, and that every file that's called
+  "already there" has had that check, are only tested.
 - Neither a restore nor a backup replaces a file whose header, when it looked, named another
   database or file, or was ahead of the log. Reading the header is only tested, and so is sparing an
   earlier copy with another history.
-- A backup finishes a file's half-written header before it copies the file, and counts a file as
-  backed up only once it has copied it. That the copy is right is checked on every backup.
+- A backup finishes a file's half-written header before it copies the file.
 - A backup copies no file, and doesn't succeed, until it has read the folder's owner and found its
   own site's id. Taking a folder never replaces an owner. That sites get different ids and keep
   them, even with kills or two backups at once, is only tested.
@@ -251,12 +257,12 @@ No proof covers what the disk holds after a kill or a power cut. Within a run:
 - Names are accepted exactly when each is a table or a file, and a backup doesn't make its folder
   until then. They stand for all the files named and no others, each once. Their order is only
   tested.
-- It copies only named files, and only succeeds once it has copied them all. That it does succeed
-  when other files are away is only tested.
-- Copying a file writes, replaces or removes no other file's copy. That taking the folder and saving
-  the log touch no copy is only tested.
-- Once the database has opened, it reads rows only to copy a named file or to save a checkpoint.
-  That the checkpoint reads none but for recovery's changes is only tested.
+- It copies only named files, and only succeeds once it has copied them all.
+- It leaves the folder's other copies alone. What's proved is that copying a file writes only to
+  that file's path there, and to a temporary one beside it. That taking the folder and saving the
+  log touch no copy is only tested.
+- Beyond recovery, it reads no rows of a file that wasn't named. What's proved is that it reads rows
+  only while it copies a named file or saves a checkpoint. Whose rows those two read is only tested.
 
 **The saved log**
 - A ship writes to a folder only after it has read the folder's owner and found its own site's id,
@@ -265,11 +271,13 @@ No proof covers what the disk holds after a kill or a power cut. Within a run:
   right answer is only tested.
 - A ship only succeeds once it has saved an index for all of the log that it saw, with the files
   that were listed before. That the new log reads back whole is checked first, on every ship.
-- Only a backup that has copied every file starts the saved log afresh, and a backup removes its old
-  files only after the new index is saved. That one which lacks files keeps enough is only tested.
-- `init --from` puts its checkpoint in place only once it has found DB unused, copied the saved log
-  and removed any old site's id. That checkpoint has the position and the contents that the index
-  gave. That it leaves FOLDER unchanged is only tested.
+- Only a backup that has copied every file starts the saved log afresh, and old log is removed only
+  after the new index is saved. How much log any other backup keeps is only tested. Where it can't
+  continue the saved log, it may drop log that the folder's other copies need, and it doesn't always
+  say so (see REVIEWS.md).
+- `init --from` makes DB a database only once it has found it unused, copied the saved log and
+  removed any old site's id. The new site starts from just what the saved log's index says. That
+  FOLDER is left unchanged is only tested.
 
 ## What's only tested
 
