@@ -106,3 +106,106 @@ README.md or NOTES.md allows each of these, and I saw each happen.
   Sundays and the supplies each hour.
 - **A transaction that has read a row, and waits for another command's output,** holds up every
   command until one of the two is killed.
+
+## 2027-01-09, of ba99aba
+
+The code is as it was for the review above, so its bugs stand. I looked where it didn't:
+- About 1,750 random histories against a model, with four transactions side by side, odd keys, and
+  page files put in by hand: old, cut short, padded with zeros, spliced from two versions, with a
+  bit changed, or under another file's name. No table gave a wrong row, and nothing panicked.
+- A log put back from a mirror, a full log disk, and other people's files in log/ and shipped/.
+- Output to terminals, sockets, slow readers and closed streams, and signals during a scan.
+- Large values among small ones, 200 tables, and 40,000 open transactions.
+
+I didn't try real mounts, power cuts or commands run by different users. Each case below starts
+from the same three commands and `put` as above.
+
+### Bugs, worst first
+
+**1. After a trim, a backup overwrites the folder that it had refused for holding the only copy of
+some rows.** README.md says that a ship and a backup are both refused "if the saved log has changes
+that the database's lacks", and to "keep that folder, and back up to a new one". This does that:
+```sh
+reopen backup db saved; cp -a db/log mirror
+put supplies b 2; reopen ship db saved
+rm -r db/log db/pages/*; mv mirror db/log      # the mirror had fallen behind
+reopen restore db supplies archive --from saved
+put supplies c 3; put supplies d 4
+reopen backup db saved                         # refused, rightly: row b is only there
+reopen backup db new; reopen trim db
+reopen ship db saved                           # "... so back up there first"
+reopen backup db saved
+```
+The last backup should be refused too. It exits 0 with no warning, and so does an hourly
+`backup db saved supplies` in its place, as a job that's still scheduled would run. A site made from
+`saved` has row b before that line, and only c and d after it, so a reported commit is now nowhere.
+The ship's message even tells the user to do it. NOTES.md excuses a page file's copy that's older
+than the kept log, but not a saved log whose index is whole.
+
+**2. Any file named with digits and `.log` is taken for part of the log.** A job's dated output is
+such a file, and DB/log/ looks like the place for it. It should be ignored, or refused by its name.
+
+a. A trim discards log that a file needs, against rule 5 in NOTES.md.
+```sh
+fill() { seq $1 | sed "s/.*/put supplies k& $(printf %010000d 0)/" | reopen run db >/dev/null; }
+reopen backup db saved; fill 2050; put archive a 1; fill 300
+reopen backup db saved supplies
+reopen trim db > db/log/20270109.log; mv db/log/20270109.log .
+rm db/pages/archive.0; reopen restore db archive --from saved
+```
+The restore should work, as it does if the trim's output goes elsewhere. The trim exits 0 and says
+"discarded 20270109 bytes of log", and the restore fails with "the copy is older than the log that's
+kept". Row a can then only be had by making a new site from `saved`. This needs the first change
+that's needed to be just past the position that the name gives. A backup that has to read across
+that position exits 3.
+
+b. With less than 20 MB of log so far, `touch db/log/20270109.log` stops every table. `status` and
+`scan` exit 3 with "db/log/000000000020270109.log: no such file or folder", which names a file that
+never existed, and not the one to remove.
+
+c. A first backup to a folder that already has a `shipped/20270108.log` of the user's deletes that
+file, and exits 0 without a word.
+
+**3. A stalled terminal or TCP reader holds the database for as long as it stalls.** NOTES.md says
+that a command lets go after a second. So a frozen ssh session in a scan stops the wards. Put
+200,000 rows of 100 bytes in the archive, and run:
+```sh
+script -qc 'reopen scan db archive' /dev/null </dev/null | (sleep 15; cat >/dev/null) &
+sleep 2; time put supplies a 1
+```
+The put should wait a second at most, as it does if the scan's output is a pipe or a Unix socket. It
+waited 13 s, until the reader woke. With the output on an unread terminal or TCP socket, it was
+still waiting after 20 s, in three tries of three for each. This is standard output, where bug 4
+above is standard error.
+
+**4. Once the log's disk fills, no table can be read, and `trim` can't free it.** I gave DB/log/
+50 MB, by failing the writes past that with "disk full" at the system calls. Put 1,000 values of
+10 KB, back up, and go on putting until a put exits 3. A trim should then discard the 10 MB that no
+file needs, and the committed rows should still be readable. But `trim`, `status`, `scan`, `ship`
+and `backup` all exit 3 with "the disk is full". With 1 MB more room, the trim freed the 10 MB. On a
+disk of its own, as README.md advises, there's nothing to delete for that room but the log itself.
+
+**5. Small rows take minutes to load beside large values.** Put 100 values of 2 MB, with keys p00 to
+p99. Then, in one transaction, put 200,000 rows with the value `note`, in the order p00/0000,
+p01/0000, … p99/0000, p00/0001 and so on. That should take about a second: it's 0.2 s in an empty
+table, and 0.9 s in this one if the lines are sorted. It took 2 min 41 s, holding the database.
+
+### Known gaps that could hurt, for the owner to decide
+
+README.md or NOTES.md allows each of these, or says nothing of it, and I saw each happen.
+- **A new site counts backups that it has never seen.** Back up to `offsite`, change the archive,
+  back up to `onsite`, and ship to `offsite`. A site made from `offsite` then trims as if it had
+  `onsite`, which the disaster may have taken. If it loses the archive before its own first backup,
+  the restore from `offsite` is refused as too old.
+- **A file that's still being copied is called open,** if the copier gives it its full size first.
+  A read then renames it to NAME.damaged, and it stays "damaged" once the copy has finished whole.
+- **README.md's pipeline commits half a table** if its scan meets a damaged page. It copied 48 rows
+  of 100, printed `committed t` and exited 0, with the scan's complaint on standard error.
+- **A script that's cut short in a line runs what's left of it.** `put supplies gauze 40` without
+  its last two bytes commits a 4.
+- **A slow reader holds the database for the whole scan,** since it never stalls for a second. At
+  100 KB/s, a `status` was still waiting behind a scan of 200,000 rows after 20 s.
+- **A backup doesn't keep private files private.** With a umask of 022, a page file of mode 600 is
+  copied as 644, even over a copy that was 600.
+- **A restore reads the log once for each table.** With 200 one-file tables and 330 MB of log, it
+  took 45 s, against 3 s for `cp` and `status`.
