@@ -32,6 +32,9 @@ pub fn Segments.find(folder: Path, database: u64) -> Segments {
 pub fn segment_name(start: Position) -> Text { "{start.zero_pad(18)}.log" }
 
 fn start_in_name(name: Str) -> Position? {
+  // No other file is read or removed as if it were a segment.
+  claim if result is some(start) { name == segment_name(start) }
+
   Position.of(try (try name.strip_suffix(".log")).parse_digits(10))
 }
 
