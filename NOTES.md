@@ -31,6 +31,7 @@
     named.
 15. Beyond the recovery that any command does, a backup with names reads no rows of a page file that
     wasn't named.
+16. No file of mine in log/ or shipped/ is read as log, changed or removed.
 
 ## Other rules that a user would notice
 - There's one log for all the page files, and it has to survive, or else a backup folder does. Any
@@ -106,6 +107,9 @@
   output goes to a nameless file in DB, which needs room for it, and is delivered from there.
 - Folders that have the same log mounted take turns too, and each catches its own page files up. A
   trim only knows which files are away in the folder where it's run.
+- The log's files are named by exactly 18 digits and `.log`. The program's other names are
+  `checkpoint`, `checkpoint.partial`, `mark`, `lock` and `queue` in log/, `index` in shipped/, and a
+  hidden one for each file while it's being saved. A file with any other name is mine.
 - log/ and pages/ may each be a mounted disk. A symbolic link that leads out of DB, or out of a
   backup's folder, is refused.
 - A table's name is 1 to 64 lower-case letters, digits and underscores. Scripts are UTF-8, and keys

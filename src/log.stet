@@ -1,6 +1,6 @@
 // The log that all the page files share. A record's position is its offset in bytes from the very
 // first record. The log is stored in segments, each in a file that's named for its first position.
-import file_changes
+import file_trees
 import io
 import ./frames
 import ./log_mark { Mark }
@@ -35,23 +35,35 @@ fn start_in_name(name: Str) -> Position? {
   // No other file is read or removed as if it were a segment.
   claim if result is some(start) { name == segment_name(start) }
 
-  Position.of(try (try name.strip_suffix(".log")).parse_digits(10))
+  start = try Position.of(try (try name.strip_suffix(".log")).parse_digits(10))
+  if name == segment_name(start) { start } else { none }
 }
 
-// Returns true if the folder has a segment or a mark, whatever state it's in.
-pub fn has_files(folder: Path) -> Bool {
+// A save is written to a hidden file that's named for it, which a kill leaves behind.
+fn is_half_saved_segment(name: Str) -> Bool {
+  file_trees.is_unfinished(name)
+    and name.slice(1, 1 + segment_name(0).size) is some(saved)
+    and start_in_name(saved) is not none
+}
+
+// Returns true if the folder has a segment, whatever state it's in.
+pub fn has_segments(folder: Path) -> Bool {
   names = io.list_names(folder) catch io.Error { reason: :missing | :not_folder, .. } {
     return false
   }
 
-  names.any(name => start_in_name(name) is not none) or Mark(folder).exists()
+  names.any(name => start_in_name(name) is not none)
 }
+
+// The same, of a segment or a mark.
+pub fn has_files(folder: Path) -> Bool { has_segments(folder) or Mark(folder).exists() }
 
 // Removes the other segments of a log that no database has open, and any that were half saved.
 pub fn remove_segments(folder: Path, keep: [Position]) {
-  _ = file_changes.remove_temps(folder)
   for name in io.list_names(folder) {
-    if start_in_name(name) is some(start) and not keep.has(start) { io.remove("{folder}/{name}") }
+    if (start_in_name(name) is some(start) and not keep.has(start)) or is_half_saved_segment(name) {
+      io.remove("{folder}/{name}")
+    }
   }
 }
 

@@ -56,7 +56,7 @@ fn index_path(folder: Path) -> Path { "{folder}/index" }
 pub fn exists(backup: Path) -> Bool {
   claim never uses files except [files.read]
 
-  log.has_files(folder_in(backup)) or io.exists(index_path(folder_in(backup)))
+  log.has_segments(folder_in(backup)) or io.exists(index_path(folder_in(backup)))
 }
 
 pub fn load(backup: Path) -> Index {
