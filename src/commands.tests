@@ -49,6 +49,17 @@ pub const transfer = """
 
 pub const reads: List<Text> = ["scan db supplies", "scan db archive"]
 
+pub const opening_commands: List<Text> = [
+  "create db ward",
+  "run db",
+  "scan db supplies",
+  "status db",
+  "backup db saved",
+  "ship db saved",
+  "restore db supplies",
+  "trim db",
+]
+
 pub fn rows_at(site: Str) -> List<Text> { [ok("scan {site} supplies"), ok("scan {site} archive")] }
 
 // Makes a site from this backup folder alone, and returns its rows.

@@ -1,5 +1,5 @@
 import server/scenarios { CommandResult, read_file_bytes, remove_file, run_command, write_file }
-import ./commands { damage, ok, refused, take_file, transfer, with_tables }
+import ./commands { damage, ok, opening_commands, refused, take_file, transfer, with_tables }
 
 // Checks the line that the report has for archive.1, and that no other file is affected.
 fn expect_trouble(line: Str) {
@@ -100,17 +100,6 @@ test "a database that has lost its checkpoint isn't said not to exist" with scen
     expect run_command("status db") == refused(lost_checkpoint, exit_code: 3)
   })
 }
-
-const opening_commands: List<Text> = [
-  "create db ward",
-  "run db",
-  "scan db supplies",
-  "status db",
-  "backup db saved",
-  "ship db saved",
-  "restore db supplies",
-  "trim db",
-]
 
 type Remains = whole | emptied | gone
 
