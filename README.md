@@ -62,8 +62,9 @@ reopen scan site archive                      # 2020 = chest scans
 | `trim DB` | Discards the log that no file needs, and says what holds the rest |
 
 The exit code is 1 for a refused request, 2 for a wrong command line, 3 for a failing disk, a
-damaged log, a lost checkpoint or an incomplete saved log, and 4 for a blocked table or a backup
-that lacks files it was asked for. It's 141 if the output's pipe is closed.
+damaged log, a lost checkpoint, an incomplete saved log or a log/ that's a link out of DB, and 4 for
+a blocked table or a backup that lacks files it was asked for. It's 141 if the output's pipe is
+closed.
 
 Commands can be piped into each other. This copies one table's rows to another, in one transaction:
 ```sh

@@ -7,6 +7,26 @@ part of database
 
 fn draft_checkpoint_path(folder: Path) -> Path { "{folder}/log/checkpoint.partial" }
 
+pub data LinkedLog { path: Text }
+
+LinkedLog is Shown {
+  fn text(self) -> LogLine {
+    "{system.unquoted_line(@path)} is a link that leads out of the database's folder, so mount the disk there"
+  }
+}
+
+// The program's limits deny such a link, with advice that's only of use to a programmer. So it's
+// only followed if it names something else that's in the folder, as one that stays there must.
+fn refuse_link_out(folder: Path) {
+  link = log_folder(folder)
+  if file_details.metadata(link, follow: false)?.kind is not some(:link) { return }
+
+  target = file_details.link_target(link)
+  may_stay = io.list_names(folder).any(name => name != "log" and target.split('/').has(name.bytes))
+  stays = may_stay and (io.is_within(link, folder) catch io.Error { reason: :denied, .. } { false })
+  if not stays { fail LinkedLog { path: link.display() } }
+}
+
 // Any one part of a log shows that there's a database, even if it can't be opened.
 fn has_log(folder: Path) -> Bool {
   io.exists(checkpoint_path(folder))
@@ -21,6 +41,7 @@ fn remove_leftovers(folder: Path) {
 
 // Refuses a folder with any part of a database. Nobody else can use it until the result is dropped.
 fn take_unused(folder: Path) -> io.File {
+  refuse_link_out(folder)
   io.make_folders(log_folder(folder))
   io.make_folders(pages_folder(folder))
   lock = turns.wait_for_turn(log_folder(folder))

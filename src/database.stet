@@ -8,6 +8,7 @@
 part creation, transactions, backup, shipping
 
 import bytes
+import file_details
 import io
 import system
 import ./availability { Slot }
@@ -65,6 +66,7 @@ pub fn open(folder: Path, tuning: Tuning = Tuning {}) -> Database {
   // It gets there by undoing unfinished work, and never by committing it.
   claim never uses Database.record except [Database.undo]
 
+  refuse_link_out(folder)
   if not has_log(folder) { fail Refusal.no_database }
   lock = turns.wait_for_turn(log_folder(folder))
   saved = checkpoint.load(checkpoint_path(folder))

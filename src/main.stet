@@ -176,6 +176,7 @@ fn main() -> u8 {
       log.Damaged(damage) => complain(storage_failed_code, "{damage}")
       checkpoint.Damaged(damage) => complain(storage_failed_code, "{damage}")
       checkpoint.Missing(loss) => complain(storage_failed_code, "{loss}")
+      database.LinkedLog(link) => complain(storage_failed_code, "{link}")
       shipped.Incomplete(loss) => complain(storage_failed_code, "{loss}")
       shipped.DamagedIndex(damage) => complain(storage_failed_code, "{damage}")
     }
