@@ -146,3 +146,24 @@ test "a damaged file that can't be set aside stops the restore in its turn" with
     expect read_file_bytes("db/pages/archive.1.damaged") == stranger
   })
 }
+
+// The folder's copies are behind its saved log, which a new site has.
+fn with_new_site(scene: fn()) {
+  with_tables(() => {
+    _ = ok("backup db saved")
+    _ = ok("run db", "put supplies gauze 38\ncheckpoint\nput supplies gauze 39\nput archive 2020 x")
+    _ = ok("ship db saved")
+    expect run_command("init site --from saved").exit_code == 0
+    scene()
+  })
+}
+
+test "a sound copy that a backup replaces under a restore is restored" with scenarios {
+  with_new_site(
+    () => scenarios.check_concurrent(
+      "restore site supplies --from saved",
+      "backup db saved",
+      reads: ["scan site supplies"],
+    )
+  )
+}
