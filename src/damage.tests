@@ -167,3 +167,31 @@ test "a sound copy that a backup replaces under a restore is restored" with scen
     )
   )
 }
+
+test "whenever its copy is replaced, a restore works or gives the true reason" with scenarios {
+  (steps, is_ahead) = (each(1..=4), each(false, true))
+  with_new_site(() => {
+    if is_ahead { _ = ok("run db", "put supplies gauze 0") }
+    _ = ok("backup db later")
+    replacement = take_file("later/supplies.0")
+
+    // Stalling the copy and the drafts by turns takes the restore a step at a time.
+    write_file("site/pages/restoring/supplies.0", "left by a kill")
+    scenarios.set_disk_fault(:stalled("saved"))
+    restoring = start_command("restore site supplies --from saved")
+    for step in 1..=steps {
+      scenarios.wait(1s)
+      if step == steps { break }
+      scenarios.set_disk_fault(:stalled(["saved", "site/pages/restoring"][step % 2]))
+    }
+
+    remove_file("saved/supplies.0")
+    write_file("saved/supplies.0", replacement)
+    scenarios.set_disk_fault(:ok)
+    if restoring.wait_for_exit(1s) == 0 {
+      expect ok("scan site supplies") == "gauze = 39\n"
+    } else {
+      expect is_ahead and restoring.stderr().ends_with("has changes that aren't in this log\n")
+    }
+  })
+}
