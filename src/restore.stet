@@ -108,10 +108,20 @@ fn draft_path(folder: Path, name: Str) -> Path { "{drafts_folder(folder)}/{name}
 // Returns none if the backup has no copy, as when the table was created after it.
 fn copy_from_backup(identity: Identity, backup: Path, draft: Path) -> PageFile? {
   if not io.exists(backup) { fail io.error(backup, :missing) }
-  match Slot.find("{backup}/{identity.name}", identity) {
-    :away(:missing) => none
-    :away(trouble) => fail cannot_restore(identity.name, "the backup's copy", trouble)
-    :present(saved) => saved.copy_to(draft) catch pages.Damaged(_) {
+  loop {
+    saved = match Slot.find("{backup}/{identity.name}", identity) {
+      :away(:missing) => return none
+      :away(trouble) => fail cannot_restore(identity.name, "the backup's copy", trouble)
+      :present(found) => found
+    }
+
+    return saved.copy_to(draft) catch pages.Damaged(_) {
+      // A backup may have replaced it since its header was read.
+      saved.confirm() catch _ {
+        io.remove(draft)
+        continue
+      }
+
       fail cannot_restore(identity.name, "the backup's copy", :damaged)
     }
   }
