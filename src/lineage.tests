@@ -127,3 +127,37 @@ test "a backup isn't stopped by damage to the log that's new" with scenarios {
     expect rows_from("saved") == rows_at("db")
   })
 }
+
+// Row b is shipped, and then log/ is put back from a mirror that lacks it, and grows past it.
+fn lose_row_b() {
+  _ = ok("backup db saved")
+  mirror = files_in("db/log")
+  _ = ok("run db", "put supplies b 2")
+  _ = ok("ship db saved")
+  put_back_the_log(mirror)
+  _ = ok("run db", "put supplies c 3\nput supplies d 4")
+}
+
+fn put_back_the_log(mirror: Map<Text, List<u8>>) {
+  for folder in ["db/log", "db/pages"] {
+    for name, _ in files_in(folder) { remove_file("{folder}/{name}") }
+  }
+
+  for name, contents in mirror { write_file("db/log/{name}", contents) }
+  _ = ok("restore db supplies archive --from saved")
+}
+
+fn back_up_elsewhere_and_trim() {
+  _ = ok("backup db new")
+  expect ok("trim db").ends_with("and kept 0\n")
+}
+
+test "a folder that has been refused is still refused after a trim" with scenarios {
+  with_tables(() => {
+    lose_row_b()
+    expect_refused(["backup"])
+    back_up_elsewhere_and_trim()
+    expect_refused()
+    expect rows_from("saved")[0] == "b = 2\ngauze = 40\n"
+  })
+}
