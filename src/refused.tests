@@ -1,0 +1,156 @@
+// Once a folder has been refused for changes that the log lacks, nothing but those changes coming
+// back may make it acceptable.
+import io
+import server/scenarios { remove_file, run_command, write_file }
+import ./commands { damage, files_in, ok, on_the_machine, rows_at, rows_from, with_tables }
+
+type Files = Map<Text, List<u8>>
+
+// Where the folder has the rows that the log lacks.
+type Fork = in_the_saved_log | in_the_copies | in_an_older_folder
+
+fn put_back_the_log(mirror: Files) {
+  for folder in ["db/log", "db/pages"] {
+    for name, _ in files_in(folder) { remove_file("{folder}/{name}") }
+  }
+
+  for name, contents in mirror { write_file("db/log/{name}", contents) }
+  _ = ok("restore db supplies archive")
+}
+
+// Each file's last change is then past the end of the saved log, so only the log shows the fork.
+fn outgrow_the_folder() {
+  _ = ok("run db", "put supplies c {"long".repeat(100)}\nput supplies d 4\nput archive 2020 other")
+}
+
+fn lose_the_saved_log(folder: Str) {
+  for name, _ in files_in("{folder}/shipped") { remove_file("{folder}/shipped/{name}") }
+}
+
+// The scene is given the stale log, and the one that has the rows.
+fn with_fork(fork: Fork, scene: fn(Files, Files)) {
+  with_tables(() => {
+    _ = ok("backup db saved")
+    stale = files_in("db/log")
+    _ = ok("run db", "put supplies b 2\nput archive 2020 only here")
+    _ = ok(if fork is :in_the_saved_log { "ship db saved" } else { "backup db saved" })
+    if fork is :in_an_older_folder {
+      lose_the_saved_log("saved")
+      remove_file("saved/owner.id")
+    }
+
+    whole = files_in("db/log")
+    put_back_the_log(stale)
+    outgrow_the_folder()
+    scene(stale, whole)
+  })
+}
+
+type Try = ship | backup | backup_of_supplies | backup_of_archive
+
+fn expect_refused(tried: Try, folder: Str = "saved") {
+  before = files_in(folder)
+  outcome = run_command(match tried {
+    :ship => "ship db {folder}"
+    :backup => "backup db {folder}"
+    :backup_of_supplies => "backup db {folder} supplies"
+    :backup_of_archive => "backup db {folder} archive.1"
+  })
+
+  expect (outcome.exit_code, outcome.stdout) == (1, "") and files_in(folder) == before
+  expect outcome.stderr.contains("may hold rows that exist nowhere else")
+    or (tried is :ship and not before.has("shipped/index"))
+}
+
+fn back_up_and_trim(folder: Str) {
+  _ = ok("backup db {folder}")
+  expect ok("trim db").ends_with("and kept 0\n")
+}
+
+type Step = work | trim | rename_the_folder | lose_the_index | fall_back_again | lose_old_log
+type Steps = List<Step> where it.size <= 5
+
+test "whatever happens next, a refused folder stays refused" (fork: Fork, first: Try, steps: Steps)
+    with scenarios {
+  // A ship to an older folder is turned away before it has looked.
+  if fork is :in_an_older_folder and first is :ship { return }
+
+  with_fork(fork, (stale, _) => {
+    expect_refused(first)
+    var folder = "saved"
+    for at, step in steps + [Step.work, Step.trim] {
+      match step {
+        :work => _ = ok("run db", "put supplies d {at}\nput archive 2020 {at}")
+        :trim => back_up_and_trim("new{at}")
+        :rename_the_folder => {
+          on_the_machine(() => io.rename("./{folder}", "./kept{at}"))
+          folder = "kept{at}"
+        }
+        :lose_the_index => if files_in(folder).has("shipped/index") {
+          remove_file("{folder}/shipped/index")
+        }
+        :fall_back_again => {
+          put_back_the_log(stale)
+          outgrow_the_folder()
+        }
+        :lose_old_log => {
+          _ = ok("backup db new{at}")
+          segments = files_in("db/log").keys().filter(name => name.ends_with(".log")).sorted()
+          for name in segments[..segments.size - 1] { remove_file("db/log/{name}") }
+        }
+      }
+
+      expect_refused(:backup, folder)
+    }
+
+    for tried in Try.all { expect_refused(tried, folder) }
+  })
+}
+
+test "a saved log that was refused isn't replaced once its index is damaged" with scenarios {
+  with_fork(:in_the_saved_log, (_, _) => {
+    expect_refused(:ship)
+    damage("saved/shipped/index", "supplies")
+    for tried in [Try.backup, Try.backup_of_supplies] { expect_refused(tried) }
+  })
+}
+
+test "a refusal that was reported outlasts any fault" with scenarios {
+  command = each("ship db saved", "backup db saved")
+  with_fork(:in_the_saved_log, (_, _) => {
+    outcome = simulate(() => run_command(command))
+    if outcome.exit_code != 1 { expect_refused(:ship) }
+    scenarios.power_loss()
+    back_up_and_trim("new")
+    expect_refused(:backup)
+  })
+}
+
+test "it's accepted again once the log has its changes" with scenarios {
+  fork = each(Fork.all)
+  with_fork(fork, (_, whole) => {
+    expect_refused(:backup)
+    put_back_the_log(whole)
+    for folder in ["saved", "new", "saved"] {
+      outgrow_the_folder()
+      back_up_and_trim(folder)
+    }
+
+    expect rows_from("saved") == rows_at("db")
+  })
+}
+
+test "other folders still take turns, and so does a new one in its place" with scenarios {
+  fork = each(Fork.all)
+  with_fork(fork, (_, _) => {
+    expect_refused(:backup)
+    on_the_machine(() => io.rename("saved", "kept"))
+    for folder in ["saved", "new", "saved", "new", "saved"] {
+      outgrow_the_folder()
+      back_up_and_trim(folder)
+    }
+
+    expect rows_from("saved") == rows_at("db")
+    expect_refused(:backup, "kept")
+  })
+}
