@@ -32,6 +32,8 @@
 15. Beyond the recovery that any command does, a backup with names reads no rows of a page file that
     wasn't named.
 16. No file of mine in log/ or shipped/ is read as log, changed or removed.
+17. A saved log that was refused for changes that my log lacks is never replaced while my log lacks
+    them.
 
 ## Other rules that a user would notice
 - There's one log for all the page files, and it has to survive, or else a backup folder does. Any
@@ -59,7 +61,11 @@
   only looks at the sizes of what was shipped before, so it misses other damage there.
 - A saved log has changes that DB's log lacks if it's another database's, or has any record that
   DB's lacks, even a backup's own. If its index is lost or damaged, it can't be checked, and a
-  backup replaces it. If the log that's new is damaged, it's checked as a backup's copies are.
+  backup replaces it unless it has been refused. If the log that's new is damaged, it's checked as a
+  backup's copies are.
+- When a ship or a backup is refused for what a folder has, the site remembers each of its copies
+  that couldn't be replaced, and its saved log if that couldn't. They're known by their contents,
+  wherever they're moved, and the folder isn't changed. If that can't be saved, it exits with 3.
 - An empty shipped/ is no saved log. What an `init --from` leaves when it's killed is no database,
   and either kind of `init` clears it away. A plain `init` keeps an old site's id.
 - A folder becomes a site's just before its first copy is made, so a backup that then breaks off or
@@ -74,7 +80,8 @@
   page file from another database, or one that's ahead of the log, so long as its header can be
   read. That goes for NAME.damaged too, and until such a one is moved, nothing else takes its name.
 - A backup doesn't replace a copy with changes that the log lacks, or one whose last change is in a
-  damaged part of the log. A copy from before the log that's kept can't be checked, and is replaced.
+  damaged part of the log. A copy from before the log that's kept can't be checked, and is replaced
+  unless it has been refused.
 - A damaged page is found when it's read, or when a restore names its file, but not by `status`. The
   file is then renamed to NAME.damaged, and its table is blocked until it's restored.
 - A change to bytes that no read uses, in a free page or after a page's contents, isn't damage. Nor

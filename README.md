@@ -127,12 +127,17 @@ what time that was, in UTC, and `restore` undoes what was unfinished then.
   has discarded log that the folder lacks. That can happen after a backup to another folder, so ship
   to the latest backup's.
 - **Both are refused** if the saved log has changes that the database's lacks, as when log/ has been
-  put back from a mirror that fell behind. Keep that folder, and back up to a new one.
+  put back from a mirror that fell behind. Keep that folder, and back up to a new one. The site
+  remembers this in DB/refused.list, so the folder stays refused after any trim, until the log is
+  seen to have its changes.
 - **`init --from`** only reads the folder, which may be taking a ship or a backup. If part of
   shipped/ hasn't arrived, or its index is damaged, it exits with 3 and can be run again. Other
   damage blocks only the files that need that part.
 
-There are two limits:
+There are three limits:
+- A folder that wasn't tried before the trim may no longer be told from a healthy one that's only
+  behind, and a backup then replaces what it has. So after putting log/ back, ship to each folder
+  before the next trim. The same goes for a site that has lost refused.list.
 - The saved log can't be continued if it's absent or damaged, or if the log that comes next has been
   trimmed or damaged. Then a backup that breaks off or lacks files may leave some files
   unrestorable from that folder, until a backup with every file finishes there. To keep what such a

@@ -13,11 +13,12 @@ pub fn back_up<E>(
 ) {
   loop {
     turn = site.wait_if_owner(folder, to)
-    with_open(
-      folder,
-      tuning,
-      (edit db) => db.back_up(to, names, turn is not none, done),
-    ) catch site.Busy(_) {
+    with_open(folder, tuning, (edit db) => {
+      db.back_up(to, names, turn is not none, done) catch Refusal(refusal) {
+        if refusal is :saved_log_differs | :in_the_way(_) { db.remember_refusal(to, refusal) }
+        fail refusal
+      }
+    }) catch site.Busy(_) {
       continue  // The folder has only just become this site's, and another command is using it.
     }
 
@@ -188,17 +189,41 @@ fn Database.check_first_backup(self, to: Path, wanted: [FileNumber]) {
   _ = @saved_log_in(to)
 }
 
+// Remembers all that the folder has and this log lacks, and not just the first that was in the way.
+fn Database.remember_refusal(self, to: Path, refusal: Refusal) {
+  var copies = List<page_file.Label>()
+  for file, history in @known.files {
+    path = copy_of(to, history.name)
+    label = (page_file.label(path) catch io.Error(_) { none }) else continue
+    if not @may_discard(file, path) { copies.push(label) }
+  }
+
+  var has_forked = refusal is :saved_log_differs
+  if not has_forked {
+    _ = @saved_log_in(to) catch Refusal(_) { has_forked = true }
+  }
+
+  refused.remember(@folder, copies, if has_forked { copy to } else { none })
+}
+
 // What a backup finds in shipped/. One that's `cut_off` can't be continued.
 type SavedLog = unknown | cut_off(shipped.Index) | current(shipped.Index)
 
-// Refuses if the saved log has changes that this one lacks.
+// Refuses if the saved log has changes that this one lacks, or once had and can't be checked now.
 fn Database.saved_log_in(self, to: Path) -> SavedLog {
-  saved = shipped.load(to) catch shipped.Incomplete(_) | shipped.DamagedIndex(_) { return :unknown }
+  saved = shipped.load(to) catch shipped.Incomplete(_) | shipped.DamagedIndex(_) {
+    if refused.has_remains(@folder, to) { fail Refusal.saved_log_differs }
+    return :unknown
+  }
+
   standing = lineage.compare(saved, @snapshot()) catch log.Damaged(_) {
     @standing_despite_damage(saved)
   }
 
-  if standing is :fork { fail Refusal.saved_log_differs }
+  if standing is :fork or (standing is :gap and refused.has_saved_log(@folder, to)) {
+    fail Refusal.saved_log_differs
+  }
+
   shipped.check_complete(to, saved) catch shipped.Incomplete(_) { return :cut_off(saved) }
   if standing is :leads_on { :current(saved) } else { :cut_off(saved) }
 }

@@ -21,6 +21,7 @@ import ./log { Position }
 import ./page_file { Identity, PageFile }
 import ./redo
 import ./refusal { Refusal }
+import ./refused
 import ./retention
 import ./shipped
 import ./site
@@ -241,12 +242,15 @@ fn Database.may_discard(self, file: FileNumber, path: Path) -> Bool {
 }
 
 // Returns false if a copy at this version has changes that this log lacks, as another site's may.
-// A version from before the log that's kept can't be checked, and passes.
+// A version from before the log that's kept can't be checked, and passes unless it has once failed.
 fn Database.may_have_been_at(self, file: FileNumber, seen: Version) -> Bool {
   history = @known.files[file]
   if seen.position >= history.latest.position { return seen == history.latest }
   if seen == history.backed_up or seen == Version.empty() { return true }
-  if seen.position < @writer.segments.start() { return true }
+  if seen.position < @writer.segments.start() {
+    label = page_file.Label { identity: @identity(history.name), version: seen }
+    return not refused.has_copy(@folder, label)
+  }
 
   record = @record_at(seen.position) catch log.Damaged(_) { return false }
   record is :changed(change) and change.file == file and change.digest == seen.digest

@@ -2,6 +2,7 @@
 // and an index that says which of them count, and how far. The index is saved last, by one rename,
 // so the saved log is whole whenever its writer stops, and a reader needs no lock.
 import bytes { Bytes }
+import crc
 import io
 import ./frames
 import ./ledger { Ledger }
@@ -69,6 +70,26 @@ pub fn load(backup: Path) -> Index {
   contents = file.read_all()
   frame = frames.read(contents) else fail DamagedIndex {}
   bytes.try_decode<Index>(frame.body) else fail DamagedIndex {}
+}
+
+// These tell one saved log from another, by its index or by its newest segment that isn't empty.
+pub fn index_checksum(backup: Path) -> u64? {
+  file = io.open(index_path(folder_in(backup))) catch io.Error { reason: :missing, .. } {
+    return none
+  }
+
+  crc.crc64(0, file.read_all())
+}
+
+pub fn newest_checksum(backup: Path) -> u64? {
+  if not log.has_segments(folder_in(backup)) { return none }
+  saved = Segments.find(folder_in(backup), database: 0)
+  for start in reverse saved.starts {
+    contents = io.open(saved.path(start)).read_all()
+    if not contents.is_empty() { return crc.crc64(0, contents) }
+  }
+
+  none
 }
 
 fn Span.incomplete(self) -> Incomplete { Incomplete { name: log.segment_name(@start) } }

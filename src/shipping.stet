@@ -11,7 +11,13 @@ pub fn ship(folder: Path, to: Path, tuning: Tuning) {
   }
 
   claim if succeeds { shipped.extend(to, _, _) returned _ }
-  claim never uses files except [files.read, site.wait_if_owner, take_snapshot, shipped.extend]
+  claim never uses files except [
+    files.read,
+    site.wait_if_owner,
+    take_snapshot,
+    refuse_fork,
+    shipped.extend,
+  ]
 
   turn = site.wait_if_owner(folder, to)
   live = take_snapshot(folder, tuning)
@@ -21,7 +27,7 @@ pub fn ship(folder: Path, to: Path, tuning: Tuning) {
   if turn is none { fail Refusal.nothing_to_ship_to }
 
   saved = shipped.load(to) catch shipped.Incomplete(_) { fail Refusal.nothing_to_ship_to }
-  add_new_log(to, saved, live) catch io.Error(error) {
+  add_new_log(folder, to, saved, live, tuning) catch io.Error(error) {
     // A trim doesn't wait for a ship.
     start = log.Segments.find(log_folder(folder), live.known.database).start()
     if error.reason is :missing and start > saved.end { fail Refusal.saved_log_behind }
@@ -36,11 +42,30 @@ fn take_snapshot(folder: Path, tuning: Tuning) -> shipped.Snapshot {
   })
 }
 
-fn add_new_log(to: Path, saved: shipped.Index, live: shipped.Snapshot) {
-  match lineage.compare(saved, live) {
+fn refuse_fork(folder: Path, to: Path, tuning: Tuning) {
+  claim fails
+
+  with_open(folder, tuning, (edit db) => db.remember_refusal(to, :saved_log_differs))
+  fail Refusal.saved_log_differs
+}
+
+fn add_new_log(
+  folder: Path,
+  to: Path,
+  saved: shipped.Index,
+  live: shipped.Snapshot,
+  tuning: Tuning,
+) {
+  was_refused = refused.has_saved_log(folder, to)
+  standing = lineage.compare(saved, live) catch e {
+    if not was_refused { fail e }
+    :fork
+  }
+
+  match standing {
     :leads_on => {}
-    :gap => fail Refusal.saved_log_behind
-    :fork => fail Refusal.saved_log_differs
+    :gap if not was_refused => fail Refusal.saved_log_behind
+    :gap | :fork => refuse_fork(folder, to, tuning)
   }
 
   shipped.check_complete(to, saved)
