@@ -2,6 +2,7 @@
 import cli
 import io
 import system
+import unix { Stderr }
 import ./checkpoint
 import ./database
 import ./ledger { FileCount, TableName }
@@ -106,6 +107,7 @@ fn Command.folder(self) -> Path {
 fn perform(command: Command, edit out: Output) {
   // Any other way of printing could wait for its reader with the database open.
   claim never uses Console.print except [Output.send]
+  claim never uses Stderr.write
 
   match command {
     :init(folder, origin) => if origin.from is some(backup) {
