@@ -110,8 +110,12 @@
   that has only begun sees what others commit before its first read or change.
 - Between one file and the next, a restore waits for every command that was already waiting. It
   stops waiting for one that leaves the database unused for a second, as a suspended one does.
-- A command doesn't hold the database for a reader that has stalled. After a second, the rest of its
-  output goes to a nameless file in DB, which needs room for it, and is delivered from there.
+- A command doesn't hold the database for a reader that has stalled, whether it's a pipe, a terminal
+  or a socket. After a second, the rest of its output goes to a nameless file in DB, which needs
+  room for it, and is delivered from there. Standard error isn't waited for at all: what its reader
+  has no room for comes with the next warning, or as the command ends.
+- A terminal that the command's user isn't allowed to open, as after `su`, can only be written to
+  in a way that may wait. So pipe a long output through `cat` there.
 - Folders that have the same log mounted take turns too, and each catches its own page files up. A
   trim only knows which files are away in the folder where it's run.
 - The log's files are named by exactly 18 digits and `.log`. The program's other names are

@@ -155,7 +155,7 @@ fn Database.warn_of_old_copies(self, to: Path, wanted: [FileNumber]) {
     if label is some(old_copy)
         and old_copy.version != history.backed_up
         and old_copy.version.position < @writer.segments.start() {
-      io.print_error("the backup's {history.name} may be too old to restore, so back it up again")
+      Warn.line("the backup's {history.name} may be too old to restore, so back it up again")
     }
   }
 }

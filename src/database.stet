@@ -18,6 +18,7 @@ import ./ledger { Transaction }
 import ./lineage
 import ./locks { Locks }
 import ./log { Position }
+import ./output { Warn }
 import ./page_file { Identity, PageFile }
 import ./redo
 import ./refusal { Refusal }
@@ -319,7 +320,7 @@ fn Database.attempt<T: Owned>(
   result = @slots[file].attempt(work)
   if @slots[file] is :away(trouble) {
     name = @known.files[file].name
-    io.print_error("{name} {trouble.explain()}")
+    Warn.line("{name} {trouble.explain()}")
     if trouble is :damaged and @may_discard(file, damaged_path(@folder, name)) {
       io.rename(file_path(@folder, name), damaged_path(@folder, name))
     }

@@ -8,7 +8,7 @@ import ./database
 import ./ledger { FileCount, TableName }
 import ./lineage
 import ./log
-import ./output { Output }
+import ./output { Output, Warn, Warnings }
 import ./page_file
 import ./redo
 import ./refusal { Refusal }
@@ -80,7 +80,7 @@ fn with_database<T: Owned, E>(
 
 fn open_new_site(folder: Path, backup: Path, edit out: Output) {
   as_of = database.create_from(folder, backup)
-  io.print_error("the log is as of {as_of}")
+  Warn.line("the log is as of {as_of}")
   with_database(folder, (edit db) => report.print_status(edit out, db))
 }
 
@@ -162,14 +162,25 @@ fn report_refusal(refusal: Refusal, place: Str) -> u8 {
   complain(code, "{place}{refusal.message()}")
 }
 
+// The two may have one reader, so a warning that's been begun is finished first.
+fn deliver(edit out: Output, edit warnings: Warnings) {
+  if warnings.is_mid_line { warnings.deliver() }
+  out.deliver() catch e {
+    warnings.deliver()
+    fail e
+  }
+
+  warnings.deliver()
+}
+
 fn main() -> u8 {
   command = cli.read<Command>("reopen") catch e { return cli.report(e) }
-  var out = Output(command.folder())
+  var out = Output(command.folder()), warnings = Warnings()
   {
-    perform(command, edit out)
-    out.deliver()
+    with Warn = edit warnings { perform(command, edit out) }
+    deliver(edit out, edit warnings)
   } catch e {
-    out.deliver() catch _ {}  // The first failure is the one to report.
+    deliver(edit out, edit warnings) catch _ {}  // The first failure is the one to report.
     return match e {
       Refusal(refusal) => report_refusal(refusal, "")
       session.RefusedLine(line) => report_refusal(line.refusal, "line {line.number}: ")

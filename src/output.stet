@@ -1,9 +1,16 @@
-// Standard output. Its reader may be a person who has walked away, or a command that's waiting for
-// its own turn with the database. So printing never waits long. Once the reader stalls, the rest is
-// set aside in a file, to be delivered when the database has been closed.
+// Standard output and standard error. A reader may be a person who has walked away, or a command
+// that's waiting for its own turn with the database. So printing never waits long. Once the reader
+// stalls, the rest is set aside, to be delivered when the database has been closed.
+//
+// A terminal or a TCP socket may take just part of a write, and the ordinary ways to print then
+// either wait for the rest or count it as lost. A connection can stop at any byte. So those ways
+// are only used if a stream can't be opened as one, as on a simulated machine.
+import exec { Exec }
 import io
-import system { Stdout }
+import net { ConnId, Net }
+import system { FsError, Stdout }
 import tasks
+import unix { Stderr }
 
 const patience = 1s
 const batch_size = 64 << 10
@@ -11,11 +18,20 @@ const batch_size = 64 << 10
 // A pipe takes this much whole or not at all, so a write of it can't get stuck halfway.
 const piece_size = 4096
 
+// One of the two streams, which is opened as a connection when it's first needed.
+type Reader { stream: exec.Stream, connection: ConnId? = none }
+
+fn Reader.connect(edit self) -> ConnId? {
+  if @connection is none and Exec.standard_stream(@stream) is :ok(opened) { @connection = opened }
+  @connection
+}
+
 data Backlog { file: io.File, size: Size = 0, sent: Size = 0 }
 
 // What hasn't been sent is the rest of the backlog, and then `pending`.
 pub type Output {
   folder: Path,
+  reader: Reader = Reader { stream: :output },
   pending: List<u8> = [],
   backlog: Backlog? = none,
   is_stalled: Bool = false,
@@ -74,7 +90,7 @@ fn Output.send_backlog(edit self, wait: Duration) -> Bool {
   while backlog.sent < backlog.size {
     batch = backlog.file.read_exact(backlog.sent, min(backlog.size - backlog.sent, batch_size))
       else fail backlog.file.error(:changed)
-    count = write(batch, wait)
+    count = write(@reader.connect(), batch, wait)
     backlog.sent += count
     if count < batch.size { return false }
   }
@@ -84,7 +100,8 @@ fn Output.send_backlog(edit self, wait: Duration) -> Bool {
 }
 
 fn Output.send_pending(edit self, wait: Duration) -> Bool {
-  @pending.remove_range(0, write(@pending, wait))
+  count = write(@reader.connect(), @pending, wait)
+  @pending.remove_range(0, count)
   @pending.is_empty()
 }
 
@@ -94,18 +111,74 @@ pub fn Output.deliver(edit self) {
 }
 
 // Returns how many bytes were written before the reader stalled.
-fn write(bytes: [u8], wait: Duration) -> Size {
+fn write(connection: ConnId?, bytes: [u8], wait: Duration) -> Size {
   var count = 0
   while count < bytes.size {
-    piece = bytes[count..].first_items(piece_size)
-    match tasks.limit_waits(wait, () => Stdout.write_unbuffered(piece, Int.max_value())) {
-      :done => count += piece.size
-      :torn(written) => count += written
-      :timed_out | :canceled => break
-      :failed(reason) => fail io.Error { path: "standard output", reason }
-      :malformed => fail io.Error { path: "standard output", reason: :other }
+    written = if connection is some(opened) {
+      write_some(opened, bytes[count..], wait)
+    } else {
+      write_piece(bytes[count..].first_items(piece_size), wait)
     }
+
+    count += written else break
   }
 
   count
+}
+
+fn lost_output(reason: FsError) -> io.Error { io.Error { path: "standard output", reason } }
+
+// Each of these two returns how many bytes were written, or none if the reader has stalled.
+fn write_some(connection: ConnId, bytes: [u8], wait: Duration) -> Size? {
+  // It also counts as closed if it's a file whose disk is full.
+  :sent(count) = Net.write_some(connection, bytes)
+    else fail lost_output(if Stdout.flush() is :failed(reason) { reason } else { :closed })
+
+  if count > 0 or tasks.limit_waits(wait, () => Net.wait_for_any([], [connection])) is :ready(_) {
+    count
+  } else {
+    none
+  }
+}
+
+fn write_piece(piece: [u8], wait: Duration) -> Size? {
+  match tasks.limit_waits(wait, () => Stdout.write_unbuffered(piece, Int.max_value())) {
+    :done => piece.size
+    :torn(written) => written
+    :timed_out | :canceled => none
+    :failed(reason) => fail lost_output(reason)
+    :malformed => fail lost_output(:other)
+  }
+}
+
+// Prints a line to standard error, and never waits.
+pub port Warn {
+  line(text: Str)
+}
+
+// A file only causes a line or two, so what the reader doesn't take at once stays in memory.
+pub type Warnings {
+  reader: Reader = Reader { stream: :error },
+  pending: List<u8> = [],
+  pub readonly is_mid_line: Bool = false,
+}
+
+pub fn Warnings.new() -> Warnings { Warnings {} }
+
+pub Warnings is Warn {
+  fn line(edit self, text: Str) {
+    @pending.extend("{text}\n")
+    connection = @reader.connect() else return
+    if Net.write_some(connection, @pending) is :sent(count) and count > 0 {
+      @is_mid_line = @pending[count - 1] != '\n'
+      @pending.remove_range(0, count)
+    }
+  }
+}
+
+// Waits until the reader has taken everything. The database mustn't be open.
+pub fn Warnings.deliver(edit self) {
+  // If this fails, there's nowhere left to say so.
+  if not @pending.is_empty() { _ = Stderr.write(@pending) }
+  @pending.clear()
 }

@@ -1,6 +1,8 @@
+import exec { FakeExec }
 import system { FakeDisk, FakeStdout }
 
 with Fs, Disk, FileInfo, FileControl = FakeDisk.new(), Stdout, Console = FakeStdout.new()
+with Exec = FakeExec.new()
 
 type Step = line | long_row | stall | send
 

@@ -7,6 +7,7 @@ import io
 import ./frames
 import ./ledger { Ledger }
 import ./log { Position, Segments }
+import ./output { Warn }
 
 // `known` is what the log before `end` adds up to, and that has every commit up to `as_of`.
 pub data Index { starts: List<Position>, end: Position, known: Ledger, as_of: Moment }
@@ -217,7 +218,7 @@ fn mend(saved: Segments, earlier: Index?, span: Span, live: Segments) {
   copy_span(live, span, from, saved)
   damage = saved.damage_between(from, span.end) else return
   if live.damage_between(from, span.end) is none { fail io.error(saved.path(span.start), :changed) }
-  io.print_error("{damage}")
+  Warn.line("{damage}")
 }
 
 fn save_in(folder: Path, live: Snapshot, index: Index, earlier: Index?) {
