@@ -1,10 +1,7 @@
 # Notes
 
 ## Open questions about the spec
-- Should a backup with names be refused where the saved log can't be continued, and that strands the
-  folder's copy of a file that wasn't named? I took it for a backup that lacks files, which rule 11
-  allows for. So it succeeds, and names such copies on standard error. Refusing would stop the
-  hourly backups to a folder that once had every file, after a Sunday's backup elsewhere and a trim.
+None.
 
 ## Rules that must always hold
 1. Once I'm told that a transaction committed, its rows survive any kill, power cut or restore.
@@ -53,6 +50,11 @@
 - A backup with names is a backup with every file if it has copied all that the database has.
   Otherwise it saves the log as one that lacks files does, except that if it has every named file
   and can continue the saved log, it adds no log from before that one's start.
+- A backup with names looks for files that its folder can't restore once it has finished, with 0 or
+  with 4, and has let go of the database. A copy that's cut short or can't be read counts as one.
+  Ships, and backups without names, don't look.
+- FOLDER/scope says whether the folder has ever taken a backup with every file. An older folder is
+  taken to have, if it has a copy of each file but those that were created in its saved log.
 - A ship or a backup that's waiting for its turn with a folder doesn't hold the database.
 - A trim keeps what the latest finished backup's folder lacks even if no file needs it, and then
   says so. That takes a backup that broke off at its end, or 4 MB of log with only new tables.

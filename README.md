@@ -107,6 +107,15 @@ is made or changed.
 The hourly backups can have a folder of their own. A site that's made from it then restores the
 other tables from Sunday's. That folder gets all the log that's kept, so trim after Sunday's backup.
 
+A backup with names says on standard error which files it leaves its folder unable to restore, if
+the folder has a copy of them or has ever taken a backup with every file:
+```text
+that folder can't restore wards.0, so back it up there
+```
+That doesn't change its exit code, and each later one there says so again, until the folder can
+restore the file. It reads the other copies' headers and the saved log that they need, with the
+database closed. It doesn't read their rows, so it misses a damaged page in one.
+
 With two million rows in the archive, a backup of every file took about 1 s, and one of the supplies
 0.01 s. With the archive's 330 MB of log untrimmed, one to a folder of its own took about 1 s the
 first time, and under 0.2 s after that.
@@ -141,8 +150,7 @@ There are three limits:
 - The saved log can't be continued if it's absent or damaged, or if the log that comes next has been
   trimmed or damaged. Then a backup that breaks off or lacks files may leave some files
   unrestorable from that folder, until a backup with every file finishes there. To keep what such a
-  folder has, back up to a new one. A backup with names still succeeds there, and says on standard
-  error which of the other copies may now be too old.
+  folder has, back up to a new one. A backup with names still succeeds there, and names those files.
 - A later backup's copies may be ahead of a site that has already been made, and its restore then
   refuses them. So while the main site is still backing up, drill from a copy of the folder, or
   make the site again.
@@ -279,8 +287,8 @@ has come. Three things are only tested, for all the rules below:
   that were listed before. That the new log reads back whole is checked first, on every ship.
 - Only a backup that has copied every file starts the saved log afresh, and old log is removed only
   after the new index is saved. How much log any other backup keeps is only tested. Where it can't
-  continue the saved log, it may drop log that the folder's other copies need, and it doesn't always
-  say so (see REVIEWS.md).
+  continue the saved log, it may drop log that the folder's other copies need. That a backup with
+  names then says so is only tested.
 - `init --from` makes DB a database only once it has found it unused, copied the saved log and
   removed any old site's id. The new site starts from just what the saved log's index says. That
   FOLDER is left unchanged is only tested.

@@ -13,16 +13,32 @@ pub fn back_up<E>(
 ) {
   loop {
     turn = site.wait_if_owner(folder, to)
-    with_open(folder, tuning, (edit db) => {
+    left_out = with_open(folder, tuning, (edit db) => {
       db.back_up(to, names, turn is not none, done) catch Refusal(refusal) {
+        if refusal is :left_out(files) { return files }
         if refusal is :saved_log_differs | :in_the_way(_) { db.remember_refusal(to, refusal) }
         fail refusal
       }
+
+      List<Text>()
     }) catch site.Busy(_) {
       continue  // The folder has only just become this site's, and another command is using it.
     }
 
+    if not names.is_empty() { warn_of_stranded(folder, to, turn) }
+    if not left_out.is_empty() { fail Refusal.left_out(left_out) }
     return
+  }
+}
+
+// A backup with names can succeed without the other files, so nothing else would say that the
+// folder is no longer enough by itself. This may read much of the saved log, so it's done with the
+// database closed.
+fn warn_of_stranded(folder: Path, to: Path, turn: io.File?) {
+  new_turn = if turn is none { site.wait_if_owner(folder, to) } else { none }
+  if turn is none and new_turn is none { return }  // It had nothing to copy, and wasn't taken.
+  for name in stranded.find(to) {
+    Warn.line("that folder can't restore {name}, so back it up there")
   }
 }
 
@@ -107,6 +123,8 @@ fn Database.back_up<E>(
     :current(saved) => shipped.extend(to, saved, @snapshot())
   }
 
+  stranded.note_scope(to, earlier)
+
   var copied = Set<FileNumber>(), left_out = List<Text>()
   for at, file in wanted {
     invariant every each in copied { Database.back_up_file(_, each, _, to) returned true }
@@ -129,35 +147,19 @@ fn Database.back_up<E>(
   // The log before this point can then be discarded to the byte.
   @writer.start_segment()
   if every_file.all(file => copied.has(file)) {
+    stranded.note_every_file(to)
     shipped.start_afresh(to, @snapshot())
   } else if left_out.is_empty() and continued_from is some(start) {
     // This goes back far enough for the files that weren't named. The log before it may be as large
     // as they are.
     shipped.save_all(to, @snapshot(), earlier, from: start)
   } else {
-    if continued_from is none { @warn_of_old_copies(to, wanted) }
     shipped.save_all(to, @snapshot(), earlier)
   }
 
   @held_from = @writer.end
   @save_checkpoint()
   if not left_out.is_empty() { fail Refusal.left_out(left_out) }
-}
-
-// Names the folder's other copies that the kept log may not reach. A backup with names can succeed
-// without them, so nothing else would say that the folder is no longer enough by itself.
-fn Database.warn_of_old_copies(self, to: Path, wanted: [FileNumber]) {
-  for file, history in @known.files {
-    if wanted.has(file) { continue }
-
-    // A copy that can't be read mustn't stop a backup that doesn't need it.
-    label = page_file.label(copy_of(to, history.name)) catch io.Error(_) { continue }
-    if label is some(old_copy)
-        and old_copy.version != history.backed_up
-        and old_copy.version.position < @writer.segments.start() {
-      Warn.line("the backup's {history.name} may be too old to restore, so back it up again")
-    }
-  }
 }
 
 fn Database.snapshot(self) -> shipped.Snapshot {

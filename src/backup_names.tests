@@ -138,7 +138,7 @@ test "past a gap in the saved log, it names the copies that are left too old" wi
     expect run_command("backup db hourly supplies") == scenarios.CommandResult {
       exit_code: 0,
       stdout: "backed up supplies.0\n",
-      stderr: "the backup's archive.1 may be too old to restore, so back it up again\n",
+      stderr: "that folder can't restore archive.1, so back it up there\n",
     }
 
     _ = ok("ship db hourly")

@@ -26,6 +26,7 @@ import ./refused
 import ./retention
 import ./shipped
 import ./site
+import ./stranded
 import ./tree { Row }
 import ./turns
 import ./version { Version }

@@ -54,6 +54,8 @@ fn Snapshot.index(self, take starts: List<Position>) -> Index {
 fn folder_in(backup: Path) -> Path { "{backup}/shipped" }
 fn index_path(folder: Path) -> Path { "{folder}/index" }
 
+pub fn segments_of(backup: Path, index: Index) -> Segments { index.segments(folder_in(backup)) }
+
 // Returns true if any part of a saved log is there.
 pub fn exists(backup: Path) -> Bool {
   claim never uses files except [files.read]

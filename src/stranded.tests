@@ -151,3 +151,22 @@ test "after any history, it names just the files that a new site can't restore" 
     for folder in ["saved", "offsite"] { history.back_up(folder, "supplies") }
   })
 }
+
+test "a folder from before there were scopes is judged by what it has" with scenarios {
+  (is_whole, knows_wards) = (each(false, true), each(false, true))
+  with_backup(() => {
+    folder = if is_whole { "saved" } else { "hourly" }
+    expect_named([], folder)
+    _ = ok("create db wards")
+    _ = ok("run db", "put wards bed4 free")
+    if knows_wards { _ = ok("ship db {folder}") }
+    remove_file("{folder}/scope")
+
+    _ = ok("run db", "put wards bed5 free")
+    _ = ok("backup db offsite")
+    _ = ok("trim db")
+    for _ in 0..2 {
+      expect_named(if is_whole { ["archive.1", "wards.0"] } else { [] }, folder)
+    }
+  })
+}
