@@ -31,6 +31,7 @@ None.
 16. No file of mine in log/ or shipped/ is read as log, changed or removed.
 17. A saved log that was refused for changes that my log lacks is never replaced while my log lacks
     them.
+18. A full log disk loses no committed row, and never makes a trim discard log that a file needs.
 
 ## Other rules that a user would notice
 - There's one log for all the page files, and it has to survive, or else a backup folder does. Any
@@ -103,6 +104,8 @@ None.
   - the power was cut too. The mark may then be behind, though never by a whole file with a
     commit that was reported.
   - the mark is lost, damaged or as old as the rest, as in a mirror that fell behind.
+- A `create` is refused on a full log disk, as a write is. log/reopen.reserve holds no data, so a
+  mirror may leave it out. Any command that opens the database makes it again if there's room.
 - A commit that ends with a disk error or a kill may or may not have happened.
 - A script stops at its first refused line, and its open transactions are rolled back. They're also
   rolled back if it ends without ending them, and it then exits with 1.
@@ -121,8 +124,9 @@ None.
 - Folders that have the same log mounted take turns too, and each catches its own page files up. A
   trim only knows which files are away in the folder where it's run.
 - The log's files are named by exactly 18 digits and `.log`. The program's other names are
-  `checkpoint`, `checkpoint.partial`, `mark`, `lock` and `queue` in log/, `index` in shipped/, and a
-  hidden one for each file while it's being saved. A file with any other name is mine.
+  `checkpoint`, `checkpoint.partial`, `mark`, `lock`, `queue` and `reopen.reserve` in log/, `index`
+  in shipped/, and a hidden one for each file while it's being saved. A file with any other name is
+  mine.
 - log/ and pages/ may each be a mounted disk. A symbolic link that leads out of DB, or out of a
   backup's folder, is refused.
 - A table's name is 1 to 64 lower-case letters, digits and underscores. Scripts are UTF-8, and keys

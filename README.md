@@ -155,6 +155,30 @@ There are three limits:
   refuses them. So while the main site is still backing up, drill from a copy of the folder, or
   make the site again.
 
+## When the log's disk fills
+
+Writes exit with 3, and every other command still works. So back up, trim, and go on:
+```sh
+reopen backup db saved && reopen trim db
+```
+Those commands have to write a little to the log's disk too, so DB/log/reopen.reserve holds room for
+them. It's about 0.5 to 5 MB, and grows by what it would take to undo the running transactions. A
+write is refused that much sooner, so even a transaction that fills the disk by itself is undone.
+
+In these cases the disk may need more room before any command works. No committed row is lost.
+- There's a huge transaction to undo that the reserve didn't grow for, as at a site made by
+  `init --from`, or when a file that was away comes back after the disk has filled.
+- A run is killed, or the power fails, just as it has logged a change of over 4 MB.
+- Another program takes the room while a command is using it, or the disk keeps what's removed, as
+  one with snapshots does.
+- The disk was filled by an older version, which kept no reserve. It then needs a few KB, or up to
+  4 MB if a transaction was cut off, and room to undo that.
+- Each backup uses a little of the reserve until a trim frees some log. Backups with names exit with
+  3 after about 100, which leaves room for some 30 of every file.
+
+The reserve is only for the log. If pages/ shares its disk, a file that can't be written there is
+away for that run, and a trim then discards nothing.
+
 ## Sites and their backups
 
 Each database folder is a site of its own, even if its log is a copy of another's, or is the same

@@ -110,6 +110,9 @@ fn Database.back_up<E>(
   _turn = if has_turn { none } else { some(site.turn_without_waiting(to)) }
   found = @saved_log_in(to)
 
+  // Hourly backups to a full log mustn't use up the room for one of every file, which can free it.
+  if wanted.size < every_file.size { @writer.need_reserve(@owed() / 2) }
+
   // The folder has to have this backup's own records, so they're logged before it has finished.
   // They mustn't let go of any log until then.
   @held_from = retention.needed_by_all(@known.files, @held_from else @writer.end)

@@ -13,6 +13,7 @@ import io
 import system
 import ./availability { Slot }
 import ./checkpoint { Checkpoint }
+import ./frames
 import ./ledger { Change, FileCount, FileNumber, Ledger, Purpose, Record, Table, TableName }
 import ./ledger { Transaction }
 import ./lineage
@@ -45,6 +46,8 @@ pub type Database {
   pub readonly held_from: Position?,  // no trim passes this, until another backup has finished
   running: Set<Size> = Set(),
   locks: Locks = Locks(),
+  undo_sizes: Map<Size, Size> = Map(),  // the log that it would take to undo each of `running`
+  undo_total: Size = 0,
   next_transaction: Size,
   lock: io.File,
 }
@@ -303,8 +306,28 @@ fn Database.record(edit self, record: Record) {
 
   claim if succeeds { Ledger.apply(_, _, record) returned _ }
 
-  position = @writer.add(bytes.encode(record))
+  encoded = bytes.encode(record)
+  if record is :changed(change) and change.purpose is :work(_) {
+    // Its undo has all that it has, but for the new value.
+    size = frames.head_size + encoded.size - (change.value?.size else 0)
+    @undo_sizes.get_or_insert(change.transaction.number, 0) += size
+    @undo_total += size
+  }
+
+  position = @writer.add(encoded, if record.is_work() { @owed() } else { none })
   @known.apply(position, record)
+}
+
+// Checkpoints and backups take a little of the log's disk, and more for each file.
+const spare_room = 256 << 10
+const spare_room_per_file = 256
+
+// How much has to be written to the log's disk before a trim could free any, if this run stops now.
+fn Database.owed(self) -> Size { @undo_total + spare_room + @slots.size * spare_room_per_file }
+
+// A file that's away may have changes to undo, which only the reserve's size remembers.
+fn Database.shrink_reserve(edit self, slack: Size) {
+  if @known.files.all(file => file.unfinished.is_empty()) { @writer.shrink_reserve(@owed(), slack) }
 }
 
 fn Database.record_at(self, position: Position) -> Record {
@@ -347,12 +370,9 @@ pub fn Database.save_checkpoint(edit self) {
     _ = @attempt(file, (edit found) => found.flush())
   }
 
-  checkpoint.save(checkpoint_path(@folder), Checkpoint {
-    position: @writer.end,
-    known: @known,
-    held_from: @held_from,
-  })
-
+  saved = Checkpoint { position: @writer.end, known: @known, held_from: @held_from }
+  path = checkpoint_path(@folder)
+  @writer.draw_on_reserve(() => checkpoint.save(path, saved))
   @checkpointed = @writer.end
 }
 
@@ -362,6 +382,12 @@ pub fn Database.close(take self) {
       or @slots.any(slot => slot is :present(file) and file.has_edits()) {
     @save_checkpoint()
   }
+
+  // If this fails, the next write will be refused, and say why.
+  {
+    @writer.refill_reserve(@owed())
+    @shrink_reserve(slack: 0)
+  } catch io.Error(_) {}
 }
 
 // Stops as a crash would just after the log was synced, for a recovery drill.

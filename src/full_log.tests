@@ -10,19 +10,21 @@ with Fs, Disk, FileInfo, FileControl = FakeDisk.new()
 // A FakeDisk's mounts share their room, so this limits the writes to one of them.
 type LogDisk { size: Size, device: Int }
 
+const block_size = 4096
+
 fn LogDisk.free_bytes(self) -> Size {
   var used = 0
   for path, contents in Fs.files {
-    if path.starts_with("db/log/") { used += contents.size }
+    if path.starts_with("db/log/") { used += contents.size.round_up(block_size) }
   }
 
-  max(@size - used, 0)
+  max(@size / block_size * block_size - used, 0)
 }
 
 // Returns how large this file may get, if it's on the log's disk.
 fn LogDisk.largest_size(self, file: OpenFile) -> Int? {
   :ok(found) = Disk.stat_file(file) else return none
-  if found.device == @device { found.size + @free_bytes() } else { none }
+  if found.device == @device { found.size.round_up(block_size) + @free_bytes() } else { none }
 }
 
 LogDisk is Disk {
@@ -62,20 +64,25 @@ fn commit_rows(edit db: Database, edit site: Site, row_count: Int) {
   site.committed = [rows]
 }
 
-// Transactions of any size are run until the disk is full, or the power fails.
-fn Site.fill(edit self) {
+// Transactions of any size are run until the disk is full. Returns false if the power fails first.
+fn Site.fill(edit self, cuts_power: Bool) -> Bool {
   most_rows = [1, 4, 200][@rng.below(3)]
-  if @rng.below(3) == 0 { Disk.power_loss_after = @rng.below(150) }
+  if cuts_power { Disk.power_loss_after = @rng.below(150) }
+  var is_full = false
   disk = @disk
   with Disk = disk {
     database.with_open(
       "db",
       tuning,
       (edit db) => loop { commit_rows(edit db, edit self, 1 + @rng.below(most_rows)) },
-    ) catch io.Error(_) {}
+    ) catch e {
+      is_full = e is io.Error { reason: :full, .. }
+    }
   }
 
-  if Disk.power_loss_after >= 0 or @rng.below(3) == 0 { Disk.restart(@rng.below(1000)) }
+  expect is_full or cuts_power
+  if cuts_power or @rng.below(3) == 0 { Disk.restart(@rng.below(1000)) }
+  is_full
 }
 
 // Another program takes all the room that's left.
@@ -131,8 +138,7 @@ fn Site.carry_on(edit self) {
   }
 }
 
-test "however the log's disk fills, the rows stay, and a backup and a trim free it" (seed: u64) {
-  set_time_limit(120s)
+fn small_site(seed: u64) -> Site {
   database.create("db")
   Fs.mount("db/log")
   device = io.stat("db/log")?.device else panic("there's no log")
@@ -140,10 +146,16 @@ test "however the log's disk fills, the rows stay, and a backup and a trim free 
   var site = Site { disk: LogDisk { size: 1_500_000 + rng.below(1_500_000), device }, rng }
   database.with_open("db", tuning, (edit db) => db.create_table("archive", 2))
   site.perform(:back_up)
+  site
+}
 
+test "however the log's disk fills, the rows stay, and a backup and a trim free it" (seed: u64) {
+  set_time_limit(120s)
+  var site = small_site(seed)
   for _ in 0..2 {
-    site.fill()
-    if site.rng.below(2) == 0 { site.crowd() }
+    // A run that's cut off may have just given up the reserve, and can't keep others from its room.
+    cuts_power = site.rng.below(3) == 0
+    if site.fill(cuts_power) and site.rng.below(2) == 0 { site.crowd() }
     for _ in 0..site.rng.below(5) { site.carry_on() }
     for command in Command.all { site.perform(command) }
     io.remove("db/log/job.out")
@@ -158,4 +170,30 @@ test "however the log's disk fills, the rows stay, and a backup and a trim free 
   _ = database.create_from("site", "saved")
   restore.restore("site", ["archive"], "saved", tuning, (_, _) => {})
   expect [rows_of("site")] == site.committed
+}
+
+test "backups with names leave room for the backup that frees the disk" {
+  set_time_limit(120s)
+  var site = small_site(0)
+  _ = site.fill(cuts_power: false)
+  site.crowd()
+
+  // Each starts a segment, which takes a block.
+  disk = site.disk
+  with Disk = disk {
+    for hour in 0..1000 {
+      database.back_up(
+        "db",
+        "saved",
+        ["archive.0"],
+        tuning,
+        _ => {},
+      ) catch io.Error { reason: :full, .. } {
+        expect hour > 90
+        break
+      }
+    }
+  }
+
+  for command in Command.all { site.perform(command) }
 }

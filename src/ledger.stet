@@ -53,6 +53,11 @@ pub type Record =
   | committed(transaction: Size)
   | backed_up(file: FileNumber)
 
+// The rest finish or undo work that's already in the log, or let it be discarded.
+pub fn Record.is_work(self) -> Bool {
+  self is :created(_, _) or (self is :changed(change) and change.purpose is :work(_))
+}
+
 pub Record is Bytes { is_saved = true }
 claim every record: Record { bytes.try_decode<Record>(bytes.encode(record)) == record }
 

@@ -4,6 +4,7 @@ import file_trees
 import io
 import ./frames
 import ./log_mark { Mark }
+import ./reserve { Reserve }
 
 pub type Position = Size
 
@@ -111,7 +112,9 @@ pub fn Segments.read<E>(
     file = io.open(@path(start))
     end = start + file.size()
     if first >= end { fail Damaged { position } }
-    contents = file.read_exact(first - start, end - first) else fail Damaged { position }
+
+    // Another run may have just cut off a torn end.
+    contents = file.read_exact(first - start, end - first) else continue
 
     while position <= last and position < end {
       frame = frames.read(contents[position - first..], @salt(position))
@@ -156,8 +159,10 @@ pub type Writer {
   pub readonly synced_end: Position,
   segment_size: Size,
   mark: Mark,
-  buffer: List<u8> = [],  // the records just before `end` that aren't written yet
-  file: io.File? = none,  // the last segment, once it has been written to
+  reserve: Reserve,
+  buffer: List<u8> = [],   // the records just before `end` that aren't written yet
+  has_work: Bool = false,  // the buffer has new work, which mustn't use up the reserve
+  file: io.File? = none,   // the last segment, once it has been written to
 }
 
 // Opens the log, which is known to have been synced up to `known_end`, and cuts off a torn end.
@@ -167,11 +172,12 @@ pub fn open(folder: Path, database: u64, known_end: Position, segment_size: Size
   claim if succeeds { last Mark.load returned reached and result.end >= reached }
 
   segments = Segments.find(folder, database)
-  var mark = Mark(folder)
-  least_end = max(known_end, mark.load())
+  var mark = Mark(folder), reserve = Reserve(folder)
+  marked = mark.load()
+  least_end = max(known_end, marked)
   start = segments.starts.last() else {
     if least_end > 0 { fail Damaged { position: 0 } }
-    return Writer { segments, end: 0, synced_end: 0, segment_size, mark }
+    return Writer { segments, end: 0, synced_end: 0, segment_size, mark, reserve }
   }
 
   path = segments.path(start)
@@ -183,20 +189,56 @@ pub fn open(folder: Path, database: u64, known_end: Position, segment_size: Size
 
   if end < least_end { fail Damaged { position: end } }
 
-  // If the last run's sync failed, its bytes read back but no later sync would save them. Only a
-  // new file is sure to be on the disk.
   if contents is some(found) {
-    io.save(path, found[..end - start])
-    mark.save(end)
+    if end > least_end {
+      // If the last run's sync failed, its bytes read back but no later sync would save them. Only
+      // a new file is sure to be on the disk.
+      reserve.draw_on(() => io.save(path, found[..end - start]))
+    } else {
+      file = io.open_to_write(path, create: false)
+      file.resize(end - start)
+      file.sync()
+    }
+
+    if end > marked { reserve.draw_on(() => mark.save(end)) } else if end > 0 { mark.sync() }
   }
 
-  Writer { segments, end, synced_end: end, segment_size, mark }
+  Writer { segments, end, synced_end: end, segment_size, mark, reserve }
 }
 
-// Adds a record and returns its position. It isn't durable until the next sync.
-pub fn Writer.add(edit self, record: [u8]) -> Position {
+// Recovery adds up to `owed` bytes to the log. If it's stopped, the next opening also has to save
+// the last segment again. That's counted up to its usual size, or a large value would count twice.
+fn Writer.room_to_recover(self, owed: Size, added: Size = 0) -> Size {
+  last_size = @end - (@segments.starts.last() else @end)
+  owed + min(last_size + added + owed, @segment_size)
+}
+
+// Takes back the room that recovery has used, as far as the disk has it.
+pub fn Writer.refill_reserve(edit self, owed: Size) { @reserve.grow_to(@room_to_recover(owed)) }
+
+// Fails unless the reserve has this much, or can be given it.
+pub fn Writer.need_reserve(edit self, size: Size) { @reserve.grow_to(size) }
+
+// Gives up the room that's no longer needed, but for `slack`.
+pub fn Writer.shrink_reserve(edit self, owed: Size, slack: Size) {
+  @reserve.shrink_to(@room_to_recover(owed) + slack)
+}
+
+// For another file on the log's disk.
+pub inline fn Writer.draw_on_reserve(edit self, write: fn() fails io.Error) {
+  @reserve.draw_on(write)
+}
+
+// Adds a record and returns its position. It isn't durable until the next sync. New work has to say
+// what would then be `owed`, and fails if the disk has no room for that too.
+pub fn Writer.add(edit self, record: [u8], owed: Size? = none) -> Position {
   if @segments.starts.last() is not some(start) or @end - start >= @segment_size {
     @start_segment()
+  }
+
+  if owed is some(size) {
+    @reserve.grow_to(@room_to_recover(size, added: record.size))
+    @has_work = true
   }
 
   position = @end
@@ -210,7 +252,8 @@ pub fn Writer.add(edit self, record: [u8]) -> Position {
 pub fn Writer.start_segment(edit self) {
   if @segments.starts.last() == @end { return }
   @sync()
-  @file = io.open_to_write(@segments.path(@end))
+  path = @segments.path(@end)
+  @reserve.draw_on(() => { @file = io.open_to_write(path) })
   @segments.starts.push(@end)
 }
 
@@ -218,8 +261,15 @@ fn Writer.write_buffer(edit self) {
   start = @segments.starts.last() else panic("a segment is started before a record is added")
   if @file is none { @file = io.open_to_write(@segments.path(start)) }
   file = @file else panic("the segment was just opened")
-  file.write_at(@end - @buffer.size - start, @buffer)
+  at = @end - @buffer.size - start
+  if @has_work {
+    file.write_at(at, @buffer)
+  } else {
+    @reserve.draw_on(() => file.write_at(at, @buffer))
+  }
+
   @buffer.clear()
+  @has_work = false
 }
 
 pub fn Writer.sync(edit self) {
@@ -236,7 +286,8 @@ pub fn Writer.sync(edit self) {
   file.sync()
 
   // From a segment's first sync on, its loss has to be noticed even after a power cut.
-  if @segments.starts.last() == @synced_end { @mark.save(@end) } else { @mark.advance(@end) }
+  is_first = @segments.starts.last() == @synced_end
+  @reserve.draw_on(() => if is_first { @mark.save(@end) } else { @mark.advance(@end) })
   @synced_end = @end
 }
 

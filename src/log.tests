@@ -189,3 +189,14 @@ test "a segment that shrinks as the log is opened is refused" {
   contents = io.read(first_segment)
   expect writer.segments.end_of_whole(0, contents[..5], from: 18) fails Damaged { position: 5 }
 }
+
+test "a log that's synced but for a torn end opens with no room and no reserve" {
+  var writer = reopen()
+  add_and_sync(edit writer, ["a".repeat(5000)])
+  Fs.free_bytes = 10
+  expect add_and_sync(edit writer, ["b"]) fails io.Error { reason: :full, .. }
+
+  expect records_in(reopen()) == ["a".repeat(5000)]
+  Disk.restart(each(0..4))
+  expect records_in(reopen()) == ["a".repeat(5000)]
+}

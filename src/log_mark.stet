@@ -34,6 +34,12 @@ pub fn Mark.save(edit self, position: Position) {
   io.save(@path, encode(position))
 }
 
+// Makes the mark that's there outlast a power cut, and takes no room.
+pub fn Mark.sync(self) {
+  io.sync(@path)
+  io.sync_parent(@path)
+}
+
 // This outlasts a kill, and doesn't wait for the disk.
 pub fn Mark.advance(edit self, position: Position) {
   if @file is none { @file = io.open_to_write(@path, durable: false) }

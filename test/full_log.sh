@@ -7,7 +7,8 @@ if ! { cc -o small_disk "$(dirname "$0")/small_disk.c" && ./small_disk 0 . true;
   exit 0
 fi
 
-reopen() { ./small_disk 50000000 db/log "$PROGRAM" "$@"; }
+size=50000000
+reopen() { ./small_disk $size db/log "$PROGRAM" "$@"; }
 rows() { seq -f "%05g = $(printf %010000d 0)" "$1" "$2"; }
 puts() { rows "$1" "$2" | sed 's/^/put archive /; s/ = / /'; }
 
@@ -38,3 +39,12 @@ test $count -gt 4400
 rows 1 $count > expected
 expect_freed
 puts 1 1000 | reopen run db > /dev/null
+
+# The same, when one transaction fills it, and all of that has to be undone.
+{ echo 'begin t'; rows 1 $count | sed 's/^/t: put archive /; s/ = 0/ 1/'; } | fill
+expect_freed
+
+# Small rows are slow to undo under a trace, so they get a smaller disk.
+size=10000000
+{ echo 'begin t'; seq -f "t: put archive small%g $(printf %0200d 0)" 1 50000; } | fill
+expect_freed
