@@ -1,7 +1,9 @@
 # Notes
 
 ## Open questions about the spec
-None.
+- Is a folder "only for the supplies" if it took `backup db hourly supplies` while that was the only
+  table? I took that for a backup with every file, as rule 11 does. So the folder is warned of later
+  tables that it can't restore. Backing up to a new folder stops that.
 
 ## Rules that must always hold
 1. Once I'm told that a transaction committed, its rows survive any kill, power cut or restore.

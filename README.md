@@ -118,7 +118,7 @@ database closed. It doesn't read their rows, so it misses a damaged page in one.
 
 With two million rows in the archive, a backup of every file took about 1 s, and one of the supplies
 0.01 s. With the archive's 330 MB of log untrimmed, one to a folder of its own took about 1 s the
-first time, and under 0.2 s after that.
+first time, and under 0.2 s after that. One to Sunday's folder took up to 0.3 s after the first.
 
 ## A backup folder is enough by itself
 
@@ -202,10 +202,12 @@ of that in FOLDER/owner.id. So there are limits:
   storage. Mount that storage there, since a link to it is refused. It has every change with the
   row's earlier value, and a checkpoint that says what version each file should be at and what's
   unfinished in it (src/log.stet, src/ledger.stet).
-  Its mark says how far it was synced, so that a lost end is noticed (src/log_mark.stet).
+  Its mark says how far it was synced, so that a lost end is noticed (src/log_mark.stet), and
+  its reserve holds room for when the disk fills (src/reserve.stet).
 - **FOLDER/shipped/** has copies of the log's files, and an index that's saved last and says how
   much of them counts (src/shipped.stet). A backup brings it up to date before it replaces any copy.
-  New log is only added once it's seen to lead on from what's there (src/lineage.stet).
+  New log is only added once it's seen to lead on from what's there (src/lineage.stet), and what has
+  been refused is remembered (src/refused.stet).
 - **DB/pages/** has the page files. Each is a copy-on-write B+ tree with checksums, and is always
   whole at some version (src/page_file.stet).
 - **Every opening recovers** the files that are present. It redoes what they lack, and undoes their
@@ -278,6 +280,8 @@ has come. Three things are only tested, for all the rules below:
   tested.
 - A log that ends before its checkpoint or its mark doesn't open, and a sync moves the mark only
   after the log is on the disk. That the mark keeps up is only tested, and NOTES.md has its limits.
+- A file only counts as one of the log's segments if its name is exactly the one for its position.
+  That no command touches any other file of yours in log/ or shipped/ is only tested.
 - A restore puts its copy in place only if, holding the database again, it has found the file
   missing, partly copied or damaged.
 - A restore's check only calls a file sound after reading it without a fault, and only holds the
@@ -307,6 +311,9 @@ has come. Three things are only tested, for all the rules below:
   and has compared the saved log with its own and found that it leads on. A backup writes a saved
   log only after it has checked the owner and looked at what's there. That the comparison gives the
   right answer is only tested.
+- A backup only goes on past a saved log if it has seen its own log lead on from it, or hasn't found
+  it on the list of those refused. That a refusal is put on that list and found again, and that a
+  ship or a refused copy heeds it, are only tested.
 - A ship only succeeds once it has saved an index for all of the log that it saw, with the files
   that were listed before. That the new log reads back whole is checked first, on every ship.
 - Only a backup that has copied every file starts the saved log afresh, and old log is removed only
@@ -328,10 +335,15 @@ Besides the jobs named above:
   doesn't cut off the latest backup's. It's compared with the model over random histories of two
   folders, and tried with simulated faults in each command, with commands at once, and with real
   kills.
+- That a backup with names names just the files that its folder can't restore. It's compared with
+  what a new site can restore, over random histories with damage.
+- That a full log disk can be freed, and loses no row. It's tried over random histories with power
+  cuts, and by failing the built program's writes, but not on a real full disk.
 - That a ship holds up no other command, and that its work doesn't grow with what it shipped before.
 - That a power cut doesn't put a file behind its backup, or behind the log that a trim kept.
 - That neither a stalled reader nor a script that has only begun holds the database, and that such a
-  script's commits are whole when others have run in between.
+  script's commits are whole when others have run in between. Pipes, terminals and sockets are
+  tried on both streams.
 - That waiting commands get their turn between a restore's files, and that a table's files share
   passes over the log.
 - The page and frame formats, the tree, the scripts' syntax, commands that run at once, and the

@@ -1,5 +1,8 @@
 # Reviews
 
+Of the bugs below, these are still open: 2 and 3 of the first review, and 5 of the second. Of the
+gaps, a stranded copy is now named by each backup with names, and the rest stand.
+
 ## 2027-01-09, of 06d99d7
 
 I tried about 1,800 random histories of writes, halts, lost files, backups with and without names to

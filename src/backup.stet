@@ -87,6 +87,8 @@ fn Database.back_up<E>(
   claim before shipped.extend(into, _, _) { may_write_log(old @folder, into) }
   claim before shipped.save_all(into, _, _) { may_write_log(old @folder, into) }
   claim before shipped.start_afresh(into, _) { may_write_log(old @folder, into) }
+  claim before stranded.note_scope(into, _) { may_write_log(old @folder, into) }
+  claim before stranded.note_every_file(into) { may_write_log(old @folder, into) }
 
   // The saved log is only dropped by a backup that has copied every file.
   claim before shipped.start_afresh(_, _) {
@@ -196,6 +198,9 @@ fn Database.check_first_backup(self, to: Path, wanted: [FileNumber]) {
 
 // Remembers all that the folder has and this log lacks, and not just the first that was in the way.
 fn Database.remember_refusal(self, to: Path, refusal: Refusal) {
+  claim never uses files except [files.read, refused.remember]
+  claim never uses pages.read
+
   var copies = List<page_file.Label>()
   for file, history in @known.files {
     path = copy_of(to, history.name)
@@ -216,6 +221,13 @@ type SavedLog = unknown | cut_off(shipped.Index) | current(shipped.Index)
 
 // Refuses if the saved log has changes that this one lacks, or once had and can't be checked now.
 fn Database.saved_log_in(self, to: Path) -> SavedLog {
+  // One that's on the list of those refused only passes if this log is seen to lead on from it.
+  claim if succeeds {
+    last lineage.compare returned :leads_on
+      or refused.has_saved_log(@folder, to) returned false
+      or refused.has_remains(@folder, to) returned false
+  }
+
   saved = shipped.load(to) catch shipped.Incomplete(_) | shipped.DamagedIndex(_) {
     if refused.has_remains(@folder, to) { fail Refusal.saved_log_differs }
     return :unknown

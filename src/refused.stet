@@ -23,6 +23,10 @@ fn segment_entry(backup: Path) -> Text? { "segment {try shipped.newest_checksum(
 
 // Adds these copies to the list, and the saved log in `backup`. The database has to be open.
 pub fn remember(folder: Path, copies: [Label], backup: Path?) {
+  // It leaves the backup's folder as it is.
+  claim never uses files except [files.read, io.sync, io.save]
+  claim before io.save(path, _, _) { identical(path, list_path(folder)) }
+
   had = entries(folder)
   var now = had.union(Set.of(copies.map(copy_entry)))
   if backup is some(from) {

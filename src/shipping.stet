@@ -44,6 +44,7 @@ fn take_snapshot(folder: Path, tuning: Tuning) -> shipped.Snapshot {
 
 fn refuse_fork(folder: Path, to: Path, tuning: Tuning) {
   claim fails
+  claim never uses files except [open, Database.remember_refusal, Database.close]
 
   with_open(folder, tuning, (edit db) => db.remember_refusal(to, :saved_log_differs))
   fail Refusal.saved_log_differs

@@ -46,5 +46,5 @@ expect_freed
 
 # Small rows are slow to undo under a trace, so they get a smaller disk.
 size=10000000
-{ echo 'begin t'; seq -f "t: put archive small%g $(printf %0200d 0)" 1 50000; } | fill
+{ echo 'begin t'; seq -f "t: put archive small%g $(printf %0500d 0)" 1 20000; } | fill
 expect_freed
