@@ -197,3 +197,17 @@ test "backups with names leave room for the backup that frees the disk" {
 
   for command in Command.all { site.perform(command) }
 }
+
+test "a kill just after a segment's last, large change leaves room to save that again" {
+  var site = small_site(0)
+  site.disk.size = 8_000_000
+  var db = database.open("db", Tuning { segment_size: 1_000_000 })
+  transaction = db.begin("load")
+  for key in ["a", "b"] { db.set(transaction, "archive", key, "x".repeat(990_000)) }
+  db.halt()
+
+  // The mark hadn't been moved yet, and the disk has no more room.
+  io.remove("db/log/mark")
+  site.crowd()
+  for command in Command.all { site.perform(command) }
+}

@@ -207,10 +207,11 @@ pub fn open(folder: Path, database: u64, known_end: Position, segment_size: Size
 }
 
 // Recovery adds up to `owed` bytes to the log. If it's stopped, the next opening also has to save
-// the last segment again. That's counted up to its usual size, or a large value would count twice.
+// the last segment again, which may end with the record that's `added`. That's only counted up to a
+// segment's size, or a huge value would need twice its own room.
 fn Writer.room_to_recover(self, owed: Size, added: Size = 0) -> Size {
   last_size = @end - (@segments.starts.last() else @end)
-  owed + min(last_size + added + owed, @segment_size)
+  owed + min(last_size + added + owed, @segment_size + min(added, @segment_size))
 }
 
 // Takes back the room that recovery has used, as far as the disk has it.
