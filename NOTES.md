@@ -1,10 +1,5 @@
 # Notes
 
-## Open questions about the spec
-- Is a folder "only for the supplies" if it took `backup db hourly supplies` while that was the only
-  table? I took that for a backup with every file, as rule 11 does. So the folder is warned of later
-  tables that it can't restore. Backing up to a new folder stops that.
-
 ## Rules that must always hold
 1. Once I'm told that a transaction committed, its rows survive any kill, power cut or restore.
 2. I never see a change from a transaction that didn't commit, however late its file comes back.
@@ -45,14 +40,15 @@
 - The log is kept back to each file's latest backup, so it grows until `backup` and then `trim` are
   run. After that trim, an older backup of a file that has changed is refused.
 - A backup leaves out the files that are away, so keep the earlier backup that has them. One that
-  breaks off doesn't count, though it may have brought the saved log up to date. One that lacks
-  files has finished, and drops none of the saved log that it can continue.
+  lacks files has finished, and drops none of the saved log that it can continue.
+- A backup that breaks off lets go of no log by itself, though it may have brought the saved log up
+  to date. But if it had made all its copies, they count for `trim` once any later backup finishes.
 - A backup that lacks files saves all the log that's kept, so that any of their earlier backups can
   be used. It saves damaged log too, and says so on standard error. A disk error in log that a
   backup has to read stops it, with 3.
-- A backup with names is a backup with every file if it has copied all that the database has.
-  Otherwise it saves the log as one that lacks files does, except that if it has every named file
-  and can continue the saved log, it adds no log from before that one's start.
+- A backup that copies every file there is counts as a backup with every file, even with names. Any
+  other backup with names saves the log as one that lacks files does, except that if it has every
+  named file and can continue the saved log, it adds no log from before that one's start.
 - A backup with names looks for files that its folder can't restore once it has finished, with 0 or
   with 4, and has let go of the database. A copy that's cut short or can't be read counts as one.
   Ships, and backups without names, don't look.
