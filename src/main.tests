@@ -128,3 +128,57 @@ test "a closed pipe ends a command quietly" with scenarios {
     expect (client.wait_for_exit(1s), client.stderr()) == (141, "")
   })
 }
+
+test "work goes on beside a partly copied file, until the log alone rebuilds it" with scenarios {
+  scenarios.run(main, autostart: false, () => {
+    for command in ["init db", "create db supplies", "create db archive --files 2"] {
+      expect ok(command) == ""
+    }
+
+    expect ok(
+      "run db",
+      """
+        put supplies gauze 40
+        put archive 2020 chest scans
+        begin move
+        move: put supplies gauze 0
+        move: delete archive 2020
+        move: get archive 2020
+        checkpoint
+        halt
+        """,
+    ) == "committed\ncommitted\n2020 not found\n"
+
+    scenarios.write_file("db/pages/archive.1", "partly copied")
+    expect ok("status db") == """
+      archive: blocked
+        archive.0 has caught up
+        archive.1 is only partly copied: let the copy finish, or restore it
+          1 change to undo, from transaction 3 (move)
+      supplies: open
+
+      """
+
+    work = "get supplies gauze\nput supplies saline 12\nbegin a\na: put supplies tape 7\n"
+    expect run_command("run db", input: work + "a: get archive 2019\ncommit a\n") == refused(
+      "line 5: table archive is blocked: archive.1 is only partly copied",
+      exit_code: 4,
+      stdout: "gauze = 40\ncommitted\nrolled back a\n",
+    )
+
+    expect ok("restore db archive") == """
+      archive.0 is already there
+      rebuilt archive.1 from the log alone
+      archive: open
+      supplies: open
+
+      """
+
+    clash = "scan archive\nbegin a\nbegin b\na: scan supplies\nb: put supplies tape 7\n"
+    expect run_command("run db", input: clash) == refused(
+      "line 5: that's locked by transaction a",
+      stdout: "2020 = chest scans\n1 row\ngauze = 40\nsaline = 12\n2 rows\n"
+        + "rolled back a\nrolled back b\n",
+    )
+  })
+}
