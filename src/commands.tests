@@ -84,15 +84,6 @@ pub fn damage(path: Str, text: Str) {
   write_file(path, contents)
 }
 
-// The same, in whichever file of the log of "db" has it.
-pub fn damage_the_log(text: Str) {
-  for name, contents in files_in("db/log") {
-    if name.ends_with(".log") and contents.contains(text) { return damage("db/log/{name}", text) }
-  }
-
-  panic("the log doesn't have {text}")
-}
-
 // Gives another folder a copy of the log of "db", as a recovery site has.
 pub fn copy_log_to(folder: Str) {
   for path, contents in files_in("db/log") { write_file("{folder}/log/{path}", contents) }
@@ -122,4 +113,8 @@ pub fn files_in(folder: Str) -> Map<Text, List<u8>> {
   }
 
   found
+}
+
+pub fn remove_files_in(folder: Str) {
+  for name, _ in files_in(folder) { remove_file("{folder}/{name}") }
 }

@@ -6,6 +6,7 @@ import server/scenarios {
 }
 import ./commands { damage, files_in, ok, refused, rows_at, rows_from, take_file, transfer }
 import ./commands { with_tables }
+import ./segments { oldest_segment_name }
 
 const all_missing = """
   archive: blocked
@@ -144,7 +145,7 @@ test "a damaged index stops it, and other damage blocks only the files that need
     expect run_command("init site --from monday")
       == refused("the saved log's index is damaged or cut short", exit_code: 3)
 
-    damage("tuesday/shipped/{files_in("tuesday/shipped").keys().sorted()[0]}", "newer scans")
+    damage("tuesday/shipped/{oldest_segment_name("tuesday/shipped")}", "newer scans")
     expect run_command("init site --from tuesday").exit_code == 0
     _ = ok("restore site supplies archive.0 --from tuesday")
     expect run_command("restore site archive --from monday").stderr.contains("needs the log at")
@@ -191,7 +192,7 @@ test "work at a site whose init was stopped survives a power cut" with scenarios
 test "it starts again if a backup drops the log that it's copying" with scenarios {
   with_long_saved_log(() => {
     _ = ok("restore db archive --from monday")
-    first = files_in("tuesday/shipped").keys().sorted()[0]
+    first = oldest_segment_name("tuesday/shipped")
     scenarios.set_disk_fault(:stalled("tuesday/shipped/{first}"))
     making = start_command("init site --from tuesday")
     expect making.wait_for_exit(1s) is none

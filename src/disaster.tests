@@ -3,6 +3,7 @@ import server/scenarios {
 }
 import ./commands { copy_log_to, damage, ok, reads, refused, take_file, transfer, with_tables }
 import ./main
+import ./segments { first_segment }
 
 test "a backup copies every file, and one with files away says which it lacks" with scenarios {
   with_tables(() => {
@@ -49,7 +50,7 @@ test "a backup's copy with changes that this log lacks is never replaced" with s
 
     // The folder is an older one, or else the site's own.
     remove_file("saved/owner.id")
-    for name, _ in commands.files_in("saved/shipped") { remove_file("saved/shipped/{name}") }
+    commands.remove_files_in("saved/shipped")
     if each(false, true) {
       _ = ok("restore site archive")
       expect run_command("backup site saved").exit_code == 4
@@ -326,7 +327,7 @@ test "a restore that can't undo, or can't find the backup, doesn't report succes
     expect run_command("restore db archive.1 --from mistyped")
       == refused("mistyped: no such file or folder", exit_code: 3)
 
-    damage("db/log/000000000000000000.log", "overwritten")
+    damage(first_segment, "overwritten")
     outcome = run_command("restore db archive.1 --from saved")
     expect (outcome.exit_code, outcome.stdout) == (1, "")
     expect outcome.stderr.starts_with("reopen: can't restore archive.1: it needs the log at ")

@@ -1,11 +1,12 @@
 // A site's log is put back from a mirror that fell behind, and the site goes on from there.
 import server/scenarios { remove_file, run_command, write_file }
-import ./commands { damage_the_log, files_in, ok, refused, rows_at, rows_from, with_tables }
+import ./commands { files_in, ok, refused, remove_files_in, rows_at, rows_from, with_tables }
+import ./segments { damage_the_log }
 
 fn mirror_the_site() -> Map<Text, List<u8>> { files_in("db") }
 
 fn fall_back_to(mirror: Map<Text, List<u8>>) {
-  for name, _ in files_in("db") { remove_file("db/{name}") }
+  remove_files_in("db")
   for name, contents in mirror { write_file("db/{name}", contents) }
 }
 

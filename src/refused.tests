@@ -2,7 +2,9 @@
 // back may make it acceptable.
 import io
 import server/scenarios { remove_file, run_command, write_file }
-import ./commands { damage, files_in, ok, on_the_machine, rows_at, rows_from, with_tables }
+import ./commands { damage, files_in, ok, on_the_machine, remove_files_in, rows_at, rows_from }
+import ./commands { with_tables }
+import ./segments { older_segments }
 
 type Files = Map<Text, List<u8>>
 
@@ -10,10 +12,7 @@ type Files = Map<Text, List<u8>>
 type Fork = in_the_saved_log | in_the_copies | in_an_older_folder
 
 fn put_back_the_log(mirror: Files) {
-  for folder in ["db/log", "db/pages"] {
-    for name, _ in files_in(folder) { remove_file("{folder}/{name}") }
-  }
-
+  for folder in ["db/log", "db/pages"] { remove_files_in(folder) }
   for name, contents in mirror { write_file("db/log/{name}", contents) }
   _ = ok("restore db supplies archive")
 }
@@ -21,10 +20,6 @@ fn put_back_the_log(mirror: Files) {
 // Each file's last change is then past the end of the saved log, so only the log shows the fork.
 fn outgrow_the_folder() {
   _ = ok("run db", "put supplies c {"long".repeat(100)}\nput supplies d 4\nput archive 2020 other")
-}
-
-fn lose_the_saved_log(folder: Str) {
-  for name, _ in files_in("{folder}/shipped") { remove_file("{folder}/shipped/{name}") }
 }
 
 // The scene is given the stale log, and the one that has the rows.
@@ -35,7 +30,7 @@ fn with_fork(fork: Fork, scene: fn(Files, Files)) {
     _ = ok("run db", "put supplies b 2\nput archive 2020 only here")
     _ = ok(if fork is :in_the_saved_log { "ship db saved" } else { "backup db saved" })
     if fork is :in_an_older_folder {
-      lose_the_saved_log("saved")
+      remove_files_in("saved/shipped")
       remove_file("saved/owner.id")
     }
 
@@ -95,8 +90,7 @@ test "whatever happens next, a refused folder stays refused" (fork: Fork, first:
         }
         :lose_old_log => {
           _ = ok("backup db new{at}")
-          segments = files_in("db/log").keys().filter(name => name.ends_with(".log")).sorted()
-          for name in segments[..segments.size - 1] { remove_file("db/log/{name}") }
+          for path in older_segments("db/log") { remove_file(path) }
         }
       }
 

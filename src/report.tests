@@ -1,5 +1,6 @@
 import server/scenarios { CommandResult, read_file_bytes, remove_file, run_command, write_file }
 import ./commands { damage, ok, opening_commands, refused, take_file, transfer, with_tables }
+import ./segments { first_segment, first_segment_size, second_segment }
 
 // Checks the line that the report has for archive.1, and that no other file is affected.
 fn expect_trouble(line: Str) {
@@ -48,7 +49,7 @@ test "a file that's half copied or has the wrong name isn't used" with scenarios
 
 test "a file that's ahead of the log isn't used, however far the log then grows" with scenarios {
   with_tables(() => {
-    mirrored = ["db/log/checkpoint", "db/log/mark", "db/log/000000000000000000.log"]
+    mirrored = ["db/log/checkpoint", "db/log/mark", first_segment]
     mirror = mirrored.map(path => read_file_bytes(path) else panic("no {path}"))
     _ = ok("run db", "put archive 2020 never mirrored")
     for at, path in mirrored { write_file(path, mirror[at]) }
@@ -75,7 +76,7 @@ test "a damaged page blocks its table from then on, and only that table" with sc
 test "damage to the log that an undo needs blocks only that table" with scenarios {
   with_tables(() => {
     _ = ok("run db", transfer + "checkpoint\nhalt")
-    damage("db/log/000000000000000000.log", "overwritten")
+    damage(first_segment, "overwritten")
     expect ok("status db").contains("which is damaged or missing: put back a good copy of the log")
     expect run_command("scan db archive").exit_code == 4
     expect ok("scan db supplies") == "gauze = 40\n"
@@ -84,7 +85,7 @@ test "damage to the log that an undo needs blocks only that table" with scenario
 
 test "a database whose log has lost commits doesn't open" with scenarios {
   with_tables(() => {
-    remove_file("db/log/000000000000000000.log")
+    remove_file(first_segment)
     expect run_command("status db")
       == refused("the log is damaged or missing at position 0", exit_code: 3)
     damage("db/log/checkpoint", "supplies")
@@ -108,7 +109,7 @@ test "every command tells a lost checkpoint from no log at all, and rebuilds not
   (segment, mark) = (each(Remains.all), each(Remains.all))
   with_tables(() => {
     remove_file("db/log/checkpoint")
-    for (path, remains) in [("db/log/000000000000000000.log", segment), ("db/log/mark", mark)] {
+    for (path, remains) in [(first_segment, segment), ("db/log/mark", mark)] {
       match remains {
         :whole => {}
         :emptied => write_file(path, [])
@@ -146,8 +147,7 @@ test "a database whose log has lost its newest file doesn't open until that's ba
   with_tables(() => {
     // A backup starts a new segment, which the checkpoint knows nothing of.
     _ = ok("backup db saved")
-    end = read_file_bytes("db/log/000000000000000000.log")?.size else panic("there's no log")
-    newest = "db/log/{end.zero_pad(18)}.log"
+    (end, newest) = (first_segment_size(), second_segment())
     _ = ok("run db", "put supplies gauze 99\nhalt")
     if each(false, true) { scenarios.power_loss() }
 
@@ -172,12 +172,11 @@ test "no database is made over any one part of another" with scenarios {
 test "a file of old log that can't be read blocks only the table that needs it" with scenarios {
   with_tables(() => {
     _ = ok("backup db monday")
-    end = read_file_bytes("db/log/000000000000000000.log")?.size else panic("there's no log")
+    unreadable = second_segment()
     _ = ok("run db", "put archive 2020 newer scans")
     _ = ok("backup db tuesday")
     write_file("db/pages/archive.1", take_file("monday/archive.1"))
 
-    unreadable = "db/log/{end.zero_pad(18)}.log"
     scenarios.main_host().edit_disk((edit disk) => { disk.denied = [unreadable] })
     expect ok("scan db supplies") == "gauze = 40\n"
     expect_trouble(
@@ -198,7 +197,7 @@ test "no harm to log from before the checkpoint closes a table that doesn't need
   (harm, needs_undo) = (each(Harm.all), each(false, true))
   with_tables(() => {
     _ = ok("backup db monday")
-    end = read_file_bytes("db/log/000000000000000000.log")?.size else panic("there's no log")
+    needed = second_segment()
     _ = ok("run db", "begin a\na: put archive 2020 overwritten\ncheckpoint\nhalt")
     unfinished = take_file("db/pages/archive.1")
     expect run_command("backup db tuesday").exit_code == 4
@@ -207,7 +206,6 @@ test "no harm to log from before the checkpoint closes a table that doesn't need
       if needs_undo { unfinished } else { take_file("monday/archive.1") },
     )
 
-    needed = "db/log/{end.zero_pad(18)}.log"
     match harm {
       :unreadable => scenarios.main_host().edit_disk((edit disk) => { disk.denied = [needed] })
       :removed => remove_file(needed)

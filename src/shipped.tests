@@ -1,13 +1,8 @@
 // What a backup saves of the log.
 import server/scenarios { remove_file, run_command, write_file }
-import ./commands { damage, files_in, ok, rows_at, rows_from, take_file, transfer, with_tables }
-
-fn segments_in(folder: Str) -> List<(Text, List<u8>)> {
-  files_in(folder)
-    .map((name, contents) => (copy name, copy contents))
-    .filter(((name, _)) => name.ends_with(".log"))
-    .sorted()
-}
+import ./commands { damage, files_in, ok, remove_files_in, rows_at, rows_from, take_file }
+import ./commands { transfer, with_tables }
+import ./segments { first_segment, oldest_segment_name, segments_in }
 
 test "a backup of every file saves none of the log that its copies don't need" with scenarios {
   with_tables(() => {
@@ -39,7 +34,7 @@ test "a backup that lacks a file saves the log for any of its earlier backups" w
 test "it saves that log even if it's damaged, and says so" with scenarios {
   with_tables(() => {
     remove_file("db/pages/archive.1")
-    damage("db/log/000000000000000000.log", "supplies")
+    damage(first_segment, "supplies")
     expect run_command("backup db saved") == scenarios.CommandResult {
       exit_code: 4,
       stdout: "backed up supplies.0\nbacked up archive.0\n",
@@ -87,9 +82,9 @@ test "whatever stops a backup, the folder alone has the rows of one moment" with
 type Harm = absent | lost_index | damaged_index | lost_segment | cut_short | garbled
 
 fn do_harm(harm: Harm) {
-  oldest = "saved/shipped/{segments_in("saved/shipped")[0].0}"
+  oldest = "saved/shipped/{oldest_segment_name("saved/shipped")}"
   match harm {
-    :absent => for name, _ in files_in("saved/shipped") { remove_file("saved/shipped/{name}") }
+    :absent => remove_files_in("saved/shipped")
     :lost_index => remove_file("saved/shipped/index")
     :damaged_index => damage("saved/shipped/index", "supplies")
     :lost_segment => remove_file(oldest)
@@ -158,7 +153,7 @@ test "a backup that lacks a file keeps the log for its copy here, which a trim h
 test "it keeps the saved copy of log that the database has lost" with scenarios {
   with_newer_scans(() => {
     for _ in 0..2 { back_up_without_archive_1() }
-    remove_file("db/log/{segments_in("saved/shipped")[0].0}")
+    remove_file("db/log/{oldest_segment_name("saved/shipped")}")
     back_up_without_archive_1()
     expect rows_from("saved") == newer_rows
   })
@@ -166,7 +161,7 @@ test "it keeps the saved copy of log that the database has lost" with scenarios 
 
 test "it saves the log for an older folder's copy, which isn't the latest" with scenarios {
   with_newer_scans(() => {
-    for name, _ in files_in("saved/shipped") { remove_file("saved/shipped/{name}") }
+    remove_files_in("saved/shipped")
     _ = ok("backup db other")
     back_up_without_archive_1()
     expect rows_from("saved") == newer_rows

@@ -1,7 +1,8 @@
 import server/scenarios { remove_file, run_command, start_command, wait, write_file }
-import ./commands { damage, damage_the_log, files_in, ok, refused, rows_at, rows_from, take_file }
+import ./commands { damage, files_in, ok, refused, remove_files_in, rows_at, rows_from, take_file }
 import ./commands { transfer, with_tables }
 import ./main
+import ./segments { damage_the_log, oldest_segment_name, segments_in }
 
 test "a site made from a folder has what was shipped, and nothing unfinished" with scenarios {
   scenarios.run(main.main, autostart: false, () => {
@@ -33,12 +34,11 @@ test "a ship has new tables, works with every file away, and is no backup" with 
   with_backup(() => {
     _ = ok("create db ward")
     _ = ok("run db", "put ward beds 12\n" + transfer + "checkpoint\nhalt")
-    for name, _ in files_in("db/pages") { remove_file("db/pages/{name}") }
-    (before, log) =
-      (files_in("saved"), files_in("db/log").filter((name, _) => name.ends_with(".log")))
+    remove_files_in("db/pages")
+    (before, log) = (files_in("saved"), segments_in("db/log"))
     _ = ok("ship db saved")
     expect files_in("saved").all((name, now) => name.starts_with("shipped/") or before[name] == now)
-    expect files_in("db/log").filter((name, _) => name.ends_with(".log")) == log
+    expect segments_in("db/log") == log
 
     expect rows_from("saved") == ["gauze = 39\n", archive_rows]
     expect ok("restore site ward --from saved").starts_with("rebuilt ward.0 from the log alone\n")
@@ -135,7 +135,7 @@ test "damage stops a ship only if it's in the log that's new" with scenarios {
 test "a ship doesn't build on a saved log that couldn't be used" with scenarios {
   with_backup(() => {
     _ = ok("ship db saved")
-    name = files_in("saved/shipped").keys().sorted()[0]
+    name = oldest_segment_name("saved/shipped")
     write_file("saved/shipped/{name}", take_file("saved/shipped/{name}")[..20])
     expect_failure("ship db saved", "the saved log's {name} is missing or cut short", exit_code: 3)
     damage("saved/shipped/index", "supplies")
@@ -253,7 +253,7 @@ test "a backup that can't save the log lets go of none, and a trim says so" with
 test "log that's lost from the start of what a trim kept is damage, and no gap" with scenarios {
   with_backup(() => {
     _ = ok("trim db")
-    oldest = files_in("saved/shipped").keys().sorted()[0]
+    oldest = oldest_segment_name("saved/shipped")
     _ = ok("run db", "put supplies manual {"x".repeat(4 << 20)}")
     remove_file("db/log/{oldest}")
     expect run_command("ship db saved").exit_code == 3

@@ -2,8 +2,9 @@
 import io
 import random
 import server/scenarios { CommandResult, remove_file, run_command, write_file }
-import ./commands { damage_the_log, files_in, ok, on_the_machine, take_file, with_tables }
+import ./commands { files_in, ok, on_the_machine, take_file, with_tables }
 import ./main
+import ./segments { damage_the_log, older_segments }
 
 fn warnings(names: [Str]) -> Text {
   names.map(name => "that folder can't restore {name}, so back it up there\n").join("")
@@ -27,13 +28,6 @@ test "it names a table that's newer than the folder's backup of every file" with
     _ = ok("backup db saved wards")
     expect_named([])
   })
-}
-
-// Returns the paths of all the log's files in this folder but the newest.
-fn older_segments(folder: Str) -> List<Text> {
-  var names = files_in(folder).keys().filter(name => name.ends_with(".log")).sorted()
-  _ = names.pop()
-  names.map(name => "{folder}/{name}")
 }
 
 fn with_backup(scene: fn()) {
