@@ -1,8 +1,9 @@
 // A backup of only the tables and files that are named.
 import io
 import server/scenarios { remove_file, run_command, write_file }
-import ./commands { copy_log_to, damage, files_in, ok, on_the_machine, refused, rows_at }
-import ./commands { rows_from, transfer, with_tables }
+import ./commands { copy_log_to, damage, files_in, first_rows, ok, on_the_machine, refused, rescan }
+import ./commands { rescanned_archive, rows_at, rows_from, transfer, with_changes_since_backup }
+import ./commands { with_tables }
 import ./main
 
 test "a backup copies the named files in order, and lacks only those that are away" with scenarios {
@@ -77,45 +78,36 @@ test "a copy is only in the way if its file is named" with scenarios {
   })
 }
 
-const changes = "put supplies gauze 39\nput archive 2019 rescanned\nput archive 2020 newer scans"
-const newer_rows: List<Text> = ["gauze = 39\n", "2019 = rescanned\n2020 = newer scans\n"]
-
-// Every file has changed since Sunday's backup.
-fn on_monday(scene: fn()) {
-  with_tables(() => {
-    _ = ok("backup db sunday")
-    _ = ok("trim db")
-    _ = ok("run db", changes)
-    scene()
-  })
-}
+// Every file has changed since Sunday's backup, which is in "saved".
+const mondays_work = "put supplies gauze 39\n" + rescan
+const mondays_rows: List<Text> = ["gauze = 39\n", rescanned_archive]
 
 fn archive_copies() -> Map<Text, List<u8>> {
-  files_in("sunday").filter((name, _) => name.starts_with("archive"))
+  files_in("saved").filter((name, _) => name.starts_with("archive"))
 }
 
 test "Sunday's folder keeps its other copies, and is still enough by itself" with scenarios {
   with_ship = each(false, true)
-  on_monday(() => {
+  with_changes_since_backup(mondays_work, () => {
     before = archive_copies()
     for hour in 0..3 {
       _ = ok("run db", "put supplies gauze {hour}")
-      expect ok("backup db sunday supplies") == "backed up supplies.0\n"
+      expect ok("backup db saved supplies") == "backed up supplies.0\n"
       _ = ok("trim db")
     }
 
     if with_ship {
       _ = ok("run db", "put archive 2021 shipped")
-      _ = ok("ship db sunday")
+      _ = ok("ship db saved")
     }
 
     expect archive_copies() == before
-    expect rows_from("sunday") == rows_at("db")
+    expect rows_from("saved") == rows_at("db")
   })
 }
 
 test "an hourly folder opens a site, and its log brings Sunday's copies up to date" with scenarios {
-  on_monday(() => {
+  with_changes_since_backup(mondays_work, () => {
     _ = ok("backup db hourly supplies")
     expect not files_in("hourly").any((name, _) => name.starts_with("archive"))
     _ = ok("trim db")
@@ -124,8 +116,8 @@ test "an hourly folder opens a site, and its log brings Sunday's copies up to da
 
     expect run_command("init site --from hourly").exit_code == 0
     expect ok("restore site supplies --from hourly").starts_with("restored supplies.0\n")
-    _ = ok("restore site archive --from sunday")
-    expect rows_at("site") == ["gauze = 39\ntape = 7\n", newer_rows[1]]
+    _ = ok("restore site archive --from saved")
+    expect rows_at("site") == ["gauze = 39\ntape = 7\n", rescanned_archive]
   })
 }
 
@@ -170,14 +162,14 @@ test "each Sunday's backup and trim leave the hourly folder working" with scenar
 }
 
 test "only the files that were copied count as backed up" with scenarios {
-  on_monday(() => {
+  with_changes_since_backup(mondays_work, () => {
     _ = ok("backup db hourly archive.1 supplies")
     holders = ok("trim db").lines()[1..].map(line => copy line.words().list()[0])
     expect holders == ["archive.0"]
 
     remove_file("db/pages/archive.0")
-    _ = ok("restore db archive --from sunday")
-    expect rows_at("db") == newer_rows
+    _ = ok("restore db archive --from saved")
+    expect rows_at("db") == mondays_rows
 
     _ = ok("backup db hourly archive.0")
     expect ok("trim db").ends_with("and kept 0\n")
@@ -185,56 +177,55 @@ test "only the files that were copied count as backed up" with scenarios {
 }
 
 test "names that cover every file make a backup of every file" with scenarios {
-  on_monday(() => {
-    _ = ok("backup db sunday archive.1 supplies archive")
-    expect files_in("sunday/shipped").size == 2
-    expect rows_from("sunday") == newer_rows
+  with_changes_since_backup(mondays_work, () => {
+    _ = ok("backup db saved archive.1 supplies archive")
+    expect files_in("saved/shipped").size == 2
+    expect rows_from("saved") == mondays_rows
   })
 }
 
 test "a damaged page is only found in a file that's named" with scenarios {
-  on_monday(() => {
+  with_changes_since_backup(mondays_work, () => {
     damage("db/pages/archive.1", "newer scans")
-    expect ok("backup db sunday supplies archive.0")
-      == "backed up supplies.0\nbacked up archive.0\n"
-    expect run_command("backup db sunday archive.1 supplies") == scenarios.CommandResult {
+    expect ok("backup db saved supplies archive.0") == "backed up supplies.0\nbacked up archive.0\n"
+    expect run_command("backup db saved archive.1 supplies") == scenarios.CommandResult {
       exit_code: 4,
       stdout: "backed up supplies.0\n",
       stderr: "archive.1 is damaged\nreopen: the backup lacks archive.1\n",
     }
 
-    expect rows_from("sunday") == newer_rows
+    expect rows_from("saved") == mondays_rows
   })
 }
 
 test "whatever stops it, the other copies stay, and the folder has one moment" with scenarios {
-  on_monday(() => {
+  with_changes_since_backup(mondays_work, () => {
     _ = ok("run db", transfer + "checkpoint\nhalt")
     before = archive_copies()
-    outcome = simulate(() => run_command("backup db sunday supplies"))
+    outcome = simulate(() => run_command("backup db saved supplies"))
     scenarios.power_loss()
     _ = ok("trim db")
 
     expect archive_copies() == before
-    rows = rows_from("sunday")
-    expect rows == newer_rows
-      or (rows == ["gauze = 40\n", "2019 = old scans\n2020 = new scans\n"] and outcome.stdout == "")
+    rows = rows_from("saved")
+    expect rows == mondays_rows or (rows == first_rows and outcome.stdout == "")
   })
 }
 
 test "a backup with names can run beside any other command" with scenarios {
-  other = each("run db", "trim db", "ship db sunday", "backup db sunday archive.1")
-  on_monday(
+  other = each("run db", "trim db", "ship db saved", "backup db saved archive.1")
+  with_changes_since_backup(
+    mondays_work,
     () => scenarios.check_concurrent(
-      "backup db sunday supplies",
+      "backup db saved supplies",
       other,
       reads: [
-        "init site --from sunday",
-        "restore site supplies archive --from sunday",
+        "init site --from saved",
+        "restore site supplies archive --from saved",
         "scan site supplies",
         "scan site archive",
       ],
       second_input: "put supplies gauze 36",
-    )
+    ),
   )
 }

@@ -15,6 +15,16 @@ pub fn refused(message: Str, exit_code: Int = 1, stdout: Str = "") -> CommandRes
   CommandResult { exit_code, stdout, stderr: "reopen: {message}\n" }
 }
 
+// Runs a command that has to be refused, and to leave the backup's folder as it was.
+pub fn expect_refusal(command: Str, message: Str, exit_code: Int = 1, folder: Str = "saved") {
+  before = files_in(folder)
+  expect run_command(command) == refused(message, exit_code)
+  expect files_in(folder) == before
+}
+
+pub const saved_log_differs = "that folder's saved log has changes that this log lacks, and may "
+  + "hold rows that exist nowhere else, so use a new folder"
+
 // Makes the database "db". In archive, the key "2019" goes in file 0 and "2020" in file 1.
 fn create_tables() {
   _ = ok("init db")
@@ -38,6 +48,23 @@ pub fn with_tables(scene: fn()) {
     scene()
   })
 }
+
+pub const first_archive = "2019 = old scans\n2020 = new scans\n"
+pub const first_rows: List<Text> = ["gauze = 40\n", first_archive]
+
+// The tables are backed up, the log is trimmed, and then this script changes them.
+pub fn with_changes_since_backup(script: Str, scene: fn()) {
+  with_tables(() => {
+    _ = ok("backup db saved")
+    _ = ok("trim db")
+    _ = ok("run db", script)
+    scene()
+  })
+}
+
+// This changes both of the archive's files.
+pub const rescan = "put archive 2019 rescanned\nput archive 2020 newer scans"
+pub const rescanned_archive = "2019 = rescanned\n2020 = newer scans\n"
 
 pub const transfer = """
   begin transfer

@@ -86,7 +86,7 @@ test "backups can take turns in two folders, with or without trims" with scenari
 }
 
 const files: List<Text> = ["supplies.0", "archive.0", "archive.1"]
-const archive_rows = "2019 = old scans\n2020 = new scans\n2021 = after the backup\n"
+const archive_with_2021 = "2019 = old scans\n2020 = new scans\n2021 = after the backup\n"
 
 // A backup is taken and work goes on. Then every page file is lost in the middle of a transaction.
 fn after_disaster(scene: fn()) {
@@ -114,7 +114,7 @@ test "the supplies run before the archive is back" with scenarios {
     expect ok("run db", "get supplies gauze\nput supplies gauze 39") == "gauze = 40\ncommitted\n"
     expect ok("restore db archive --from saved")
       == "restored archive.0\narchive.1 is already there\narchive: open\nsupplies: open\n"
-    expect ok("scan db archive") == archive_rows
+    expect ok("scan db archive") == archive_with_2021
     expect ok("scan db supplies") == "gauze = 39\n"
   })
 }
@@ -128,14 +128,14 @@ test "any order of restoring, with any fault on the way, ends with the same rows
     _ = simulate(() => run_command(command))
 
     // Whatever has opened by now shows only committed rows.
-    for (read, rows) in [(reads[0], "gauze = 40\n"), (reads[1], archive_rows)] {
+    for (read, rows) in [(reads[0], "gauze = 40\n"), (reads[1], archive_with_2021)] {
       outcome = run_command(read)
       expect (outcome.exit_code, outcome.stdout) == (0, rows) or outcome.exit_code == 4
     }
 
     expect ok(command).ends_with("archive: open\nsupplies: open\n")
     scenarios.power_loss()
-    expect reads.map(read => ok(read)) == ["gauze = 40\n", archive_rows]
+    expect reads.map(read => ok(read)) == ["gauze = 40\n", archive_with_2021]
   })
 }
 
@@ -235,7 +235,7 @@ test "no log is discarded while a file is missing, even after newer backups" wit
     expect trimmed.ends_with("\n  archive.1 holds all of it until it's back\n")
 
     _ = ok("restore db archive --from monday")
-    expect ok("scan db archive") == archive_rows
+    expect ok("scan db archive") == archive_with_2021
     expect ok("trim db").ends_with("and kept 0\n")
   })
 }
@@ -269,11 +269,11 @@ test "whatever fails in a backup or a trim, every file can still be restored" wi
 
     _ = ok("trim db")
     scenarios.power_loss()
-    expect reads.map(read => ok(read)) == ["gauze = 40\n", archive_rows]
+    expect reads.map(read => ok(read)) == ["gauze = 40\n", archive_with_2021]
 
     for name in files { remove_file("db/pages/{name}") }
     _ = ok("restore db archive supplies --from saved")
-    expect reads.map(read => ok(read)) == ["gauze = 40\n", archive_rows]
+    expect reads.map(read => ok(read)) == ["gauze = 40\n", archive_with_2021]
   })
 }
 

@@ -1,6 +1,7 @@
 // A site's log is put back from a mirror that fell behind, and the site goes on from there.
-import server/scenarios { remove_file, run_command, write_file }
-import ./commands { files_in, ok, refused, remove_files_in, rows_at, rows_from, with_tables }
+import server/scenarios { remove_file, write_file }
+import ./commands { expect_refusal, files_in, ok, remove_files_in, rows_at, rows_from }
+import ./commands { saved_log_differs, with_tables }
 import ./segments { damage_the_log }
 
 fn mirror_the_site() -> Map<Text, List<u8>> { files_in("db") }
@@ -11,15 +12,7 @@ fn fall_back_to(mirror: Map<Text, List<u8>>) {
 }
 
 fn expect_refused(tried: [Str] = ["ship", "backup"]) {
-  before = files_in("saved")
-  for command in tried {
-    expect run_command("{command} db saved") == refused(
-      "that folder's saved log has changes that this log lacks, and may hold "
-        + "rows that exist nowhere else, so use a new folder"
-    )
-  }
-
-  expect files_in("saved") == before
+  for command in tried { expect_refusal("{command} db saved", saved_log_differs) }
 }
 
 // Each is what the site does next. The first two leave its log just as long as the saved one.
@@ -126,39 +119,5 @@ test "a backup isn't stopped by damage to the log that's new" with scenarios {
     damage_the_log("unshipped")
     _ = ok("backup db saved")
     expect rows_from("saved") == rows_at("db")
-  })
-}
-
-// Row b is shipped, and then log/ is put back from a mirror that lacks it, and grows past it.
-fn lose_row_b() {
-  _ = ok("backup db saved")
-  mirror = files_in("db/log")
-  _ = ok("run db", "put supplies b 2")
-  _ = ok("ship db saved")
-  put_back_the_log(mirror)
-  _ = ok("run db", "put supplies c 3\nput supplies d 4")
-}
-
-fn put_back_the_log(mirror: Map<Text, List<u8>>) {
-  for folder in ["db/log", "db/pages"] {
-    for name, _ in files_in(folder) { remove_file("{folder}/{name}") }
-  }
-
-  for name, contents in mirror { write_file("db/log/{name}", contents) }
-  _ = ok("restore db supplies archive --from saved")
-}
-
-fn back_up_elsewhere_and_trim() {
-  _ = ok("backup db new")
-  expect ok("trim db").ends_with("and kept 0\n")
-}
-
-test "a folder that has been refused is still refused after a trim" with scenarios {
-  with_tables(() => {
-    lose_row_b()
-    expect_refused(["backup"])
-    back_up_elsewhere_and_trim()
-    expect_refused()
-    expect rows_from("saved")[0] == "b = 2\ngauze = 40\n"
   })
 }

@@ -2,8 +2,8 @@
 // back may make it acceptable.
 import io
 import server/scenarios { remove_file, run_command, write_file }
-import ./commands { damage, files_in, ok, on_the_machine, remove_files_in, rows_at, rows_from }
-import ./commands { with_tables }
+import ./commands { damage, expect_refusal, files_in, ok, on_the_machine, remove_files_in, rows_at }
+import ./commands { rows_from, saved_log_differs, with_tables }
 import ./segments { older_segments }
 
 type Files = Map<Text, List<u8>>
@@ -11,10 +11,10 @@ type Files = Map<Text, List<u8>>
 // Where the folder has the rows that the log lacks.
 type Fork = in_the_saved_log | in_the_copies | in_an_older_folder
 
-fn put_back_the_log(mirror: Files) {
+fn put_back_the_log(mirror: Files, restore_options: Str = "") {
   for folder in ["db/log", "db/pages"] { remove_files_in(folder) }
   for name, contents in mirror { write_file("db/log/{name}", contents) }
-  _ = ok("restore db supplies archive")
+  _ = ok("restore db supplies archive {restore_options}".trim())
 }
 
 // Each file's last change is then past the end of the saved log, so only the log shows the fork.
@@ -60,6 +60,23 @@ fn expect_refused(tried: Try, folder: Str = "saved") {
 fn back_up_and_trim(folder: Str) {
   _ = ok("backup db {folder}")
   expect ok("trim db").ends_with("and kept 0\n")
+}
+
+test "a folder that has been refused is still refused after a trim" with scenarios {
+  with_tables(() => {
+    // Row b is shipped, and then log/ is put back from a mirror that lacks it, and grows past it.
+    _ = ok("backup db saved")
+    mirror = files_in("db/log")
+    _ = ok("run db", "put supplies b 2")
+    _ = ok("ship db saved")
+    put_back_the_log(mirror, "--from saved")
+    _ = ok("run db", "put supplies c 3\nput supplies d 4")
+
+    expect_refusal("backup db saved", saved_log_differs)
+    back_up_and_trim("new")
+    for command in ["ship", "backup"] { expect_refusal("{command} db saved", saved_log_differs) }
+    expect rows_from("saved")[0] == "b = 2\ngauze = 40\n"
+  })
 }
 
 type Step = work | trim | rename_the_folder | lose_the_index | fall_back_again | lose_old_log

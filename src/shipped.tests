@@ -1,7 +1,9 @@
 // What a backup saves of the log.
 import server/scenarios { remove_file, run_command, write_file }
-import ./commands { damage, files_in, ok, remove_files_in, rows_at, rows_from, take_file }
-import ./commands { transfer, with_tables }
+import ./commands { damage, files_in, first_rows, ok, remove_files_in, rescan, rescanned_archive }
+import ./commands {
+  rows_at, rows_from, take_file, transfer, with_changes_since_backup, with_tables,
+}
 import ./segments { first_segment, oldest_segment_name, segments_in }
 
 test "a backup of every file saves none of the log that its copies don't need" with scenarios {
@@ -45,18 +47,7 @@ test "it saves that log even if it's damaged, and says so" with scenarios {
   })
 }
 
-// Both of the archive's files have changed since the folder's backup.
-fn with_newer_scans(scene: fn()) {
-  with_tables(() => {
-    _ = ok("backup db saved")
-    _ = ok("trim db")
-    _ = ok("run db", "put archive 2019 rescanned\nput archive 2020 newer scans")
-    scene()
-  })
-}
-
-const first_rows: List<Text> = ["gauze = 40\n", "2019 = old scans\n2020 = new scans\n"]
-const newer_rows: List<Text> = ["gauze = 40\n", "2019 = rescanned\n2020 = newer scans\n"]
+const rescanned_rows: List<Text> = ["gauze = 40\n", rescanned_archive]
 
 fn back_up_without_archive_1() {
   if scenarios.read_file_bytes("db/pages/archive.1") is not none {
@@ -69,13 +60,13 @@ fn back_up_without_archive_1() {
 
 test "whatever stops a backup, the folder alone has the rows of one moment" with scenarios {
   lacks_a_file = each(false, true)
-  with_newer_scans(() => {
+  with_changes_since_backup(rescan, () => {
     _ = ok("run db", transfer + "checkpoint\nhalt")
     if lacks_a_file { remove_file("db/pages/archive.1") }
     outcome = simulate(() => run_command("backup db saved"))
     scenarios.power_loss()
     rows = rows_from("saved")
-    expect rows == newer_rows or (rows == first_rows and outcome.stdout == "")
+    expect rows == rescanned_rows or (rows == first_rows and outcome.stdout == "")
   })
 }
 
@@ -95,7 +86,7 @@ fn do_harm(harm: Harm) {
 
 test "a backup mends the saved log, if it has every file or the log that they need" with scenarios {
   (harm, has_every_file) = (each(Harm.all), each(false, true))
-  with_newer_scans(() => {
+  with_changes_since_backup(rescan, () => {
     back_up_without_archive_1()
     do_harm(harm)
     if has_every_file {
@@ -107,22 +98,22 @@ test "a backup mends the saved log, if it has every file or the log that they ne
       back_up_without_archive_1()
     }
 
-    expect rows_from("saved") == newer_rows
+    expect rows_from("saved") == rescanned_rows
   })
 }
 
 test "so does a backup with names" with scenarios {
   harm = each(Harm.all)
-  with_newer_scans(() => {
+  with_changes_since_backup(rescan, () => {
     _ = ok("backup db saved supplies")
     do_harm(harm)
     _ = ok("backup db saved supplies")
-    expect rows_from("saved") == newer_rows
+    expect rows_from("saved") == rescanned_rows
   })
 }
 
 test "a backup that lacks a named file saves the log for its backups elsewhere" with scenarios {
-  with_newer_scans(() => {
+  with_changes_since_backup(rescan, () => {
     _ = ok("backup db other")
     remove_file("db/pages/archive.1")
     expect run_command("backup db other archive").exit_code == 4
@@ -132,7 +123,7 @@ test "a backup that lacks a named file saves the log for its backups elsewhere" 
 
 test "a backup that lacks a file keeps the log for its copy here, which a trim has discarded"
     with scenarios {
-  with_newer_scans(() => {
+  with_changes_since_backup(rescan, () => {
     archive_1 = take_file("db/pages/archive.1")
     back_up_without_archive_1()
     write_file("db/pages/archive.1", archive_1)
@@ -146,30 +137,30 @@ test "a backup that lacks a file keeps the log for its copy here, which a trim h
     expect ok("trim db").ends_with("and kept 0\n")
 
     back_up_without_archive_1()
-    expect rows_from("saved") == newer_rows
+    expect rows_from("saved") == rescanned_rows
   })
 }
 
 test "it keeps the saved copy of log that the database has lost" with scenarios {
-  with_newer_scans(() => {
+  with_changes_since_backup(rescan, () => {
     for _ in 0..2 { back_up_without_archive_1() }
     remove_file("db/log/{oldest_segment_name("saved/shipped")}")
     back_up_without_archive_1()
-    expect rows_from("saved") == newer_rows
+    expect rows_from("saved") == rescanned_rows
   })
 }
 
 test "it saves the log for an older folder's copy, which isn't the latest" with scenarios {
-  with_newer_scans(() => {
+  with_changes_since_backup(rescan, () => {
     remove_files_in("saved/shipped")
     _ = ok("backup db other")
     back_up_without_archive_1()
-    expect rows_from("saved") == newer_rows
+    expect rows_from("saved") == rescanned_rows
   })
 }
 
 test "past a gap, it leaves the old copy unrestorable, and the others sound" with scenarios {
-  with_newer_scans(() => {
+  with_changes_since_backup(rescan, () => {
     _ = ok("backup db other")
     _ = ok("trim db")
     back_up_without_archive_1()
@@ -179,13 +170,13 @@ test "past a gap, it leaves the old copy unrestorable, and the others sound" wit
     expect run_command("restore site supplies archive --from saved").stderr
       == "reopen: can't restore archive.1: the copy is older than the log that's kept\n"
     _ = ok("restore site archive --from other")
-    expect rows_at("site") == newer_rows
+    expect rows_at("site") == rescanned_rows
   })
 }
 
 test "a ship or a backup whose log fills the disk gives the room back" with scenarios {
   command = each("ship db saved", "backup db saved", "backup db new")
-  with_newer_scans(() => {
+  with_changes_since_backup(rescan, () => {
     for _ in 0..3 {
       _ = ok("run db", "put archive 2020 {"x".repeat(100_000)}\nput archive 2020 small")
       _ = ok("backup db other")

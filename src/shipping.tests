@@ -1,6 +1,6 @@
 import server/scenarios { remove_file, run_command, start_command, wait, write_file }
-import ./commands { damage, files_in, ok, refused, remove_files_in, rows_at, rows_from, take_file }
-import ./commands { transfer, with_tables }
+import ./commands { damage, expect_refusal, files_in, first_archive, ok, remove_files_in, rows_at }
+import ./commands { rows_from, take_file, transfer, with_tables }
 import ./main
 import ./segments { damage_the_log, oldest_segment_name, segments_in }
 
@@ -20,7 +20,7 @@ test "a site made from a folder has what was shipped, and nothing unfinished" wi
   })
 }
 
-fn with_backup(scene: fn()) {
+fn with_unshipped_change(scene: fn()) {
   with_tables(() => {
     _ = ok("backup db saved")
     _ = ok("run db", "put supplies gauze 39")
@@ -28,10 +28,8 @@ fn with_backup(scene: fn()) {
   })
 }
 
-const archive_rows = "2019 = old scans\n2020 = new scans\n"
-
 test "a ship has new tables, works with every file away, and is no backup" with scenarios {
-  with_backup(() => {
+  with_unshipped_change(() => {
     _ = ok("create db ward")
     _ = ok("run db", "put ward beds 12\n" + transfer + "checkpoint\nhalt")
     remove_files_in("db/pages")
@@ -40,14 +38,14 @@ test "a ship has new tables, works with every file away, and is no backup" with 
     expect files_in("saved").all((name, now) => name.starts_with("shipped/") or before[name] == now)
     expect segments_in("db/log") == log
 
-    expect rows_from("saved") == ["gauze = 39\n", archive_rows]
+    expect rows_from("saved") == ["gauze = 39\n", first_archive]
     expect ok("restore site ward --from saved").starts_with("rebuilt ward.0 from the log alone\n")
     expect ok("scan site ward") == "beds = 12\n"
   })
 }
 
 test "the saved log is as of the latest ship, even if nothing was new" with scenarios {
-  with_backup(() => {
+  with_unshipped_change(() => {
     for hour in [10, 11] {
       wait(1h)
       expect ok("ship db saved") == "shipped the log\n"
@@ -58,37 +56,31 @@ test "the saved log is as of the latest ship, even if nothing was new" with scen
   })
 }
 
-fn expect_failure(command: Str, message: Str, exit_code: Int = 1) {
-  before = files_in("saved")
-  expect run_command(command) == refused(message, exit_code)
-  expect files_in("saved") == before
-}
-
 const no_backup = "no backup has saved a log in that folder, so back up there first"
 const behind = "a trim has discarded log that the folder lacks, so back up there first"
 
 test "a ship is refused another site's folder" with scenarios {
-  with_backup(() => {
+  with_unshipped_change(() => {
     commands.copy_log_to("drill")
     expect run_command("init site --from saved").exit_code == 0
     _ = ok("init annex")
     _ = ok("backup annex other")
     commands.share_log()
     for site in ["drill", "site", "annex", "db/site"] {
-      expect_failure("ship {site} saved", "that backup folder is another site's, so use a new one")
+      expect_refusal("ship {site} saved", "that backup folder is another site's, so use a new one")
     }
   })
 }
 
 test "a ship needs a backup first" with scenarios {
   lost = each("", "shipped/", "shipped/index", "owner.id")
-  with_backup(() => {
+  with_unshipped_change(() => {
     for name, _ in files_in("saved") {
       if name.starts_with(lost) { remove_file("saved/{name}") }
     }
 
     for folder in ["saved", "nowhere", "db/site.id"] {
-      expect_failure("ship db {folder}", no_backup)
+      expect_refusal("ship db {folder}", no_backup)
     }
 
     _ = ok("backup db saved")
@@ -97,7 +89,7 @@ test "a ship needs a backup first" with scenarios {
 }
 
 test "a trim cuts off an earlier backup's folder, but not the latest's" with scenarios {
-  with_backup(() => {
+  with_unshipped_change(() => {
     _ = ok("trim db")
     _ = ok("ship db saved")
     _ = ok("backup db other")
@@ -105,9 +97,9 @@ test "a trim cuts off an earlier backup's folder, but not the latest's" with sce
     _ = ok("run db", "put supplies gauze 38")
     _ = ok("backup db other")
     _ = ok("trim db")
-    expect_failure("ship db saved", behind)
+    expect_refusal("ship db saved", behind)
     _ = ok("ship db other")
-    expect rows_from("saved") == ["gauze = 39\n", archive_rows]
+    expect rows_from("saved") == ["gauze = 39\n", first_archive]
 
     _ = ok("backup db saved")
     _ = ok("ship db saved")
@@ -116,7 +108,7 @@ test "a trim cuts off an earlier backup's folder, but not the latest's" with sce
 }
 
 test "damage stops a ship only if it's in the log that's new" with scenarios {
-  with_backup(() => {
+  with_unshipped_change(() => {
     _ = ok("run db", "put supplies tape shipped")
     _ = ok("ship db saved")
     damage_the_log("shipped")
@@ -133,19 +125,19 @@ test "damage stops a ship only if it's in the log that's new" with scenarios {
 }
 
 test "a ship doesn't build on a saved log that couldn't be used" with scenarios {
-  with_backup(() => {
+  with_unshipped_change(() => {
     _ = ok("ship db saved")
     name = oldest_segment_name("saved/shipped")
     write_file("saved/shipped/{name}", take_file("saved/shipped/{name}")[..20])
-    expect_failure("ship db saved", "the saved log's {name} is missing or cut short", exit_code: 3)
+    expect_refusal("ship db saved", "the saved log's {name} is missing or cut short", exit_code: 3)
     damage("saved/shipped/index", "supplies")
-    expect_failure("ship db saved", "the saved log's index is damaged or cut short", exit_code: 3)
+    expect_refusal("ship db saved", "the saved log's index is damaged or cut short", exit_code: 3)
   })
 }
 
 // The log that's new ends one segment, fills another and begins a third.
 fn with_new_segments(scene: fn()) {
-  with_backup(() => {
+  with_unshipped_change(() => {
     _ = ok("ship db saved")
     for count in [38, 37] {
       _ = ok("run db", "put supplies gauze {count}\nput supplies manual {"x".repeat(5000)}")
@@ -164,8 +156,8 @@ test "whatever stops a ship, the folder has all that was reported" with scenario
     if ships_again { outcome = run_command("ship db saved") }
     scenarios.power_loss()
     rows = rows_from("saved")
-    expect rows == ["gauze = 37\n", archive_rows]
-      or (rows == ["gauze = 39\n", archive_rows] and outcome.stdout == "" and not ships_again)
+    expect rows == ["gauze = 37\n", first_archive]
+      or (rows == ["gauze = 39\n", first_archive] and outcome.stdout == "" and not ships_again)
   })
 }
 
@@ -194,7 +186,7 @@ test "nothing waits for a ship that's copying, but a backup to the same folder" 
 
     scenarios.set_disk_fault(:ok)
     expect (shipping.wait_for_exit(1s), backing_up.wait_for_exit(1s)) == (0, 0)
-    expect rows_from("saved") == ["gauze = 36\n", archive_rows]
+    expect rows_from("saved") == ["gauze = 36\n", first_archive]
   })
 }
 
@@ -214,7 +206,7 @@ test "a ship that a trim overtakes leaves the folder as it was" with scenarios {
 
 test "a backup that breaks off, and a trim, don't cut off the latest finished one" with scenarios {
   to = each("saved", "other")
-  with_backup(() => {
+  with_unshipped_change(() => {
     outcome = simulate(() => run_command("backup db {to}"))
     scenarios.power_loss()
     _ = ok("run db", "put supplies gauze 38")
@@ -233,7 +225,7 @@ test "a backup that breaks off, and a trim, don't cut off the latest finished on
       }
     }
 
-    expect rows_from(latest) == ["gauze = 38\n", archive_rows]
+    expect rows_from(latest) == ["gauze = 38\n", first_archive]
   })
 }
 
@@ -251,7 +243,7 @@ test "a backup that can't save the log lets go of none, and a trim says so" with
 }
 
 test "log that's lost from the start of what a trim kept is damage, and no gap" with scenarios {
-  with_backup(() => {
+  with_unshipped_change(() => {
     _ = ok("trim db")
     oldest = oldest_segment_name("saved/shipped")
     _ = ok("run db", "put supplies manual {"x".repeat(4 << 20)}")

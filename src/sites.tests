@@ -22,9 +22,7 @@ test "a drill's backup doesn't spoil the main site's" with scenarios {
 const another_sites = "that backup folder is another site's, so use a new one"
 
 fn expect_refused(site: Str, folder: Str) {
-  before = files_in(folder)
-  expect run_command("backup {site} {folder}") == refused(another_sites)
-  expect files_in(folder) == before
+  commands.expect_refusal("backup {site} {folder}", another_sites, folder: folder)
 }
 
 fn start_drill() {

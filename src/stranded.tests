@@ -2,7 +2,9 @@
 import io
 import random
 import server/scenarios { CommandResult, remove_file, run_command, write_file }
-import ./commands { files_in, ok, on_the_machine, take_file, with_tables }
+import ./commands {
+  files_in, ok, on_the_machine, take_file, with_changes_since_backup, with_tables,
+}
 import ./main
 import ./segments { damage_the_log, older_segments }
 
@@ -30,17 +32,10 @@ test "it names a table that's newer than the folder's backup of every file" with
   })
 }
 
-fn with_backup(scene: fn()) {
-  with_tables(() => {
-    _ = ok("backup db saved")
-    _ = ok("trim db")
-    _ = ok("run db", "put archive 2020 newer scans")
-    scene()
-  })
-}
+const change_to_archive_1 = "put archive 2020 newer scans"
 
 test "it names a copy whose log the database has lost" with scenarios {
-  with_backup(() => {
+  with_changes_since_backup(change_to_archive_1, () => {
     for folder in ["saved", "other"] { expect_named([], folder) }
     for path in older_segments("db/log") { remove_file(path) }
     for _ in 0..2 { expect_named(["archive.1"]) }
@@ -48,7 +43,7 @@ test "it names a copy whose log the database has lost" with scenarios {
 }
 
 test "it names a copy whose log is damaged after the last ship" with scenarios {
-  with_backup(() => {
+  with_changes_since_backup(change_to_archive_1, () => {
     _ = ok("ship db saved")
     _ = ok("run db", "put archive 2020 unshipped")
     damage_the_log("unshipped")
@@ -148,7 +143,7 @@ test "after any history, it names just the files that a new site can't restore" 
 
 test "a folder from before there were scopes is judged by what it has" with scenarios {
   (is_whole, knows_wards) = (each(false, true), each(false, true))
-  with_backup(() => {
+  with_changes_since_backup(change_to_archive_1, () => {
     folder = if is_whole { "saved" } else { "hourly" }
     expect_named([], folder)
     _ = ok("create db wards")
