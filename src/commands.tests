@@ -74,6 +74,19 @@ pub const transfer = """
 
   """
 
+pub const page_files: List<Text> = ["supplies.0", "archive.0", "archive.1"]
+pub const archive_with_2021 = "2019 = old scans\n2020 = new scans\n2021 = after the backup\n"
+
+// A backup is taken and work goes on. Then every page file is lost in the middle of a transaction.
+pub fn after_disaster(scene: fn()) {
+  with_tables(() => {
+    _ = ok("backup db saved")
+    _ = ok("run db", "put archive 2021 after the backup\n" + transfer + "checkpoint\nhalt")
+    for name in page_files { remove_file("db/pages/{name}") }
+    scene()
+  })
+}
+
 pub const reads: List<Text> = ["scan db supplies", "scan db archive"]
 
 pub const opening_commands: List<Text> = [

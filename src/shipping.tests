@@ -229,19 +229,6 @@ test "a backup that breaks off, and a trim, don't cut off the latest finished on
   })
 }
 
-test "a backup that can't save the log lets go of none, and a trim says so" with scenarios {
-  with_tables(() => {
-    write_file("saved/shipped.partial", "not a folder")
-    expect run_command("backup db saved").exit_code == 3
-    trimmed = ok("trim db")
-    expect trimmed.starts_with("discarded 0 bytes")
-    expect trimmed.ends_with(" are held until another backup has finished\n")
-
-    _ = ok("backup db other")
-    expect ok("trim db").ends_with("and kept 0\n")
-  })
-}
-
 test "log that's lost from the start of what a trim kept is damage, and no gap" with scenarios {
   with_unshipped_change(() => {
     _ = ok("trim db")

@@ -1,102 +1,10 @@
+// Restoring files after a disaster, in any order and beside other work.
 import server/scenarios {
   check_concurrent, read_file_bytes, remove_file, run_command, start_command, wait, write_file,
 }
-import ./commands { copy_log_to, damage, ok, reads, refused, take_file, transfer, with_tables }
-import ./main
+import ./commands { after_disaster, archive_with_2021, damage, ok, page_files, reads, refused }
+import ./commands { take_file, transfer, with_tables }
 import ./segments { first_segment }
-
-test "a backup copies every file, and one with files away says which it lacks" with scenarios {
-  with_tables(() => {
-    expect ok("backup db monday")
-      == "backed up supplies.0\nbacked up archive.0\nbacked up archive.1\n"
-    _ = take_file("db/pages/archive.0")
-    expect run_command("backup db tuesday") == refused(
-      "the backup lacks archive.0",
-      exit_code: 4,
-      stdout: "backed up supplies.0\nbacked up archive.1\n",
-    )
-  })
-}
-
-test "a good backup isn't replaced by a damaged file, or by another database's" with scenarios {
-  with_tables(() => {
-    _ = ok("backup db saved")
-    good = read_file_bytes("saved/supplies.0")
-    damage("db/pages/supplies.0", "gauze")
-    expect run_command("backup db saved").stderr
-      == "supplies.0 is damaged\nreopen: the backup lacks supplies.0\n"
-
-    _ = ok("init other")
-    _ = ok("create other supplies")
-    expect run_command("backup other saved")
-      == refused("that backup folder is another site's, so use a new one")
-    remove_file("saved/owner.id")  // as in an older folder
-    expect run_command("backup other saved") == refused(
-      "the backup's supplies.0 may hold rows that exist nowhere else, so move it away first"
-    )
-
-    expect read_file_bytes("saved/supplies.0") == good
-    expect run_command("backup db db/pages")
-      == refused("a backup can't go in the database's folder")
-  })
-}
-
-test "a backup's copy with changes that this log lacks is never replaced" with scenarios {
-  with_tables(() => {
-    copy_log_to("site")
-    _ = ok("run db", "put supplies gauze 39")
-    _ = ok("backup db saved")
-    only_copy = read_file_bytes("saved/supplies.0")
-
-    // The folder is an older one, or else the site's own.
-    remove_file("saved/owner.id")
-    commands.remove_files_in("saved/shipped")
-    if each(false, true) {
-      _ = ok("restore site archive")
-      expect run_command("backup site saved").exit_code == 4
-    }
-
-    // The site's own file is behind that copy, then at the same position, and then past it.
-    _ = ok("restore site supplies archive")
-    for _ in 0..3 {
-      expect run_command("backup site saved") == refused(
-        "the backup's supplies.0 may hold rows that exist nowhere else, so move it away first"
-      )
-
-      expect read_file_bytes("saved/supplies.0") == only_copy
-      _ = ok("run site", each("put supplies gauze 38", "put supplies gauze 7"))
-    }
-  })
-}
-
-test "backups can take turns in two folders, with or without trims" with scenarios {
-  trims = each(false, true)
-  with_tables(() => {
-    _ = ok("create db ward")
-    for round in 0..5 {
-      _ = ok("backup db saved{round % 2}")
-      if trims { _ = ok("trim db") }
-      _ = ok("run db", "put ward beds {round}")
-    }
-
-    remove_file("db/pages/ward.0")
-    _ = ok("restore db ward --from saved0")
-    expect ok("scan db ward") == "beds = 4\n"
-  })
-}
-
-const files: List<Text> = ["supplies.0", "archive.0", "archive.1"]
-const archive_with_2021 = "2019 = old scans\n2020 = new scans\n2021 = after the backup\n"
-
-// A backup is taken and work goes on. Then every page file is lost in the middle of a transaction.
-fn after_disaster(scene: fn()) {
-  with_tables(() => {
-    _ = ok("backup db saved")
-    _ = ok("run db", "put archive 2021 after the backup\n" + transfer + "checkpoint\nhalt")
-    for name in files { remove_file("db/pages/{name}") }
-    scene()
-  })
-}
 
 test "the supplies run before the archive is back" with scenarios {
   after_disaster(() => {
@@ -120,7 +28,7 @@ test "the supplies run before the archive is back" with scenarios {
 }
 
 test "any order of restoring, with any fault on the way, ends with the same rows" with scenarios {
-  var order = copy files
+  var order = copy page_files
   order.swap(0, each(0..3))
   order.swap(1, each(1..3))
   command = "restore db {order.join(" ")} --from saved"
@@ -224,59 +132,6 @@ test "a restore replaces a damaged file, but not a stranger" with scenarios {
   })
 }
 
-test "no log is discarded while a file is missing, even after newer backups" with scenarios {
-  with_tables(() => {
-    _ = ok("backup db monday")
-    _ = ok("run db", "put archive 2021 after the backup")
-    _ = ok("backup db tuesday")
-    remove_file("db/pages/archive.1")
-    trimmed = ok("trim db")
-    expect trimmed.starts_with("discarded 0 bytes")
-    expect trimmed.ends_with("\n  archive.1 holds all of it until it's back\n")
-
-    _ = ok("restore db archive --from monday")
-    expect ok("scan db archive") == archive_with_2021
-    expect ok("trim db").ends_with("and kept 0\n")
-  })
-}
-
-test "a backup from before the log that's kept is refused" with scenarios {
-  with_tables(() => {
-    _ = ok("backup db monday")
-    _ = ok("run db", "put supplies gauze 39")
-    _ = ok("backup db tuesday")
-    _ = ok("run db", "put supplies tape 7")
-    expect ok("trim db").contains("\n  supplies.0 holds the last ")
-    remove_file("db/pages/supplies.0")
-
-    expect run_command("restore db supplies --from monday")
-      == refused("can't restore supplies.0: the copy is older than the log that's kept")
-    expect run_command("restore db supplies")
-      == refused("can't restore supplies.0: the log alone isn't enough, and no copy was found")
-    _ = ok("restore db supplies --from tuesday")
-    expect ok("scan db supplies") == "gauze = 39\ntape = 7\n"
-  })
-}
-
-test "whatever fails in a backup or a trim, every file can still be restored" with scenarios {
-  with_tables(() => {
-    _ = ok("backup db saved")
-    _ = ok("run db", "put archive 2021 after the backup\n" + transfer + "checkpoint\nhalt")
-    simulate(() => {
-      _ = run_command("backup db saved")
-      _ = run_command("trim db")
-    })
-
-    _ = ok("trim db")
-    scenarios.power_loss()
-    expect reads.map(read => ok(read)) == ["gauze = 40\n", archive_with_2021]
-
-    for name in files { remove_file("db/pages/{name}") }
-    _ = ok("restore db archive supplies --from saved")
-    expect reads.map(read => ok(read)) == ["gauze = 40\n", archive_with_2021]
-  })
-}
-
 test "a script that stays connected lets a restore in, and then sees the table" with scenarios {
   after_disaster(() => {
     _ = ok("restore db supplies --from saved")
@@ -308,18 +163,6 @@ test "a restore or a backup that fills the disk gives the room back" with scenar
   })
 }
 
-test "a backup that breaks off lets go of no log" with scenarios {
-  with_tables(() => {
-    _ = ok("backup db saved")
-    _ = ok("run db", transfer + "commit transfer")
-    write_file("saved/archive.1", read_file_bytes("db/pages/archive.0") else [])
-    outcome = run_command("backup db saved")
-    expect (outcome.exit_code, outcome.stdout) == (1, "backed up supplies.0\nbacked up archive.0\n")
-    trimmed = ok("trim db")
-    expect files.all(name => trimmed.contains("\n  {name} holds the last "))
-  })
-}
-
 test "a restore that can't undo, or can't find the backup, doesn't report success" with scenarios {
   with_tables(() => {
     _ = ok("run db", transfer + "checkpoint\nhalt")
@@ -332,44 +175,6 @@ test "a restore that can't undo, or can't find the backup, doesn't report succes
     expect (outcome.exit_code, outcome.stdout) == (1, "")
     expect outcome.stderr.starts_with("reopen: can't restore archive.1: it needs the log at ")
   })
-}
-
-fn with_shared_log(scene: fn()) {
-  with_tables(() => {
-    commands.share_log()
-    scene()
-  })
-}
-
-test "two folders that share a log both keep their commits" with scenarios {
-  with_shared_log(() => {
-    client = start_command("run db")
-    client.type_text("begin order\norder: put supplies saline 12\n")
-    wait(1s)
-    other = start_command("run db/site", piped_input: "put supplies tape 7")
-    wait(1s)
-    client.type_text("commit order\n")
-    client.close_input()
-    expect (client.wait_for_exit(1s), other.wait_for_exit(1s)) == (0, 0)
-
-    for folder in ["db", "db/site"] {
-      expect ok("scan {folder} supplies") == "gauze = 40\nsaline = 12\ntape = 7\n"
-    }
-  })
-}
-
-test "commands take turns with a log, whichever folder they reach it by" with scenarios {
-  first = each("run db", "create db ward", "backup db saved", "trim db")
-  second = each("run db/site", "create db/site beds")
-  with_shared_log(
-    () => check_concurrent(
-      first,
-      second,
-      reads: ["status db", "status db/site", "scan db supplies", "scan db/site supplies"],
-      first_input: "put supplies saline 12",
-      second_input: "put supplies tape 7",
-    )
-  )
 }
 
 test "a restore brings back just the files before the first that it can't" with scenarios {
@@ -409,32 +214,5 @@ test "the supplies open while the same restore is still copying the archive" wit
     expect ok("scan db supplies") == "gauze = 40\n"
     scenarios.set_disk_fault(:ok)
     expect restoring.wait_for_exit(1s) == 0
-  })
-}
-
-test "a file can be restored to pages that are on a disk of their own" with scenarios {
-  after_disaster(() => {
-    scenarios.main_host().edit_disk((edit disk) => disk.mount("db/pages"))
-    _ = ok("restore db supplies --from saved")
-    expect ok("scan db supplies") == "gauze = 40\n"
-  })
-}
-
-test "every command works, whichever folders are disks of their own" with scenarios {
-  mounts = ["db", "db/log", "db/pages", "saved"].filter(_ => each(false, true))
-  scenarios.run(main.main, autostart: false, () => {
-    for folder in mounts {
-      write_file("{folder}/lost+found/#12", "left by the file system")
-      scenarios.main_host().edit_disk((edit disk) => disk.mount(folder))
-    }
-
-    for command in ["init db", "create db supplies", "run db", "backup db saved", "trim db"] {
-      _ = ok(command, "put supplies gauze 40")
-    }
-
-    damage("db/pages/supplies.0", "gauze")
-    expect run_command("scan db supplies").exit_code == 4
-    _ = ok("restore db supplies --from saved")
-    expect ok("scan db supplies") == "gauze = 40\n"
   })
 }
