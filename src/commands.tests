@@ -100,6 +100,12 @@ pub const opening_commands: List<Text> = [
   "trim db",
 ]
 
+// Checks the line that the status has for archive.1, and that no other file is affected.
+pub fn expect_trouble(line: Str) {
+  expect ok("status db")
+    == "archive: blocked\n  archive.0 has caught up\n  archive.1 {line}\nsupplies: open\n"
+}
+
 pub fn rows_at(site: Str) -> List<Text> { [ok("scan {site} supplies"), ok("scan {site} archive")] }
 
 // Makes a site from this backup folder alone, and returns its rows.

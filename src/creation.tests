@@ -211,3 +211,13 @@ test "of two inits of one folder at once, only one makes it" with scenarios {
     "status site",
   ]))
 }
+
+test "no database is made over any one part of another" with scenarios {
+  parts = ["log/checkpoint", "log/mark", "log/000000000000000000.log", "pages/supplies.0"]
+  left = parts[each(0..4)]
+  with_tables(() => {
+    write_file("site/{left}", take_file("db/{left}"))
+    expect run_command("init site")
+      == refused("that folder already has a database, or files of one")
+  })
+}

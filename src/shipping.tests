@@ -1,3 +1,4 @@
+// Keeping a folder's saved log up to date between backups.
 import server/scenarios { remove_file, run_command, start_command, wait, write_file }
 import ./commands { damage, expect_refusal, files_in, first_archive, ok, remove_files_in, rows_at }
 import ./commands { rows_from, take_file, transfer, with_tables }
