@@ -4,7 +4,7 @@ import io
 import server/scenarios { remove_file, run_command, write_file }
 import ./commands { damage, expect_refusal, files_in, ok, on_the_machine, remove_files_in, rows_at }
 import ./commands { rows_from, saved_log_differs, with_tables }
-import ./segments { older_segments }
+import ./segments { damage_the_log, older_segments, second_segment }
 
 type Files = Map<Text, List<u8>>
 
@@ -163,5 +163,41 @@ test "other folders still take turns, and so does a new one in its place" with s
 
     expect rows_from("saved") == rows_at("db")
     expect_refused(:backup, "kept")
+  })
+}
+
+// A ship and a backup differ only in what they make of something that they can't read.
+fn deny(path: Str) {
+  scenarios.main_host().edit_disk((edit disk) => { disk.denied = [path] })
+}
+
+test "damage to the log that's new doesn't hide a refusal from either command" with scenarios {
+  with_fork(:in_the_saved_log, (_, _) => {
+    _ = ok("backup db new")
+    expect_refused(:ship)
+    damage_the_log("long")
+    for tried in Try.all { expect_refused(tried) }
+  })
+}
+
+test "a disk error in the log that's new doesn't hide it from a ship, and stops a backup"
+    with scenarios {
+  was_refused = each(false, true)
+  with_fork(:in_the_saved_log, (_, _) => {
+    _ = ok("backup db new")
+    if was_refused { expect_refused(:ship) }
+    deny(second_segment())
+    expect run_command("ship db saved").exit_code == if was_refused { 1 } else { 3 }
+    expect run_command("backup db saved").exit_code == 3
+  })
+}
+
+test "a list that can't be read stops any ship, but not a backup that leads on" with scenarios {
+  with_fork(:in_the_saved_log, (_, _) => {
+    expect_refused(:ship)
+    _ = ok("backup db new")
+    deny("db/refused.list")
+    expect_refusal("ship db new", "db/refused.list: access is denied", exit_code: 3, folder: "new")
+    _ = ok("backup db new")
   })
 }
