@@ -207,7 +207,7 @@ of that in FOLDER/owner.id. So there are limits:
 - **FOLDER/shipped/** has copies of the log's files, and an index that's saved last and says how
   much of them counts (src/shipped.stet). A backup brings it up to date before it replaces any copy.
   New log is only added once it's seen to lead on from what's there (src/lineage.stet), and what has
-  been refused is remembered (src/refused.stet).
+  been refused is remembered (src/known_forks.stet).
 - **DB/pages/** has the page files. Each is a copy-on-write B+ tree with checksums, and is always
   whole at some version (src/page_file.stet).
 - **Every opening recovers** the files that are present. It redoes what they lack, and undoes their

@@ -198,7 +198,7 @@ fn Database.check_first_backup(self, to: Path, wanted: [FileNumber]) {
 
 // Remembers all that the folder has and this log lacks, and not just the first that was in the way.
 fn Database.remember_refusal(self, to: Path, refusal: Refusal) {
-  claim never uses files except [files.read, refused.remember]
+  claim never uses files except [files.read, known_forks.remember]
   claim never uses pages.read
 
   var copies = List<page_file.Label>()
@@ -213,7 +213,7 @@ fn Database.remember_refusal(self, to: Path, refusal: Refusal) {
     _ = @saved_log_in(to) catch Refusal(_) { has_forked = true }
   }
 
-  refused.remember(@folder, copies, if has_forked { copy to } else { none })
+  known_forks.remember(@folder, copies, if has_forked { copy to } else { none })
 }
 
 // What a backup finds in shipped/. One that's `cut_off` can't be continued.
@@ -224,12 +224,12 @@ fn Database.saved_log_in(self, to: Path) -> SavedLog {
   // One that's on the list of those refused only passes if this log is seen to lead on from it.
   claim if succeeds {
     last lineage.compare returned :leads_on
-      or refused.has_saved_log(@folder, to) returned false
-      or refused.has_remains(@folder, to) returned false
+      or known_forks.has_saved_log(@folder, to) returned false
+      or known_forks.has_remains(@folder, to) returned false
   }
 
   saved = shipped.load(to) catch shipped.Incomplete(_) | shipped.DamagedIndex(_) {
-    if refused.has_remains(@folder, to) { fail Refusal.saved_log_differs }
+    if known_forks.has_remains(@folder, to) { fail Refusal.saved_log_differs }
     return :unknown
   }
 
@@ -237,7 +237,7 @@ fn Database.saved_log_in(self, to: Path) -> SavedLog {
     @standing_despite_damage(saved)
   }
 
-  if standing is :fork or (standing is :gap and refused.has_saved_log(@folder, to)) {
+  if standing is :fork or (standing is :gap and known_forks.has_saved_log(@folder, to)) {
     fail Refusal.saved_log_differs
   }
 
@@ -248,7 +248,7 @@ fn Database.saved_log_in(self, to: Path) -> SavedLog {
 // A backup is how a database gets past damage to its log, so that mustn't stop one.
 fn Database.standing_despite_damage(self, saved: shipped.Index) -> lineage.Standing {
   for file, seen in saved.known.files {
-    if not @may_have_been_at(file, seen.latest) { return :fork }
+    if not @log_may_include(file, seen.latest) { return :fork }
   }
 
   :gap

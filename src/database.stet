@@ -14,6 +14,7 @@ import system
 import ./availability { Slot }
 import ./checkpoint { Checkpoint }
 import ./frames
+import ./known_forks
 import ./ledger { Change, FileCount, FileNumber, Ledger, Purpose, Record, Table, TableName }
 import ./ledger { Transaction }
 import ./lineage
@@ -23,7 +24,6 @@ import ./output { Warn }
 import ./page_file { Identity, PageFile }
 import ./redo
 import ./refusal { Refusal }
-import ./refused
 import ./retention
 import ./shipped
 import ./site
@@ -243,18 +243,18 @@ fn Database.may_discard(self, file: FileNumber, path: Path) -> Bool {
   }
 
   label = page_file.label(path) else return true
-  label.identity == @identity(@known.files[file].name) and @may_have_been_at(file, label.version)
+  label.identity == @identity(@known.files[file].name) and @log_may_include(file, label.version)
 }
 
 // Returns false if a copy at this version has changes that this log lacks, as another site's may.
 // A version from before the log that's kept can't be checked, and passes unless it has once failed.
-fn Database.may_have_been_at(self, file: FileNumber, seen: Version) -> Bool {
+fn Database.log_may_include(self, file: FileNumber, seen: Version) -> Bool {
   history = @known.files[file]
   if seen.position >= history.latest.position { return seen == history.latest }
   if seen == history.backed_up or seen == Version.empty() { return true }
   if seen.position < @writer.segments.start() {
     label = page_file.Label { identity: @identity(history.name), version: seen }
-    return not refused.has_copy(@folder, label)
+    return not known_forks.has_copy(@folder, label)
   }
 
   record = @record_at(seen.position) catch log.Damaged(_) { return false }

@@ -57,7 +57,7 @@ fn add_new_log(
   live: shipped.Snapshot,
   tuning: Tuning,
 ) {
-  was_refused = refused.has_saved_log(folder, to)
+  was_refused = known_forks.has_saved_log(folder, to)
   standing = lineage.compare(saved, live) catch e {
     if not was_refused { fail e }
     :fork

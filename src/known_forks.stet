@@ -1,5 +1,6 @@
-// What a site remembers of the saved logs and copies that it has refused to replace. They have
-// changes that its log lacks, and once that part of the log is trimmed, nothing else would show it.
+// DB/refused.list, where a site remembers the saved logs and copies that it has refused to replace.
+// Each is a fork: it has changes that the site's log lacks. Once that part of the log is trimmed,
+// nothing else would show it.
 //
 // They're known by what they hold, so a folder may be renamed, and a new one may take its place.
 // The list is kept outside log/, which may be put back from a mirror again.
