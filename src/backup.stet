@@ -87,8 +87,8 @@ fn Database.back_up<E>(
   claim before shipped.extend(into, _, _) { may_write_log(old @folder, into) }
   claim before shipped.save_all(into, _, _) { may_write_log(old @folder, into) }
   claim before shipped.start_afresh(into, _) { may_write_log(old @folder, into) }
-  claim before stranded.note_scope(into, _) { may_write_log(old @folder, into) }
-  claim before stranded.note_every_file(into) { may_write_log(old @folder, into) }
+  claim before scope.fill_in(into, _) { may_write_log(old @folder, into) }
+  claim before scope.note_every_file(into) { may_write_log(old @folder, into) }
 
   // The saved log is only dropped by a backup that has copied every file.
   claim before shipped.start_afresh(_, _) {
@@ -128,7 +128,7 @@ fn Database.back_up<E>(
     :current(saved) => shipped.extend(to, saved, @snapshot())
   }
 
-  stranded.note_scope(to, earlier)
+  scope.fill_in(to, earlier)
 
   var copied = Set<FileNumber>(), left_out = List<Text>()
   for at, file in wanted {
@@ -152,7 +152,7 @@ fn Database.back_up<E>(
   // The log before this point can then be discarded to the byte.
   @writer.start_segment()
   if every_file.all(file => copied.has(file)) {
-    stranded.note_every_file(to)
+    scope.note_every_file(to)
     shipped.start_afresh(to, @snapshot())
   } else if left_out.is_empty() and continued_from is some(start) {
     // This goes back far enough for the files that weren't named. The log before it may be as large
@@ -253,9 +253,6 @@ fn Database.standing_despite_damage(self, saved: shipped.Index) -> lineage.Stand
 
   :gap
 }
-
-fn copy_of(backup: Path, name: Str) -> Path { "{backup}/{name}" }
-fn draft_of(backup: Path, name: Str) -> Path { "{backup}/{name}.partial" }
 
 // Returns false if the file is away.
 fn Database.back_up_file(edit self, file: FileNumber, name: Str, to: Path) -> Bool {

@@ -12,6 +12,7 @@ import file_details
 import io
 import system
 import ./availability { Slot }
+import ./backup_folder { copy_of, draft_of }
 import ./checkpoint { Checkpoint }
 import ./frames
 import ./known_forks
@@ -25,6 +26,7 @@ import ./page_file { Identity, PageFile }
 import ./redo
 import ./refusal { Refusal }
 import ./retention
+import ./scope
 import ./shipped
 import ./site
 import ./stranded

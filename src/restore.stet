@@ -8,6 +8,7 @@
 // A table's small files are prepared in batches, or each would cost a whole pass over the log.
 import io
 import ./availability { Slot, Trouble }
+import ./backup_folder { copy_of }
 import ./database { Database, Reopener, Tuning }
 import ./ledger { FileNumber, Ledger }
 import ./log { Position, Segments }
@@ -31,7 +32,7 @@ fn batch_size(known: Ledger, files: [FileNumber], backup: Path?, max_bytes: Size
   for count, file in files {
     if backup is some(folder) {
       // If this fails, so will copying the file, and that's reported in its turn.
-      total += (io.stat("{folder}/{known.files[file].name}") catch _ { none })?.size else 0
+      total += (io.stat(copy_of(folder, known.files[file].name)) catch _ { none })?.size else 0
     }
 
     if count > 0 and (total > max_bytes or not owner.has_file(file)) { return count }
@@ -109,7 +110,7 @@ fn draft_path(folder: Path, name: Str) -> Path { "{drafts_folder(folder)}/{name}
 fn copy_from_backup(identity: Identity, backup: Path, draft: Path) -> PageFile? {
   if not io.exists(backup) { fail io.error(backup, :missing) }
   loop {
-    saved = match Slot.find("{backup}/{identity.name}", identity) {
+    saved = match Slot.find(copy_of(backup, identity.name), identity) {
       :away(:missing) => return none
       :away(trouble) => fail cannot_restore(identity.name, "the backup's copy", trouble)
       :present(found) => found

@@ -4,6 +4,7 @@
 import bytes { Bytes }
 import crc
 import io
+import ./backup_folder { saved_log, saved_log_draft }
 import ./frames
 import ./ledger { Ledger }
 import ./log { Position, Segments }
@@ -51,22 +52,21 @@ fn Snapshot.index(self, take starts: List<Position>) -> Index {
   Index { starts, end: @end, known: @known, as_of: @as_of }
 }
 
-fn folder_in(backup: Path) -> Path { "{backup}/shipped" }
 fn index_path(folder: Path) -> Path { "{folder}/index" }
 
-pub fn segments_of(backup: Path, index: Index) -> Segments { index.segments(folder_in(backup)) }
+pub fn segments_of(backup: Path, index: Index) -> Segments { index.segments(saved_log(backup)) }
 
 // Returns true if any part of a saved log is there.
 pub fn exists(backup: Path) -> Bool {
   claim never uses files except [files.read]
 
-  log.has_segments(folder_in(backup)) or io.exists(index_path(folder_in(backup)))
+  log.has_segments(saved_log(backup)) or io.exists(index_path(saved_log(backup)))
 }
 
 pub fn load(backup: Path) -> Index {
   claim never uses files except [files.read]
 
-  file = io.open(index_path(folder_in(backup))) catch io.Error { reason: :missing, .. } {
+  file = io.open(index_path(saved_log(backup))) catch io.Error { reason: :missing, .. } {
     fail Incomplete { name: "index" }
   }
 
@@ -77,7 +77,7 @@ pub fn load(backup: Path) -> Index {
 
 // These tell one saved log from another, by its index or by its newest segment that isn't empty.
 pub fn index_checksum(backup: Path) -> u64? {
-  file = io.open(index_path(folder_in(backup))) catch io.Error { reason: :missing, .. } {
+  file = io.open(index_path(saved_log(backup))) catch io.Error { reason: :missing, .. } {
     return none
   }
 
@@ -85,8 +85,8 @@ pub fn index_checksum(backup: Path) -> u64? {
 }
 
 pub fn newest_checksum(backup: Path) -> u64? {
-  if not log.has_segments(folder_in(backup)) { return none }
-  saved = Segments.find(folder_in(backup), database: 0)
+  if not log.has_segments(saved_log(backup)) { return none }
+  saved = Segments.find(saved_log(backup), database: 0)
   for start in reverse saved.starts {
     contents = io.open(saved.path(start)).read_all()
     if not contents.is_empty() { return crc.crc64(0, contents) }
@@ -111,7 +111,7 @@ fn read_span(saved: Segments, span: Span) -> List<u8> {
 
 // Copies the segments to a database's log folder. Any damage in them is left for their readers.
 pub fn copy_out(backup: Path, index: Index, to: Path) {
-  (saved, copies) = (index.segments(folder_in(backup)), index.segments(to))
+  (saved, copies) = (index.segments(saved_log(backup)), index.segments(to))
   for span in index.spans() { io.save(copies.path(span.start), read_span(saved, span)) }
 }
 
@@ -127,7 +127,7 @@ fn has_all_of(saved: Segments, span: Span) -> Bool {
 
 // This goes by the files' sizes, and reads none of them.
 pub fn check_complete(backup: Path, index: Index) {
-  saved = index.segments(folder_in(backup))
+  saved = index.segments(saved_log(backup))
   for span in index.spans() {
     if not has_all_of(saved, span) { fail span.incomplete() }
   }
@@ -162,7 +162,7 @@ pub fn extend(backup: Path, earlier: Index, live: Snapshot) -> Index {
   last = earlier.starts.last() else panic("a saved log has a segment")
   added = live.segments.starts.filter(start => start >= earlier.end and start > last)
   index = live.index(earlier.starts + added)
-  saved = index.segments(folder_in(backup))
+  saved = index.segments(saved_log(backup))
   {
     for span in index.spans().last_items(added.size + 1) {
       from = max(span.start, earlier.end)
@@ -175,7 +175,7 @@ pub fn extend(backup: Path, earlier: Index, live: Snapshot) -> Index {
     fail e
   }
 
-  save_index(folder_in(backup), index)
+  save_index(saved_log(backup), index)
   index
 }
 
@@ -247,13 +247,13 @@ fn replace_with(backup: Path, live: Snapshot, index: Index, earlier: Index?) {
     save_index(_, index) returned _ and keep == index.starts
   }
 
-  folder = folder_in(backup)
+  folder = saved_log(backup)
 
   // A folder's first saved log appears all at once, so that it's never taken for one with a hole.
   if io.exists(folder) {
     save_in(folder, live, index, earlier)
   } else {
-    draft: Path = "{backup}/shipped.partial"
+    draft = saved_log_draft(backup)
     io.make_folders(draft)
     save_in(draft, live, index, none)
     io.rename(draft, folder)
@@ -271,6 +271,6 @@ pub fn start_afresh(backup: Path, live: Snapshot) {
 // of those will turn up, so this saves all the log that the database has, and keeps what leads up
 // to it in the `earlier` saved log. Segments that start before `from` are left out.
 pub fn save_all(backup: Path, live: Snapshot, earlier: Index?, from: Position = 0) {
-  starts = starts_to_keep(folder_in(backup), live, earlier).filter(start => start >= from)
+  starts = starts_to_keep(saved_log(backup), live, earlier).filter(start => start >= from)
   replace_with(backup, live, live.index(starts), earlier)
 }

@@ -3,11 +3,10 @@
 // and pages/, which may be copied, shared or lost.
 import codec
 import io
+import ./backup_folder { owner_path }
 import ./refusal { Refusal }
 
-// The two names differ, or a backup into another database's folder could give that its id.
 fn id_path(folder: Path) -> Path { "{folder}/site.id" }
-fn owner_path(backup: Path) -> Path { "{backup}/owner.id" }
 
 // A site gets its id when it first needs one. The database has to be open.
 fn id_of(folder: Path) -> List<u8> {
