@@ -86,6 +86,7 @@ fn Database.back_up<E>(
   // Nor is its saved log touched until then, or until that has been compared with this one.
   claim before shipped.extend(into, _, _) { may_write_log(old @folder, into) }
   claim before shipped.save_all(into, _, _) { may_write_log(old @folder, into) }
+  claim before shipped.save_onward(into, _, _) { may_write_log(old @folder, into) }
   claim before shipped.start_afresh(into, _) { may_write_log(old @folder, into) }
   claim before scope.fill_in(into, _) { may_write_log(old @folder, into) }
   claim before scope.note_every_file(into) { may_write_log(old @folder, into) }
@@ -99,8 +100,8 @@ fn Database.back_up<E>(
   claim if succeeds {
     (last shipped.start_afresh(to, live) returned _ and @held_from == live.end)
       or (not names.is_empty()
-        and last shipped.save_all(to, whole, _) returned _
-        and @held_from == whole.end)
+        and ((last shipped.save_all(to, whole, _) returned _ and @held_from == whole.end)
+          or (last shipped.save_onward(to, rest, _) returned _ and @held_from == rest.end)))
   }
 
   every_file: List<FileNumber> = List.filled_by(@slots.size, file => file)
@@ -121,7 +122,7 @@ fn Database.back_up<E>(
   @save_checkpoint()
 
   // The log goes first, or a backup that broke off would leave copies that are ahead of it.
-  continued_from = if found is :current(saved) { saved.starts.first() } else { none }
+  is_continued = found is :current(_)
   earlier: shipped.Index? = match take found {
     :unknown => none
     :cut_off(saved) => saved
@@ -154,10 +155,8 @@ fn Database.back_up<E>(
   if every_file.all(file => copied.has(file)) {
     scope.note_every_file(to)
     shipped.start_afresh(to, @snapshot())
-  } else if left_out.is_empty() and continued_from is some(start) {
-    // This goes back far enough for the files that weren't named. The log before it may be as large
-    // as they are.
-    shipped.save_all(to, @snapshot(), earlier, from: start)
+  } else if left_out.is_empty() and is_continued and earlier is some(index) {
+    shipped.save_onward(to, @snapshot(), index)
   } else {
     shipped.save_all(to, @snapshot(), earlier)
   }

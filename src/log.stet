@@ -26,11 +26,16 @@ pub fn Segments.new(folder: Path, database: u64, take starts: List<Position>) ->
 }
 
 pub fn Segments.find(folder: Path, database: u64) -> Segments {
-  starts = io.list_names(folder).filter_map(start_in_name).sorted()
-  Segments { folder, database, starts }
+  Segments { folder, database, starts: segment_starts(folder) }
+}
+
+// Returns where each segment in this folder starts, in order, going by their names.
+pub fn segment_starts(folder: Path) -> List<Position> {
+  io.list_names(folder).filter_map(start_in_name).sorted()
 }
 
 pub fn segment_name(start: Position) -> Text { "{start.zero_pad(18)}.log" }
+pub fn segment_path(folder: Path, start: Position) -> Path { "{folder}/{segment_name(start)}" }
 
 fn start_in_name(name: Str) -> Position? {
   // No other file is read or removed as if it were a segment.
@@ -68,7 +73,7 @@ pub fn remove_segments(folder: Path, keep: [Position]) {
   }
 }
 
-pub fn Segments.path(self, start: Position) -> Path { "{@folder}/{segment_name(start)}" }
+pub fn Segments.path(self, start: Position) -> Path { segment_path(@folder, start) }
 
 // A record from another place or another database doesn't read back.
 fn Segments.salt(self, position: Position) -> u64 { @database ^ u64(position) }

@@ -26,6 +26,7 @@ claim never uses database.Database.back_up_file except [database.Database.back_u
 // The same goes for a saved log.
 claim never uses shipped.extend except [database.Database.back_up, database.ship]
 claim never uses shipped.save_all except [database.Database.back_up]
+claim never uses shipped.save_onward except [database.Database.back_up]
 claim never uses shipped.start_afresh except [database.Database.back_up]
 
 // There's no way to change a row, the log or the ledger but by the functions whose claims say how.

@@ -85,10 +85,10 @@ pub fn index_checksum(backup: Path) -> u64? {
 }
 
 pub fn newest_checksum(backup: Path) -> u64? {
-  if not log.has_segments(saved_log(backup)) { return none }
-  saved = Segments.find(saved_log(backup), database: 0)
-  for start in reverse saved.starts {
-    contents = io.open(saved.path(start)).read_all()
+  folder = saved_log(backup)
+  if not log.has_segments(folder) { return none }
+  for start in reverse log.segment_starts(folder) {
+    contents = io.open(log.segment_path(folder, start)).read_all()
     if not contents.is_empty() { return crc.crc64(0, contents) }
   }
 
@@ -223,7 +223,9 @@ fn mend(saved: Segments, earlier: Index?, span: Span, live: Segments) {
   Warn.line("{damage}")
 }
 
-fn save_in(folder: Path, live: Snapshot, index: Index, earlier: Index?) {
+// Gives this folder, which is shipped/ or its draft, what the index lists, and then the index. The
+// segments that were there before all stay.
+fn write_segments_and_index(folder: Path, live: Snapshot, index: Index, earlier: Index?) {
   saved = index.segments(folder)
   added = index.starts.filter(start => not io.exists(saved.path(start)))
   for span in index.spans() {
@@ -241,7 +243,8 @@ fn save_in(folder: Path, live: Snapshot, index: Index, earlier: Index?) {
   save_index(folder, index)
 }
 
-fn replace_with(backup: Path, live: Snapshot, index: Index, earlier: Index?) {
+// Makes the backup's saved log just what the index lists, and drops any other segments.
+fn replace_saved_log(backup: Path, live: Snapshot, index: Index, earlier: Index?) {
   // No segment is dropped until an index that does without it has been saved.
   claim before log.remove_segments(_, keep) {
     save_index(_, index) returned _ and keep == index.starts
@@ -251,11 +254,11 @@ fn replace_with(backup: Path, live: Snapshot, index: Index, earlier: Index?) {
 
   // A folder's first saved log appears all at once, so that it's never taken for one with a hole.
   if io.exists(folder) {
-    save_in(folder, live, index, earlier)
+    write_segments_and_index(folder, live, index, earlier)
   } else {
     draft = saved_log_draft(backup)
     io.make_folders(draft)
-    save_in(draft, live, index, none)
+    write_segments_and_index(draft, live, index, none)
     io.rename(draft, folder)
   }
 
@@ -264,13 +267,22 @@ fn replace_with(backup: Path, live: Snapshot, index: Index, earlier: Index?) {
 
 // For a backup of every file. Its copies need none of the log so far, so that's dropped.
 pub fn start_afresh(backup: Path, live: Snapshot) {
-  replace_with(backup, live, live.index([live.end]), none)
+  replace_saved_log(backup, live, live.index([live.end]), none)
 }
 
 // For a backup that lacks files, whether they're away or weren't named. Nobody knows how old a copy
 // of those will turn up, so this saves all the log that the database has, and keeps what leads up
-// to it in the `earlier` saved log. Segments that start before `from` are left out.
-pub fn save_all(backup: Path, live: Snapshot, earlier: Index?, from: Position = 0) {
-  starts = starts_to_keep(saved_log(backup), live, earlier).filter(start => start >= from)
-  replace_with(backup, live, live.index(starts), earlier)
+// to it in the `earlier` saved log.
+pub fn save_all(backup: Path, live: Snapshot, earlier: Index?) {
+  starts = starts_to_keep(saved_log(backup), live, earlier)
+  replace_saved_log(backup, live, live.index(starts), earlier)
+}
+
+// For a backup that has every file that was named, and continues the `earlier` saved log. That goes
+// back far enough for the other files, so this adds no log from before its start, which may be as
+// large as they are.
+pub fn save_onward(backup: Path, live: Snapshot, earlier: Index) {
+  first = earlier.starts.first() else panic("a saved log has a segment")
+  starts = starts_to_keep(saved_log(backup), live, earlier).filter(start => start >= first)
+  replace_saved_log(backup, live, live.index(starts), earlier)
 }
