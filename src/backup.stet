@@ -43,7 +43,7 @@ fn warn_of_stranded(folder: Path, to: Path, turn: io.File?) {
 }
 
 spec fn may_write_log(folder: Path, backup: Path) -> Bool {
-  site.own_backup(folder, backup) returned _ and Database.saved_log_in(_, backup) returned _
+  site.own_backup(folder, backup) returned _ and Database.check_saved_log(_, backup) returned _
 }
 
 fn Database.back_up<E>(
@@ -111,7 +111,7 @@ fn Database.back_up<E>(
   @writer.sync()
   site.own_backup(@folder, to, () => @check_first_backup(to, wanted))
   _turn = if has_turn { none } else { some(site.turn_without_waiting(to)) }
-  found = @saved_log_in(to)
+  (found, standing) = @check_saved_log(to)
 
   // Hourly backups to a full log mustn't use up the room for one of every file, which can free it.
   if wanted.size < every_file.size { @writer.need_reserve(@owed() / 2) }
@@ -122,11 +122,11 @@ fn Database.back_up<E>(
   @save_checkpoint()
 
   // The log goes first, or a backup that broke off would leave copies that are ahead of it.
-  is_continued = found is :current(_)
-  earlier: shipped.Index? = match take found {
-    :unknown => none
-    :cut_off(saved) => saved
-    :current(saved) => shipped.extend(to, saved, @snapshot())
+  is_continued = standing is :leads_on
+  earlier = if is_continued and found is some(saved) {
+    some(shipped.extend(to, saved, @snapshot()))
+  } else {
+    found
   }
 
   scope.fill_in(to, earlier)
@@ -192,65 +192,7 @@ fn Database.check_first_backup(self, to: Path, wanted: [FileNumber]) {
     }
   }
 
-  _ = @saved_log_in(to)
-}
-
-// Remembers all that the folder has and this log lacks, and not just the first that was in the way.
-fn Database.remember_refusal(self, to: Path, refusal: Refusal) {
-  claim never uses files except [files.read, known_forks.remember]
-  claim never uses pages.read
-
-  var copies = List<page_file.Label>()
-  for file, history in @known.files {
-    path = copy_of(to, history.name)
-    label = (page_file.label(path) catch io.Error(_) { none }) else continue
-    if not @may_discard(file, path) { copies.push(label) }
-  }
-
-  var has_forked = refusal is :saved_log_differs
-  if not has_forked {
-    _ = @saved_log_in(to) catch Refusal(_) { has_forked = true }
-  }
-
-  known_forks.remember(@folder, copies, if has_forked { copy to } else { none })
-}
-
-// What a backup finds in shipped/. One that's `cut_off` can't be continued.
-type SavedLog = unknown | cut_off(shipped.Index) | current(shipped.Index)
-
-// Refuses if the saved log has changes that this one lacks, or once had and can't be checked now.
-fn Database.saved_log_in(self, to: Path) -> SavedLog {
-  // One that's on the list of those refused only passes if this log is seen to lead on from it.
-  claim if succeeds {
-    last lineage.compare returned :leads_on
-      or known_forks.has_saved_log(@folder, to) returned false
-      or known_forks.has_remains(@folder, to) returned false
-  }
-
-  saved = shipped.load(to) catch shipped.Incomplete(_) | shipped.DamagedIndex(_) {
-    if known_forks.has_remains(@folder, to) { fail Refusal.saved_log_differs }
-    return :unknown
-  }
-
-  standing = lineage.compare(saved, @snapshot()) catch log.Damaged(_) {
-    @standing_despite_damage(saved)
-  }
-
-  if standing is :fork or (standing is :gap and known_forks.has_saved_log(@folder, to)) {
-    fail Refusal.saved_log_differs
-  }
-
-  shipped.check_complete(to, saved) catch shipped.Incomplete(_) { return :cut_off(saved) }
-  if standing is :leads_on { :current(saved) } else { :cut_off(saved) }
-}
-
-// A backup is how a database gets past damage to its log, so that mustn't stop one.
-fn Database.standing_despite_damage(self, saved: shipped.Index) -> lineage.Standing {
-  for file, seen in saved.known.files {
-    if not @log_may_include(file, seen.latest) { return :fork }
-  }
-
-  :gap
+  _ = @check_saved_log(to)
 }
 
 // Returns false if the file is away.

@@ -5,7 +5,7 @@
 // 3. Undo the unfinished changes in those files. The ledger remembers the rest for a later run.
 //
 // After any failure but a Refusal, drop the database without closing it, as a crash would.
-part creation, transactions, backup, shipping
+part creation, transactions, backup, shipping, continuing
 
 import bytes
 import file_details
@@ -18,7 +18,7 @@ import ./frames
 import ./known_forks
 import ./ledger { Change, FileCount, FileNumber, Ledger, Purpose, Record, Table, TableName }
 import ./ledger { Transaction }
-import ./lineage
+import ./lineage { Fault, Standing }
 import ./locks { Locks }
 import ./log { Position }
 import ./output { Warn }

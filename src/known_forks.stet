@@ -41,6 +41,9 @@ pub fn remember(folder: Path, copies: [Label], backup: Path?) {
   }
 }
 
+// Every ship asks this, so it reports a list that can't be read even before that's needed.
+pub fn check_readable(folder: Path) { _ = entries(folder) }
+
 pub fn has_copy(folder: Path, label: Label) -> Bool { entries(folder).has(copy_entry(label)) }
 
 pub fn has_saved_log(folder: Path, backup: Path) -> Bool {

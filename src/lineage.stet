@@ -1,14 +1,19 @@
 // Whether a database's log leads on from a saved one. Even a site's own log may not, if it has been
 // put back from a mirror that fell behind. The saved log then has rows that exist nowhere else.
+import io
 import ./frames
 import ./ledger { FileHistory, Ledger, Record }
 import ./log { Position, Segments }
 import ./shipped { Index, Snapshot }
 import ./version { Version }
 
-// With a `gap`, the log that comes next has been discarded. With a `fork`, the saved log has
-// changes that the database's lacks.
-pub type Standing = leads_on | gap | fork
+pub type Standing =
+  | leads_on
+  | gap                // some of the log that would join the two is gone
+  | fork               // the saved log has changes that the database's lacks
+  | unreadable(Fault)  // the log that's new can't be read, so there may or may not be a fork
+
+pub type Fault = damage(log.Damaged) | disk_error(io.Error)
 
 // Returns false if the file is known not to have been at `seen` when the log ended at `end`.
 fn may_have_been_at(history: FileHistory, seen: Version, end: Position) -> Bool {
@@ -55,8 +60,6 @@ fn is_inside_a_record(segments: Segments, position: Position) -> Bool {
   is_inside
 }
 
-// This reads only the log that's new. A file's digest covers its whole history, so if the saved
-// ledger and the new records add up to the database's ledger, the two logs have the same changes.
 pub fn compare(saved: Index, live: Snapshot) -> Standing {
   if not may_lead_on(saved, live) { return :fork }
 
@@ -64,6 +67,17 @@ pub fn compare(saved: Index, live: Snapshot) -> Standing {
   is_held = live.held_from is some(held) and held <= saved.end
   if saved.end < live.segments.start() and not is_held { return :gap }
 
+  follow_new_log(saved, live) catch e {
+    match e {
+      log.Damaged(damage) => Standing.unreadable(:damage(damage))
+      io.Error(error) => Standing.unreadable(:disk_error(error))
+    }
+  }
+}
+
+// This reads only the log that's new. A file's digest covers its whole history, so if the saved
+// ledger and the new records add up to the database's ledger, the two logs have the same changes.
+fn follow_new_log(saved: Index, live: Snapshot) -> Standing {
   var known = copy saved.known, has_followed = true
   if saved.end < live.end {
     live.segments.read(saved.end, live.end - 1, (position, encoded) => {

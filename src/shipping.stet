@@ -57,16 +57,12 @@ fn add_new_log(
   live: shipped.Snapshot,
   tuning: Tuning,
 ) {
-  was_refused = known_forks.has_saved_log(folder, to)
-  standing = lineage.compare(saved, live) catch e {
-    if not was_refused { fail e }
-    :fork
-  }
-
-  match standing {
+  match judge_for_ship(folder, to, saved, live) {
     :leads_on => {}
-    :gap if not was_refused => fail Refusal.saved_log_behind
-    :gap | :fork => refuse_fork(folder, to, tuning)
+    :gap => fail Refusal.saved_log_behind
+    :fork => refuse_fork(folder, to, tuning)
+    :unreadable(:damage(damage)) => fail damage
+    :unreadable(:disk_error(error)) => fail error
   }
 
   shipped.check_complete(to, saved)
