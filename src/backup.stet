@@ -112,9 +112,7 @@ fn Database.back_up<E>(
   site.own_backup(@folder, to, () => @check_first_backup(to, wanted))
   _turn = if has_turn { none } else { some(site.turn_without_waiting(to)) }
   (found, standing) = @check_saved_log(to)
-
-  // Hourly backups to a full log mustn't use up the room for one of every file, which can free it.
-  if wanted.size < every_file.size { @writer.need_reserve(@owed() / 2) }
+  if wanted.size < every_file.size { @writer.reserve.leave_room_for_whole_backup(@extent()) }
 
   // The folder has to have this backup's own records, so they're logged before it has finished.
   // They mustn't let go of any log until then.

@@ -14,7 +14,6 @@ import system
 import ./availability { Slot }
 import ./backup_folder { copy_of, draft_of }
 import ./checkpoint { Checkpoint }
-import ./frames
 import ./known_forks
 import ./ledger { Change, FileCount, FileNumber, Ledger, Purpose, Record, Table, TableName }
 import ./ledger { Transaction }
@@ -25,6 +24,7 @@ import ./output { Warn }
 import ./page_file { Identity, PageFile }
 import ./redo
 import ./refusal { Refusal }
+import ./reserve
 import ./retention
 import ./scope
 import ./shipped
@@ -48,8 +48,6 @@ pub type Database {
   pub readonly held_from: Position?,  // no trim passes this, until another backup has finished
   running: Set<Size> = Set(),
   locks: Locks = Locks(),
-  undo_sizes: Map<Size, Size> = Map(),  // the log that it would take to undo each of `running`
-  undo_total: Size = 0,
   next_transaction: Size,
   lock: io.File,
 }
@@ -309,27 +307,17 @@ fn Database.record(edit self, record: Record) {
   claim if succeeds { Ledger.apply(_, _, record) returned _ }
 
   encoded = bytes.encode(record)
-  if record is :changed(change) and change.purpose is :work(_) {
-    // Its undo has all that it has, but for the new value.
-    size = frames.head_size + encoded.size - (change.value?.size else 0)
-    @undo_sizes.get_or_insert(change.transaction.number, 0) += size
-    @undo_total += size
+  if record.is_work() {
+    @writer.start_work()
+    @writer.reserve.cover(record, encoded.size, @extent())
   }
 
-  position = @writer.add(encoded, if record.is_work() { @owed() } else { none })
+  position = @writer.add(encoded)
   @known.apply(position, record)
 }
 
-// Checkpoints and backups take a little of the log's disk, and more for each file.
-const spare_room = 256 << 10
-const spare_room_per_file = 256
-
-// How much has to be written to the log's disk before a trim could free any, if this run stops now.
-fn Database.owed(self) -> Size { @undo_total + spare_room + @slots.size * spare_room_per_file }
-
-// A file that's away may have changes to undo, which only the reserve's size remembers.
-fn Database.shrink_reserve(edit self, slack: Size) {
-  if @known.files.all(file => file.unfinished.is_empty()) { @writer.shrink_reserve(@owed(), slack) }
+fn Database.extent(self) -> reserve.Extent {
+  reserve.Extent { file_count: @slots.size, last_segment_size: @writer.last_segment_size() }
 }
 
 fn Database.record_at(self, position: Position) -> Record {
@@ -374,7 +362,7 @@ pub fn Database.save_checkpoint(edit self) {
 
   saved = Checkpoint { position: @writer.end, known: @known, held_from: @held_from }
   path = checkpoint_path(@folder)
-  @writer.draw_on_reserve(() => checkpoint.save(path, saved))
+  @writer.reserve.draw_on(() => checkpoint.save(path, saved))
   @checkpointed = @writer.end
 }
 
@@ -386,10 +374,7 @@ pub fn Database.close(take self) {
   }
 
   // If this fails, the next write will be refused, and say why.
-  {
-    @writer.refill_reserve(@owed())
-    @shrink_reserve(slack: 0)
-  } catch io.Error(_) {}
+  @writer.reserve.fit_for_closing(@known.files, @extent()) catch io.Error(_) {}
 }
 
 // Stops as a crash would just after the log was synced, for a recovery drill.

@@ -162,9 +162,9 @@ pub type Writer {
   pub readonly segments: Segments,
   pub readonly end: Position,
   pub readonly synced_end: Position,
+  pub reserve: Reserve,
   segment_size: Size,
   mark: Mark,
-  reserve: Reserve,
   buffer: List<u8> = [],   // the records just before `end` that aren't written yet
   has_work: Bool = false,  // the buffer has new work, which mustn't use up the reserve
   file: io.File? = none,   // the last segment, once it has been written to
@@ -177,7 +177,7 @@ pub fn open(folder: Path, database: u64, known_end: Position, segment_size: Size
   claim if succeeds { last Mark.load returned reached and result.end >= reached }
 
   segments = Segments.find(folder, database)
-  var mark = Mark(folder), reserve = Reserve(folder)
+  var mark = Mark(folder), reserve = Reserve(folder, segment_size)
   marked = mark.load()
   least_end = max(known_end, marked)
   start = segments.starts.last() else {
@@ -211,42 +211,21 @@ pub fn open(folder: Path, database: u64, known_end: Position, segment_size: Size
   Writer { segments, end, synced_end: end, segment_size, mark, reserve }
 }
 
-// Recovery adds up to `owed` bytes to the log. If it's stopped, the next opening also has to save
-// the last segment again, which may end with the record that's `added`. That's only counted up to a
-// segment's size, or a huge value would need twice its own room.
-fn Writer.room_to_recover(self, owed: Size, added: Size = 0) -> Size {
-  last_size = @end - (@segments.starts.last() else @end)
-  owed + min(last_size + added + owed, @segment_size + min(added, @segment_size))
+pub fn Writer.last_segment_size(self) -> Size { @end - (@segments.starts.last() else @end) }
+
+fn Writer.start_segment_if_full(edit self) {
+  if @segments.starts.is_empty() or @last_segment_size() >= @segment_size { @start_segment() }
 }
 
-// Takes back the room that recovery has used, as far as the disk has it.
-pub fn Writer.refill_reserve(edit self, owed: Size) { @reserve.grow_to(@room_to_recover(owed)) }
-
-// Fails unless the reserve has this much, or can be given it.
-pub fn Writer.need_reserve(edit self, size: Size) { @reserve.grow_to(size) }
-
-// Gives up the room that's no longer needed, but for `slack`.
-pub fn Writer.shrink_reserve(edit self, owed: Size, slack: Size) {
-  @reserve.shrink_to(@room_to_recover(owed) + slack)
+// Says that the next record is new work, and readies the segment that it will go in.
+pub fn Writer.start_work(edit self) {
+  @start_segment_if_full()
+  @has_work = true
 }
 
-// For another file on the log's disk.
-pub inline fn Writer.draw_on_reserve(edit self, write: fn() fails io.Error) {
-  @reserve.draw_on(write)
-}
-
-// Adds a record and returns its position. It isn't durable until the next sync. New work has to say
-// what would then be `owed`, and fails if the disk has no room for that too.
-pub fn Writer.add(edit self, record: [u8], owed: Size? = none) -> Position {
-  if @segments.starts.last() is not some(start) or @end - start >= @segment_size {
-    @start_segment()
-  }
-
-  if owed is some(size) {
-    @reserve.grow_to(@room_to_recover(size, added: record.size))
-    @has_work = true
-  }
-
+// Adds a record and returns its position. It isn't durable until the next sync.
+pub fn Writer.add(edit self, record: [u8]) -> Position {
+  @start_segment_if_full()
   position = @end
   frames.add(edit @buffer, record, @segments.salt(position), flag: @synced_end == position)
   @end += frames.head_size + record.size

@@ -189,9 +189,7 @@ pub fn Database.commit(edit self, transaction: Transaction) {
 
   @writer.sync()
   @finish(transaction)
-
-  // The slack keeps it from shrinking and growing for every transaction.
-  @shrink_reserve(slack: @tuning.segment_size) catch io.Error(_) {}
+  @writer.reserve.fit_after_commit(@known.files, @extent()) catch io.Error(_) {}
 }
 
 // Undoes the transaction in the files that are present. In the others, it's remembered.
@@ -210,7 +208,7 @@ pub fn Database.roll_back(edit self, transaction: Transaction) {
 fn Database.finish(edit self, transaction: Transaction) {
   _ = @running.swap_remove(transaction.number)
   @locks.release(transaction)
-  @undo_total -= (@undo_sizes.swap_remove(transaction.number) else 0)
+  @writer.reserve.release(transaction.number)
 }
 
 // Nothing of the transaction is left in this file, unless the file is away.
