@@ -11,21 +11,23 @@ pub fn back_up<E>(
   tuning: Tuning,
   done: fn(Str) fails E | Refusal | io.Error,
 ) {
+  // It only succeeds if no file was left out.
+  claim if succeeds {
+    last Database.back_up(_, to, names) returned left_out and left_out.is_empty()
+  }
+
   loop {
-    turn = site.wait_if_owner(folder, to)
+    var turn = site.wait_if_owner(folder, to)
     left_out = with_open(folder, tuning, (edit db) => {
-      db.back_up(to, names, turn is not none, done) catch Refusal(refusal) {
-        if refusal is :left_out(files) { return files }
+      db.back_up(to, names, edit turn, done) catch Refusal(refusal) {
         if refusal is :saved_log_differs | :in_the_way(_) { db.remember_refusal(to, refusal) }
         fail refusal
       }
-
-      List<Text>()
     }) catch site.Busy(_) {
       continue  // The folder has only just become this site's, and another command is using it.
     }
 
-    if not names.is_empty() { warn_of_stranded(folder, to, turn) }
+    if not names.is_empty() { warn_of_stranded(to) }
     if not left_out.is_empty() { fail Refusal.left_out(left_out) }
     return
   }
@@ -33,10 +35,8 @@ pub fn back_up<E>(
 
 // A backup with names can succeed without the other files, so nothing else would say that the
 // folder is no longer enough by itself. This may read much of the saved log, so it's done with the
-// database closed.
-fn warn_of_stranded(folder: Path, to: Path, turn: io.File?) {
-  new_turn = if turn is none { site.wait_if_owner(folder, to) } else { none }
-  if turn is none and new_turn is none { return }  // It had nothing to copy, and wasn't taken.
+// database closed, but still in the backup's turn with the folder.
+fn warn_of_stranded(to: Path) {
   for name in stranded.find(to) {
     Warn.line("that folder can't restore {name}, so back it up there")
   }
@@ -46,13 +46,14 @@ spec fn may_write_log(folder: Path, backup: Path) -> Bool {
   site.own_backup(folder, backup) returned _ and Database.check_saved_log(_, backup) returned _
 }
 
+// Returns the names of the files that were left out.
 fn Database.back_up<E>(
   edit self,
   to: Path,
   names: [Text],
-  has_turn: Bool,
+  edit turn: site.Turn,
   done: fn(Str) fails E | Refusal | io.Error,
-) {
+) -> List<Text> {
   // Log is only let go of for a file whose copy is in the backup.
   claim before Database.record(_, record) {
     record is :backed_up(file) and Database.back_up_file(_, file, _, to) returned true
@@ -70,8 +71,8 @@ fn Database.back_up<E>(
   // A wrong name stops it before it makes the folder.
   claim before io.make_folders(_) { names.is_empty() or Ledger.files_named(_, names) returned _ }
 
-  // It only succeeds once it has copied every file that was asked for.
-  claim if succeeds and not names.is_empty() {
+  // Unless it says that it has left some out, it has copied every file that was asked for.
+  claim if succeeds and result.is_empty() and not names.is_empty() {
     last Ledger.files_named(_, names) returned named
       and every file in named { Database.back_up_file(_, file, _, to) returned true }
   }
@@ -96,72 +97,104 @@ fn Database.back_up<E>(
     every file in 0..(old @slots).size { Database.back_up_file(_, file, _, to) returned true }
   }
 
-  // A backup that succeeds has saved the log, and a trim is then held to where that ends.
-  claim if succeeds {
+  // A backup that leaves nothing out has saved the log, and a trim is held to where that ends.
+  claim if succeeds and result.is_empty() {
     (last shipped.start_afresh(to, live) returned _ and @held_from == live.end)
       or (not names.is_empty()
         and ((last shipped.save_all(to, whole, _) returned _ and @held_from == whole.end)
           or (last shipped.save_onward(to, rest, _) returned _ and @held_from == rest.end)))
   }
 
-  every_file: List<FileNumber> = List.filled_by(@slots.size, file => file)
-  wanted = if names.is_empty() { copy every_file } else { @known.files_named(names) }
-  if io.is_within(to, @folder) { fail Refusal.backup_inside }
-  io.make_folders(to)
-  @writer.sync()
-  site.own_backup(@folder, to, () => @check_first_backup(to, wanted))
-  _turn = if has_turn { none } else { some(site.turn_without_waiting(to)) }
+  wanted = if names.is_empty() { @every_file() } else { @known.files_named(names) }
+  @take_folder(to, wanted, edit turn)
   (found, standing) = @check_saved_log(to)
-  if wanted.size < every_file.size { @writer.reserve.leave_room_for_whole_backup(@extent()) }
+  if wanted.size < @slots.size { @writer.reserve.leave_room_for_whole_backup(@extent()) }
 
   // The folder has to have this backup's own records, so they're logged before it has finished.
   // They mustn't let go of any log until then.
-  @held_from = retention.needed_by_all(@known.files, @held_from else @writer.end)
-  @save_checkpoint()
+  @hold_log_from(retention.needed_by_all(@known.files, @held_from else @writer.end))
 
   // The log goes first, or a backup that broke off would leave copies that are ahead of it.
-  is_continued = standing is :leads_on
-  earlier = if is_continued and found is some(saved) {
+  earlier = if standing is :leads_on and found is some(saved) {
     some(shipped.extend(to, saved, @snapshot()))
   } else {
     found
   }
 
   scope.fill_in(to, earlier)
+  copies = @copy_files(to, wanted, done)
 
-  var copied = Set<FileNumber>(), left_out = List<Text>()
+  // A backup that broke off may well be thrown away, so none of it counts until now.
+  for file in copies.made { @record(:backed_up(file)) }
+
+  // The log before this point can then be discarded to the byte.
+  @writer.start_segment()
+  @save_log_for(copies, to, earlier, standing)
+  @hold_log_from(@writer.end)
+  copies.left_out
+}
+
+fn Database.every_file(self) -> List<FileNumber> { List.filled_by(@slots.size, file => file) }
+
+// Refuses unless the folder is this site's, or can become so. The turn is held afterward.
+fn Database.take_folder(edit self, to: Path, wanted: [FileNumber], edit turn: site.Turn) {
+  if io.is_within(to, @folder) { fail Refusal.backup_inside }
+  io.make_folders(to)
+  @writer.sync()
+  site.own_backup(@folder, to, () => @check_first_backup(to, wanted))
+  turn.hold()
+}
+
+// No trim passes this position from now on, in this run or a later one.
+fn Database.hold_log_from(edit self, position: Position) {
+  @held_from = position
+  @save_checkpoint()
+}
+
+// `left_out` has the names of the files that were wanted, but are away.
+data Copies { made: Set<FileNumber> = Set(), left_out: List<Text> = [] }
+
+fn Database.copy_files<E>(
+  edit self,
+  to: Path,
+  wanted: [FileNumber],
+  done: fn(Str) fails E | Refusal | io.Error,
+) -> Copies {
+  var made = Set<FileNumber>(), left_out = List<Text>()
   for at, file in wanted {
-    invariant every each in copied { Database.back_up_file(_, each, _, to) returned true }
+    invariant every each in made { Database.back_up_file(_, each, _, to) returned true }
     invariant if left_out.is_empty() {
-      every each in wanted[..at] { copied.has(each) }
+      every each in wanted[..at] { made.has(each) }
     }
 
     name = copy @known.files[file].name
     if @back_up_file(file, name, to) {
-      copied.add(file)
+      made.add(file)
       done(name)
     } else {
       left_out.push(name)
     }
   }
 
-  // A backup that broke off may well be thrown away, so none of it counts until now.
-  for file in copied { @record(:backed_up(file)) }
+  Copies { made, left_out }
+}
 
-  // The log before this point can then be discarded to the byte.
-  @writer.start_segment()
-  if every_file.all(file => copied.has(file)) {
+// The more that a backup has copied, the less log its folder needs.
+fn Database.save_log_for(
+  self,
+  copies: Copies,
+  to: Path,
+  earlier: shipped.Index?,
+  standing: Standing,
+) {
+  if @every_file().all(file => copies.made.has(file)) {
     scope.note_every_file(to)
     shipped.start_afresh(to, @snapshot())
-  } else if left_out.is_empty() and is_continued and earlier is some(index) {
-    shipped.save_onward(to, @snapshot(), index)
+  } else if copies.left_out.is_empty() and standing is :leads_on and earlier is some(continued) {
+    shipped.save_onward(to, @snapshot(), continued)
   } else {
     shipped.save_all(to, @snapshot(), earlier)
   }
-
-  @held_from = @writer.end
-  @save_checkpoint()
-  if not left_out.is_empty() { fail Refusal.left_out(left_out) }
 }
 
 fn Database.snapshot(self) -> shipped.Snapshot {

@@ -24,7 +24,7 @@ pub fn ship(folder: Path, to: Path, tuning: Tuning) {
 
   // The folder's first backup may have come, or this site have gone, while this was waiting.
   site.check_owner(folder, to)
-  if turn is none { fail Refusal.nothing_to_ship_to }
+  if not turn.is_held() { fail Refusal.nothing_to_ship_to }
 
   saved = shipped.load(to) catch shipped.Incomplete(_) { fail Refusal.nothing_to_ship_to }
   add_new_log(folder, to, saved, live, tuning) catch io.Error(error) {

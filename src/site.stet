@@ -73,20 +73,28 @@ pub fn check_owner(folder: Path, backup: Path) {
 
 // A site's ships and backups take turns with a folder, by a lock on its owner.id. A turn lasts
 // until it's dropped. Nobody waits for one with the database open, or all would wait for a ship.
-fn turn_file(backup: Path) -> io.File { io.open_to_write(owner_path(backup), create: false) }
+pub type Turn { backup: Path, lock: io.File? = none }
 
-// Returns none, without waiting, if the folder isn't this site's.
-pub fn wait_if_owner(folder: Path, backup: Path) -> io.File? {
-  check_owner(folder, backup) catch Refusal(_) { return none }
-  turn = turn_file(backup)
-  turn.lock()
+fn Turn.lock_file(self) -> io.File { io.open_to_write(owner_path(@backup), create: false) }
+
+// If the folder isn't this site's, this doesn't wait, and the turn isn't held.
+pub fn wait_if_owner(folder: Path, backup: Path) -> Turn {
+  var turn = Turn { backup }
+  check_owner(folder, backup) catch Refusal(_) { return turn }
+  lock = turn.lock_file()
+  lock.lock()
+  turn.lock = lock
   turn
 }
 
+pub fn Turn.is_held(self) -> Bool { @lock is not none }
+
 pub data Busy {}
 
-pub fn turn_without_waiting(backup: Path) -> io.File {
-  turn = turn_file(backup)
-  turn.lock(wait: 0s) catch io.Error { reason: :busy, .. } { fail Busy {} }
-  turn
+// For a folder that may have become this site's since `wait_if_owner`. This doesn't wait.
+pub fn Turn.hold(edit self) {
+  if @is_held() { return }
+  lock = @lock_file()
+  lock.lock(wait: 0s) catch io.Error { reason: :busy, .. } { fail Busy {} }
+  @lock = lock
 }
