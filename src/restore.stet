@@ -44,33 +44,25 @@ fn batch_size(known: Ledger, files: [FileNumber], backup: Path?, max_bytes: Size
 // What restoring needs to know once the database is closed.
 data Plan { wanted: Map<FileNumber, Identity>, known: Ledger, segments: Segments }
 
-// Returns false if the file is there already, and then makes sure that it stays.
-fn is_wanted(db: Database, file: FileNumber) -> Bool {
-  :away(trouble) = db.slots[file] else {
-    db.make_durable(file)
-    return false
-  }
-
-  check_replaceable(db, file, trouble)
-  true
-}
-
 fn check_replaceable(db: Database, file: FileNumber, trouble: Trouble) {
   if not trouble.may_replace() { fail Refusal.in_the_way(db.known.files[file].name) }
   db.check_place(file)
 }
 
-// Returns true if the file is there, and every page that it uses is whole. If it's damaged, it's
-// set aside to be restored.
-fn is_sound(edit reopener: Reopener, known: Ledger, file: FileNumber) -> Bool {
-  claim if succeeds and result { PageFile.check returned _ }
+// A file is `sound` if it's there, and every page that it uses is whole.
+type Condition = sound | away
+
+// Reads the whole of a file. One that's damaged is set aside to be restored, and this refuses if
+// that can't be done.
+fn check_or_set_aside(edit reopener: Reopener, known: Ledger, file: FileNumber) -> Condition {
+  claim if succeeds and result is :sound { PageFile.check returned _ }
 
   // The database is only held for a file that has failed a check without it.
   claim before Reopener.with_open(_, _) { PageFile.check failed _ }
 
   identity = Identity { database: known.database, name: known.files[file].name }
   :present(found) =
-    Slot.find(database.file_path(reopener.folder, identity.name), identity) else return false
+    Slot.find(database.file_path(reopener.folder, identity.name), identity) else return :away
 
   found.check() catch _ {
     // Another run may have reused its pages meanwhile, so only a check that holds the database
@@ -82,17 +74,23 @@ fn is_sound(edit reopener: Reopener, known: Ledger, file: FileNumber) -> Bool {
         check_replaceable(db, file, trouble)
       }
 
-      is_whole
+      if is_whole { Condition.sound } else { Condition.away }
     })
   }
 
-  true
+  :sound
 }
 
+// Plans for the files that are away, and makes sure that the others stay.
 fn plan_for(db: Database, files: [FileNumber]) -> Plan {
   var wanted = Map<FileNumber, Identity>()
   for file in files {
-    if is_wanted(db, file) { wanted[file] = db.identity(db.known.files[file].name) }
+    if db.slots[file] is :away(trouble) {
+      check_replaceable(db, file, trouble)
+      wanted[file] = db.identity(db.known.files[file].name)
+    } else {
+      db.make_durable(file)
+    }
   }
 
   Plan { wanted, known: db.known, segments: db.writer.segments }
@@ -129,7 +127,12 @@ fn copy_from_backup(identity: Identity, backup: Path, draft: Path) -> PageFile? 
 }
 
 // Leaves a draft of each wanted file, with all its changes, and says where it came from.
-fn prepare(folder: Path, plan: Plan, backup: Path?, tuning: Tuning) -> Map<FileNumber, Outcome> {
+fn make_drafts(
+  folder: Path,
+  plan: Plan,
+  backup: Path?,
+  tuning: Tuning,
+) -> Map<FileNumber, Outcome> {
   var outcomes = Map<FileNumber, Outcome>()
   var slots = Map<FileNumber, Slot>(), starts = Map<FileNumber, Position>()
   for file, identity in plan.wanted {
@@ -159,7 +162,12 @@ fn prepare(folder: Path, plan: Plan, backup: Path?, tuning: Tuning) -> Map<FileN
 fn place(edit db: Database, file: FileNumber, draft: Path) -> Bool {
   claim before Database.put_in_place(_, placed, _) { Database.check_place(_, placed) returned _ }
 
-  if not is_wanted(db, file) { return false }
+  :away(was) = db.slots[file] else {
+    db.make_durable(file)
+    return false
+  }
+
+  check_replaceable(db, file, was)
   db.put_in_place(file, draft)
   if db.slots[file] is :away(trouble) {
     fail cannot_restore(db.known.files[file].name, "it", trouble)
@@ -168,58 +176,80 @@ fn place(edit db: Database, file: FileNumber, draft: Path) -> Bool {
   true
 }
 
-// Returns how many of the files are done, which is fewer if one turns out to be damaged too late to
-// be prepared. Returns none, having restored nothing, if there are several and one can't be.
-fn restore_batch<E>(
+// Files that are ready to be put in place. Those that were away have drafts, which are this run's
+// for as long as it has the locks.
+data Batch {
+  files: List<FileNumber>,
+  sound: List<FileNumber>,
+  plan: Plan,
+  outcomes: Map<FileNumber, Outcome>,
+  locks: List<io.Lock>,
+}
+
+// This may be one file's trouble, as a refusal may. A disk error in the database isn't.
+data DraftFailed { error: io.Error }
+
+// Does all that comes before putting these files in place. If it fails, none has been restored.
+fn prepare_batch(
   edit reopener: Reopener,
   known: Ledger,
   files: [FileNumber],
   backup: Path?,
-  done: fn(FileNumber, Outcome) fails E | Refusal | io.Error,
-) -> Int? {
+) -> Batch {
   // Any other way of opening the database could keep other commands waiting for the whole batch.
   claim never uses database.open except [Reopener.with_open]
 
   folder = copy reopener.folder
-  sound = files.filter(file => is_sound(edit reopener, known, file)) catch Refusal(refusal) {
-    if files.size > 1 { return none }
-    fail refusal
-  }
+  sound = files.filter(file => check_or_set_aside(edit reopener, known, file) is :sound)
 
   // Two runs mustn't share a draft. These are taken in order, and never with the database open.
-  _locks = files.sorted().map(file => io.lock("{drafts_folder(folder)}/{file}.lock"))
+  locks = files.sorted().map(file => io.lock("{drafts_folder(folder)}/{file}.lock"))
 
-  plan = reopener.with_open((edit db) => plan_for(db, files)) catch Refusal(refusal) {
-    if files.size > 1 { return none }
-    fail refusal
+  plan = reopener.with_open((edit db) => plan_for(db, files))
+  outcomes = make_drafts(folder, plan, backup, reopener.tuning) catch e {
+    remove_drafts(folder, plan)
+    match e {
+      Refusal(refusal) => fail refusal
+      io.Error(error) => fail DraftFailed { error }
+    }
   }
 
-  with_drafts(folder, plan, () => {
-    outcomes = prepare(folder, plan, backup, reopener.tuning) catch e {
-      if files.size > 1 { return none }
-      fail e
-    }
+  Batch { files, sound, plan, outcomes, locks }
+}
 
-    for count, file in files {
+// Returns how many of the batch's files are done. That's fewer than all if one has turned out to be
+// damaged too late to get a draft.
+fn place_batch<E>(
+  edit reopener: Reopener,
+  known: Ledger,
+  batch: Batch,
+  done: fn(FileNumber, Outcome) fails E | Refusal | io.Error,
+) -> Int {
+  // Here too, the commands that are waiting go first each time.
+  claim never uses database.open except [Reopener.with_open]
+
+  folder = copy reopener.folder
+  with_drafts(folder, batch.plan, () => {
+    for count, file in batch.files {
       draft = draft_path(folder, known.files[file].name)
-      was_away = plan.wanted.has(file)
+      was_away = batch.plan.wanted.has(file)
       if was_away and reopener.with_open((edit db) => place(edit db, file, draft)) {
-        done(file, outcomes[file])
+        done(file, batch.outcomes[file])
         continue
       }
 
       // A file that has turned up since the start hasn't been checked yet.
-      is_checked = sound.has(file) and not was_away
-      if not is_checked and not is_sound(edit reopener, known, file) { return count }
+      is_checked = batch.sound.has(file) and not was_away
+      if not is_checked and check_or_set_aside(edit reopener, known, file) is :away { return count }
       done(file, :already_there)
     }
 
-    files.size
+    batch.files.size
   })
 }
 
 // Removes the drafts that are left afterward. They may have filled the disk that open tables need.
-fn with_drafts<E>(folder: Path, plan: Plan, work: fn() -> Int? fails E | io.Error) -> Int? {
+fn with_drafts<E>(folder: Path, plan: Plan, work: fn() -> Int fails E | io.Error) -> Int {
   result = work() catch e {
     remove_drafts(folder, plan)
     fail e
@@ -254,14 +284,21 @@ pub fn restore<E>(
   var count = 0, max_files = max_batch_files
   while count < files.size {
     next = files[count..].first_items(max_files)
-    batch = next[..batch_size(known, next, backup, max(log_size, tuning.flush_size))]
-    if restore_batch(edit reopener, known, batch, backup, (file, outcome) => {
-      done(known.files[file].name, outcome)
-    }) is some(done_count) {
-      count += done_count
-    } else {
-      // Smaller batches restore the files before the bad one, until it's alone and fails.
-      max_files = batch.size / 2
+    size = batch_size(known, next, backup, max(log_size, tuning.flush_size))
+    batch = prepare_batch(edit reopener, known, next[..size], backup) catch e {
+      match e {
+        // Smaller batches restore the files before the bad one, until it's alone and fails.
+        Refusal(_) | DraftFailed(_) if size > 1 => {
+          max_files = size / 2
+          continue
+        }
+        DraftFailed(draft) => fail draft.error
+        else => fail e
+      }
     }
+
+    count += place_batch(edit reopener, known, batch, (file, outcome) => {
+      done(known.files[file].name, outcome)
+    })
   }
 }
