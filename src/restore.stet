@@ -186,7 +186,8 @@ data Batch {
   locks: List<io.Lock>,
 }
 
-// This may be one file's trouble, as a refusal may. A disk error in the database isn't.
+// A disk error in making the drafts. Like a refusal, it may be just one file's trouble, so a
+// smaller batch is worth trying. Any other disk error is the database's, and stops the restore.
 data DraftFailed { error: io.Error }
 
 // Does all that comes before putting these files in place. If it fails, none has been restored.

@@ -196,6 +196,20 @@ test "a restore brings back just the files before the first that it can't" with 
   })
 }
 
+test "so does a restore that has no room for a later file" with scenarios {
+  with_tables(() => {
+    _ = ok("run db", "put archive 2020 {"x".repeat(100_000)}")
+    _ = ok("backup db saved")
+    for name in ["archive.0", "archive.1"] { remove_file("db/pages/{name}") }
+    scenarios.main_host().edit_disk((edit disk) => { disk.free_bytes = 50_000 })
+    expect run_command("restore db archive --from saved") == refused(
+      "db/pages/restoring/archive.1: the disk is full",
+      exit_code: 3,
+      stdout: "restored archive.0\n",
+    )
+  })
+}
+
 test "two restores of the same files in opposite orders both finish" with scenarios {
   after_disaster(
     () => check_concurrent(
